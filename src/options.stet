@@ -1,0 +1,14 @@
+// A pattern that is on one page alone doesn't recur.
+pub type PageCount = Size where it >= 2
+
+pub data Options {
+  // How many lines each edge zone holds, not counting blank ones. 0 leaves that edge alone.
+  top_lines: Size = 3,
+  bottom_lines: Size = 3,
+  // How many pages before a page, and how many after it, are near it.
+  nearby_pages: Size = 8,
+  // How many nearby pages a pattern has to be on, counting the line's own page.
+  min_pages: PageCount = 3,
+  // How many characters may be wrong, missing or extra between two copies of a line.
+  max_errors: Size = 2,
+}

@@ -1,0 +1,57 @@
+// Finds the lines that lie near the top or the bottom of a page.
+import ./options { Options }
+
+pub type Edge = top | bottom
+
+// Whether a line is in an edge zone: fewer lines than the zone holds lie between it and the edge.
+// Blank lines aren't counted, since extractors differ in how many they write for a margin.
+pub spec fn is_in_zone(lines: [Text], index: Int, edge: Edge, options: Options) -> Bool {
+  0 <= index < lines.size and match edge {
+    :top => lines[..index].count(line => not is_blank(line)) < options.top_lines
+    :bottom => lines[index + 1..].count(line => not is_blank(line)) < options.bottom_lines
+  }
+}
+
+fn is_blank(line: Str) -> Bool { line.chars.all(c => c.is_space()) }
+
+// Returns the indexes of a zone's lines, from the edge inward. On a short page, the zones overlap.
+pub fn zone(lines: [Text], edge: Edge, options: Options) -> List<Size> {
+  claim every index in result { is_in_zone(lines, index, edge, options) }
+
+  match edge {
+    :top => top_zone(lines, options.top_lines)
+    :bottom => bottom_zone(lines, options.bottom_lines)
+  }
+}
+
+fn top_zone(lines: [Text], capacity: Size) -> List<Size> {
+  var indexes = List<Size>(), filled = 0
+  for index, line in lines {
+    invariant filled == lines[..index].count(each => not is_blank(each))
+    invariant every at in indexes {
+      at < lines.size and lines[..at].count(each => not is_blank(each)) < capacity
+    }
+
+    if filled >= capacity { break }
+    indexes.push(index)
+    if not is_blank(line) { filled += 1 }
+  }
+
+  indexes
+}
+
+fn bottom_zone(lines: [Text], capacity: Size) -> List<Size> {
+  var indexes = List<Size>(), filled = 0
+  for index, line in reverse lines {
+    invariant filled == lines[index..].count(each => not is_blank(each))
+    invariant every at in indexes {
+      at < lines.size and lines[at + 1..].count(each => not is_blank(each)) < capacity
+    }
+
+    if filled >= capacity { break }
+    indexes.push(index)
+    if not is_blank(line) { filled += 1 }
+  }
+
+  indexes
+}
