@@ -1,0 +1,31 @@
+fn numbers_in(line: Str) -> List<Text> { Pattern.of(line).numbers.map(number => number.text()) }
+
+test "numbers are found wherever they stand" {
+  expect numbers_in("Page 3 of 12") == ["3", "12"]
+  expect numbers_in("- xiv -") == ["xiv"]
+  expect numbers_in("-7-") == ["7"]
+  expect numbers_in("ACME000123") == ["000123"]
+  expect numbers_in("第12页") == ["12"]
+  expect numbers_in("A mild civil matter") == []
+}
+
+test "a number keeps its section" {
+  expect numbers_in("ES-4") == ["ES-4"]
+  expect numbers_in("5.2-14") == ["5", "5.2", "5.2-14"]
+  expect numbers_in(each("p.12", "P.12", "PAGE-12", "A - 12")) == ["12"]
+}
+
+test "spacing and the length of a rule don't matter" {
+  expect Pattern.of("  Annual   Report ..... 7\r") == Pattern.of("Annual\u{a0}Report . . 7")
+  expect Pattern.of("-----") == Pattern.of("---")
+}
+
+test "blank lines and rules have no words" {
+  expect Pattern.of(each("", " \t\u{a0}")).is_blank()
+  expect not Pattern.of("----").is_blank() and not Pattern.of("----").has_words()
+  expect Pattern.of(each("7", "A", "so")).has_words()
+}
+
+test "only a line of spaces is blank" (line: Text) {
+  expect Pattern.of(line).is_blank() == line.chars.all(c => c.is_space())
+}
