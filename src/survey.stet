@@ -1,0 +1,72 @@
+// Collects the lines in every page's edge zones, and looks for a line's copies on nearby pages.
+import ./likeness
+import ./options { Options }
+import ./pattern { Pattern }
+import ./zone { Edge }
+
+// A line that's in both zones of a short page has an EdgeLine for each.
+pub data EdgeLine {
+  page: Size,
+  index: Size,
+  edge: Edge,
+  // How many lines with words lie between it and the edge. So a speck doesn't shift a header.
+  depth: Size,
+  pattern: Pattern,
+}
+
+pub fn EdgeLine.is_level_with(self, other: EdgeLine) -> Bool {
+  @edge == other.edge
+    and @depth == other.depth
+    and @pattern.has_words() == other.pattern.has_words()
+}
+
+// A page has its top zone and then its bottom zone, each from the edge inward.
+pub type Survey { pub readonly pages: List<List<EdgeLine>>, pub readonly options: Options }
+
+pub fn Survey.new(pages: [List<Text>], options: Options) -> Survey {
+  var surveyed = List<List<EdgeLine>>()
+  for page, lines in pages {
+    surveyed.push(
+      edge_lines(lines, page, :top, options) + edge_lines(lines, page, :bottom, options)
+    )
+  }
+
+  Survey { pages: surveyed, options }
+}
+
+fn edge_lines(lines: [Text], page: Size, edge: Edge, options: Options) -> List<EdgeLine> {
+  var found = List<EdgeLine>(), depth: Size = 0
+  for index in zone.zone(lines, edge, options) {
+    line = EdgeLine { page, index, edge, depth, pattern: Pattern.of(lines[index]) }
+    if line.pattern.has_words() { depth += 1 }
+    found.push(line)
+  }
+
+  found
+}
+
+// Returns the pages near a page, in order, without the page itself.
+pub fn Survey.neighbors(self, page: Size) -> List<Size> {
+  var found = List<Size>()
+  for other in max(page - @options.nearby_pages, 0)..min(
+    page + @options.nearby_pages + 1,
+    @pages.size,
+  ) {
+    if other != page { found.push(other) }
+  }
+
+  found
+}
+
+// Returns the nearby pages that have an edge line which passes a test.
+pub fn Survey.neighbors_with(self, page: Size, passes: pure fn(EdgeLine) -> Bool) -> List<Size> {
+  @neighbors(page).filter(other => @pages[other].any(line => passes(line)))
+}
+
+// Whether a page and this many of its neighbors are enough for a pattern to recur.
+pub fn Survey.is_enough(self, neighbors: Int) -> Bool { neighbors >= @options.min_pages - 1 }
+
+// Whether two lines at the same edge read the same, but for advancing numbers and scanning errors.
+pub fn Survey.are_copies(self, a: EdgeLine, b: EdgeLine) -> Bool {
+  a.edge == b.edge and likeness.matches(a.pattern, b.pattern, b.page - a.page, @options.max_errors)
+}
