@@ -70,3 +70,23 @@ pub fn Survey.is_enough(self, neighbors: Int) -> Bool { neighbors >= @options.mi
 pub fn Survey.are_copies(self, a: EdgeLine, b: EdgeLine) -> Bool {
   a.edge == b.edge and likeness.matches(a.pattern, b.pattern, b.page - a.page, @options.max_errors)
 }
+
+// Some of a survey's edge lines.
+pub type Selection { members: Set<(Size, Size, Edge)> }
+
+pub fn Selection.add(edit self, line: EdgeLine) { @members.add((line.page, line.index, line.edge)) }
+
+pub fn Selection.has(self, line: EdgeLine) -> Bool {
+  @members.has((line.page, line.index, line.edge))
+}
+
+pub fn Survey.select(self, passes: pure fn(EdgeLine) -> Bool) -> Selection {
+  var selection = Selection { members: Set() }
+  for lines in @pages {
+    for line in lines {
+      if passes(line) { selection.add(line) }
+    }
+  }
+
+  selection
+}

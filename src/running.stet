@@ -1,0 +1,55 @@
+// Tells running headers and footers from body lines that happen to recur, such as a speaker's name
+// in a play or a closing brace in a listing.
+import ./survey { EdgeLine, Selection, Survey }
+
+// A place on the page is set aside for running lines if this share of the nearby pages have one
+// there. That leaves room for the pages that open chapters, which have none.
+const reserved_percent = 60
+
+// Lines with fewer symbols than this recur by chance, so a run of them has to be longer.
+const short_line_symbols = 10
+const short_line_extra_pages = 2
+
+pub fn find(survey: Survey) -> Selection {
+  recurring = survey.select(
+    line => not line.pattern.is_blank() and survey.is_enough(pages_with_copy(survey, line).size)
+  )
+  survey.select(
+    line => recurring.has(line)
+      and (is_in_reserved_place(survey, line, recurring) or is_in_unbroken_run(survey, line))
+  )
+}
+
+// Returns the nearby pages that have the same line in the same place.
+fn pages_with_copy(survey: Survey, line: EdgeLine) -> List<Size> {
+  survey.neighbors_with(
+    line.page,
+    other => line.is_level_with(other) and survey.are_copies(line, other),
+  )
+}
+
+fn is_in_reserved_place(survey: Survey, line: EdgeLine, recurring: Selection) -> Bool {
+  printed = survey.neighbors_with(line.page, other => not other.pattern.is_blank())
+  filled =
+    survey.neighbors_with(line.page, other => line.is_level_with(other) and recurring.has(other))
+  (filled.size + 1) * 100 >= (printed.size + 1) * reserved_percent
+}
+
+// Whether the line is on every page for a while, or on every left or every right page.
+fn is_in_unbroken_run(survey: Survey, line: EdgeLine) -> Bool {
+  is_short = line.pattern.symbols.size < short_line_symbols
+  needed = survey.options.min_pages + if is_short { short_line_extra_pages } else { 0 }
+  copies = pages_with_copy(survey, line)
+  [1, 2].any(
+    step => run_length(copies, line.page, -step) + 1 + run_length(copies, line.page, step) >= needed
+  )
+}
+
+// Counts the steps that can be taken from `start` without leaving `pages`.
+fn run_length(pages: [Size], start: Size, step: Int) -> Int {
+  for taken in 0..pages.size {
+    if not pages.any(page => page == start + (taken + 1) * step) { return taken }
+  }
+
+  pages.size
+}

@@ -1,0 +1,75 @@
+import runninghead { Options }
+import ./helpers { is_untouched, pages_of, removed, stripped }
+
+test "a title and a page number are removed" {
+  document = stripped(["Report|*|Page 1", "Report|*|Page 2", "Report|*|Page 3"])
+  expect removed(document) == ["Report|Page 1", "Report|Page 2", "Report|Page 3"]
+  expect document.pages[0].removed.map(line => (line.index, line.edge)) == [(0, :top), (7, :bottom)]
+}
+
+test "left and right pages may differ" {
+  headers: List<Text> = ["2 Ports", "Tides 3", "4 Ports", "Tides 5", "6 Ports", "Tides 7"]
+  expect removed(stripped(headers.map(header => "{header}|*"))) == headers
+}
+
+test "a header may be on one side only" {
+  document = stripped(List.filled_by(6, at => if at % 2 == 0 { "Annual Report|*" } else { "*" }))
+  expect removed(document) == ["Annual Report", "", "Annual Report", "", "Annual Report", ""]
+}
+
+test "the header changes with the chapter, whose heading stays" {
+  document = stripped([
+    "Tides|*", "Tides|*", "Tides|*", "Chapter 2|Cargo|*", "Cargo|*", "Cargo|Cargo|*", "Cargo|*",
+  ])
+  expect removed(document) == ["Tides", "Tides", "Tides", "", "Cargo", "Cargo", "Cargo"]
+}
+
+test "scanning errors and specks don't hide a header" {
+  document = stripped(["Annual Report|*", ".|Annua1 Report|*", "Annual Rcport|*"])
+  expect removed(document) == ["Annual Report", "Annua1 Report", "Annual Rcport"]
+}
+
+test "a ruled line goes with its header" {
+  expect removed(stripped(["Report|---|*", "Report|----|*", "Report|--|*"]))
+    == ["Report|---", "Report|----", "Report|--"]
+}
+
+test "a line outside the zones stays, however often it recurs" {
+  expect is_untouched(stripped(List.filled(5, "*|Confidential|Confidential|*")))
+  document = runninghead.strip(pages_of(List.filled(3, "Report|Draft|*|End")), Options {
+    top_lines: 1,
+    bottom_lines: 0,
+  })
+
+  expect removed(document) == ["Report", "Report", "Report"]
+}
+
+test "a line on too few pages stays" {
+  pages = pages_of(["Annual Report|*", "Annual Report|*"])
+  expect is_untouched(runninghead.strip(pages))
+  expect removed(runninghead.strip(pages, Options { min_pages: 2 }))
+    == ["Annual Report", "Annual Report"]
+}
+
+test "copies that aren't nearby don't count" {
+  pages = pages_of(List.filled(4, "Annual Report|*"))
+  expect removed(runninghead.strip(pages, Options { nearby_pages: 1 }))
+    == ["", "Annual Report", "Annual Report", ""]
+}
+
+test "body lines that recur by chance stay" {
+  expect is_untouched(stripped([
+    "HAMLET|*", "*|\}", "*|\}", "HAMLET|*|\}", "*", "*", "*", "HAMLET|*", "*",
+  ]))
+}
+
+test "totals that differ stay" {
+  expect is_untouched(
+    stripped([120, 128, 190, 195].map(total => "*|Balance carried forward {total}"))
+  )
+}
+
+test "there may be no pages, or no lines" {
+  expect runninghead.strip([]).pages.is_empty()
+  expect runninghead.strip(List.filled(4, List<Text>())).pages.size == 4
+}

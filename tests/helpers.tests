@@ -1,0 +1,42 @@
+import random
+import runninghead { Document }
+
+const words: List<Text> = [
+  "harbor", "tide", "vessel", "cargo", "pilot", "dredging", "berth", "crane",
+]
+
+// Returns a line of prose that's different for each seed.
+pub fn prose(seed: Int) -> Text {
+  var rng = random.new(seed)
+  List.filled_by(9, _ => words[rng.below(words.size)]).join(" ")
+}
+
+// Makes a page from each sketch. A | ends a line, and a * stands for six lines of prose.
+pub fn pages_of(sketches: [Text]) -> List<List<Text>> {
+  var pages = List<List<Text>>()
+  for at, sketch in sketches {
+    var lines = List<Text>()
+    for part in sketch.split('|') {
+      if part == "*" {
+        lines.append(List.filled_by(6, row => prose(at * 6 + row)))
+      } else {
+        lines.push(part)
+      }
+    }
+
+    pages.push(lines)
+  }
+
+  pages
+}
+
+pub fn stripped(sketches: [Text]) -> Document { runninghead.strip(pages_of(sketches)) }
+
+// Returns each page's removed lines, joined by |.
+pub fn removed(document: Document) -> List<Text> {
+  document.pages.map(page => page.removed.map(line => line.text).join("|"))
+}
+
+pub fn is_untouched(document: Document) -> Bool {
+  document.pages.all(page => page.removed.is_empty())
+}
