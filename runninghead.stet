@@ -22,9 +22,29 @@ pub type Document { pub readonly pages: List<Page> }
 
 // Takes a document's pages in order, each as a list of its lines.
 pub fn strip(pages: [List<Text>], options: Options = Options {}) -> Document {
+  claim result.pages.size == pages.size
+  claim every at in 0..pages.size { result.pages[at].is_split_of(pages[at]) }
+  claim every at in 0..pages.size { result.pages[at].rebuild() == pages[at] }
+  claim every at in 0..pages.size {
+    every line in result.pages[at].removed {
+      removal.is_removable(pages, at, line.index, line.edge, options)
+    }
+  }
+
   edges = Survey(pages, options)
   proposed = running.find(edges)
   var stripped = List<Page>()
-  for at in 0..pages.size { stripped.push(removal.remove(pages, at, edges, proposed)) }
+  for at in 0..pages.size {
+    invariant stripped.size == at
+    invariant every done in 0..at { stripped[done].is_split_of(pages[done]) }
+    invariant every done in 0..at {
+      every line in stripped[done].removed {
+        removal.is_removable(pages, done, line.index, line.edge, options)
+      }
+    }
+
+    stripped.push(removal.remove(pages, at, edges, proposed))
+  }
+
   Document { pages: stripped }
 }

@@ -6,6 +6,8 @@ pub data KeptLine { index: Size, text: Text }
 pub data RemovedLine { index: Size, text: Text, edge: Edge }
 
 pub type Page { pub readonly kept: List<KeptLine>, pub readonly removed: List<RemovedLine> }
+  claim every line in @kept { line.index < @kept.size + @removed.size }
+  claim every line in @removed { line.index < @kept.size + @removed.size }
 
 // For each line, `removals` has the edge that it's removed from, or none if it's kept.
 pub fn split(lines: [Text], removals: [Edge?]) -> Page {
@@ -42,6 +44,7 @@ pub fn split(lines: [Text], removals: [Edge?]) -> Page {
 
 // Returns the page's lines as they were passed in.
 pub fn Page.rebuild(self) -> List<Text> {
+  claim never panics
   claim every original: List<Text> {
     if @is_split_of(original) { result == original }
   }

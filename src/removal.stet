@@ -1,13 +1,95 @@
-// Takes the lines that were found to be running out of their pages.
+// The one place where lines are removed. Other modules only propose lines, and this one holds each
+// to the rule, so no change to their guesswork can remove a line that the rule protects.
+import ./likeness
+import ./options { Options }
 import ./page { Page }
-import ./survey { Selection, Survey }
-import ./zone { Edge }
+import ./pattern { Pattern }
+import ./survey { EdgeLine, Selection, Survey }
+import ./zone { Edge, is_in_zone, is_near_edge }
+
+// A line may be removed only if it's in an edge zone and its pattern recurs on enough nearby pages.
+pub spec fn is_removable(
+  pages: [List<Text>],
+  at: Size,
+  index: Size,
+  edge: Edge,
+  options: Options,
+) -> Bool {
+  at < pages.size
+    and is_in_zone(pages[at], index, edge, options)
+    and 1 + range_list(0, pages.size).count(other => recurs_on(pages, at, index, other, options))
+      >= options.min_pages
+}
+
+spec fn recurs_on(
+  pages: [List<Text>],
+  at: Size,
+  index: Size,
+  other: Int,
+  options: Options,
+) -> Bool {
+  at < pages.size
+    and index < pages[at].size
+    and 0 <= other < pages.size
+    and 1 <= (other - at).abs() <= options.nearby_pages
+    and any row in 0..pages[other].size {
+      is_near_edge(pages[other], row, options)
+        and likeness.matches(
+          Pattern.of(pages[at][index]),
+          Pattern.of(pages[other][row]),
+          other - at,
+          options.max_errors,
+        )
+    }
+}
 
 pub fn remove(pages: [List<Text>], at: Size, survey: Survey, proposed: Selection) -> Page {
+  proved require at < pages.size and survey.is_of(pages)
+  claim result.is_split_of(pages[at])
+  claim every line in result.removed {
+    is_removable(pages, at, line.index, line.edge, survey.options)
+  }
+
   var removals = List<Edge?>.filled(pages[at].size, none)
   for line in survey.pages[at] {
-    if proposed.has(line) { removals[line.index] = line.edge }
+    invariant every index in 0..removals.size {
+      if removals[index] is some(edge) { is_removable(pages, at, index, edge, survey.options) }
+    }
+
+    if proposed.has(line) and recurs(pages, survey, line) { removals[line.index] = line.edge }
   }
 
   page.split(pages[at], removals)
+}
+
+fn recurs(pages: [List<Text>], survey: Survey, line: EdgeLine) -> Bool {
+  proved require survey.is_of(pages) and line.is_from(pages, survey.options)
+  claim if result {
+    is_removable(pages, line.page, line.index, line.edge, survey.options)
+  }
+
+  options = survey.options
+  var found = 0
+  for other in max(line.page - options.nearby_pages, 0)..min(
+    line.page + options.nearby_pages + 1,
+    pages.size,
+  ) {
+    invariant found
+      <= range_list(0, other).count(each => recurs_on(pages, line.page, line.index, each, options))
+
+    if other != line.page
+        and survey.pages[other].any(
+          each => likeness.matches(
+            line.pattern,
+            each.pattern,
+            other - line.page,
+            options.max_errors,
+          )
+        ) {
+      prove recurs_on(pages, line.page, line.index, other, options)
+      found += 1
+    }
+  }
+
+  survey.is_enough(found)
 }

@@ -24,19 +24,31 @@ pub fn EdgeLine.is_level_with(self, other: EdgeLine) -> Bool {
 pub type Survey { pub readonly pages: List<List<EdgeLine>>, pub readonly options: Options }
 
 pub fn Survey.new(pages: [List<Text>], options: Options) -> Survey {
+  claim result.options == options and result.is_of(pages)
+
   var surveyed = List<List<EdgeLine>>()
-  for page, lines in pages {
+  for page in 0..pages.size {
+    invariant surveyed.size == page
+    invariant every at in 0..page {
+      every line in surveyed[at] { line.page == at and line.is_from(pages, options) }
+    }
+
     surveyed.push(
-      edge_lines(lines, page, :top, options) + edge_lines(lines, page, :bottom, options)
+      edge_lines(pages, page, :top, options) + edge_lines(pages, page, :bottom, options)
     )
   }
 
   Survey { pages: surveyed, options }
 }
 
-fn edge_lines(lines: [Text], page: Size, edge: Edge, options: Options) -> List<EdgeLine> {
+fn edge_lines(pages: [List<Text>], page: Size, edge: Edge, options: Options) -> List<EdgeLine> {
+  claim every line in result { line.page == page and line.is_from(pages, options) }
+
+  lines = pages[page]
   var found = List<EdgeLine>(), depth: Size = 0
   for index in zone.zone(lines, edge, options) {
+    invariant every each in found { each.page == page and each.is_from(pages, options) }
+
     line = EdgeLine { page, index, edge, depth, pattern: Pattern.of(lines[index]) }
     if line.pattern.has_words() { depth += 1 }
     found.push(line)
@@ -89,4 +101,17 @@ pub fn Survey.select(self, passes: pure fn(EdgeLine) -> Bool) -> Selection {
   }
 
   selection
+}
+
+// Whether every line in the survey is really in an edge zone of these pages.
+pub spec fn Survey.is_of(self, pages: [List<Text>]) -> Bool {
+  @pages.size == pages.size and every at in 0..pages.size {
+    every line in @pages[at] { line.page == at and line.is_from(pages, @options) }
+  }
+}
+
+pub spec fn EdgeLine.is_from(self, pages: [List<Text>], options: Options) -> Bool {
+  @page < pages.size
+    and zone.is_in_zone(pages[@page], @index, @edge, options)
+    and @pattern == Pattern.of(pages[@page][@index])
 }

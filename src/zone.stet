@@ -12,6 +12,10 @@ pub spec fn is_in_zone(lines: [Text], index: Int, edge: Edge, options: Options) 
   }
 }
 
+pub spec fn is_near_edge(lines: [Text], index: Int, options: Options) -> Bool {
+  is_in_zone(lines, index, :top, options) or is_in_zone(lines, index, :bottom, options)
+}
+
 fn is_blank(line: Str) -> Bool { line.chars.all(c => c.is_space()) }
 
 // Returns the indexes of a zone's lines, from the edge inward. On a short page, the zones overlap.
