@@ -3,6 +3,8 @@
 
 pub module
 
+import ./src/folio
+import ./src/label
 import ./src/options as settings
 import ./src/page
 import ./src/removal
@@ -17,8 +19,12 @@ pub type Edge = zone.Edge
 pub type Page = page.Page
 pub type KeptLine = page.KeptLine
 pub type RemovedLine = page.RemovedLine
+pub type Label = label.Label
 
-pub type Document { pub readonly pages: List<Page> }
+// What came from one page. `page` is its position in the input, from 0.
+pub data Stretch { page: Size, label: Label }
+
+pub type Document { pub readonly pages: List<Page>, pub readonly stretches: List<Stretch> }
 
 // Takes a document's pages in order, each as a list of its lines.
 pub fn strip(pages: [List<Text>], options: Options = Options {}) -> Document {
@@ -32,7 +38,12 @@ pub fn strip(pages: [List<Text>], options: Options = Options {}) -> Document {
   }
 
   edges = Survey(pages, options)
-  proposed = running.find(edges)
+  folios = folio.find(edges)
+  var proposed = running.find(edges)
+  for each in folios {
+    if each is some(found) { proposed.add(found.line) }
+  }
+
   var stripped = List<Page>()
   for at in 0..pages.size {
     invariant stripped.size == at
@@ -46,5 +57,11 @@ pub fn strip(pages: [List<Text>], options: Options = Options {}) -> Document {
     stripped.push(removal.remove(pages, at, edges, proposed))
   }
 
-  Document { pages: stripped }
+  Document {
+    pages: stripped,
+    stretches: List.filled_by(pages.size, at => Stretch {
+      page: at,
+      label: label.label_of(folios, at),
+    }),
+  }
 }

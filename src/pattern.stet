@@ -14,7 +14,8 @@ pub type Symbol =
 pub data Pattern {
   symbols: List<Symbol> = [],
   numbers: List<Numeral> = [],
-  has_letters: Bool = false,
+  has_letters: Bool = false,  // A Roman number's letters don't count.
+  says_page: Bool = false,
 }
 
 // This is room for a section such as "10.12.3-". A longer chain is a serial number or the like.
@@ -46,6 +47,7 @@ fn names_section(word: Str, gap: Str) -> Bool {
 }
 
 fn Pattern.add_word(edit self, word: Str, prefix: Str) {
+  if word.equals_no_case_ascii("page") { @says_page = true }
   if Numeral.parse(word, prefix) is some(number) {
     @add_number(number)
   } else if word.char_count() == 1 and word.chars.all(c => unicode.is_upper(c)) {
@@ -89,3 +91,8 @@ pub fn Pattern.is_blank(self) -> Bool { @symbols.is_empty() }
 
 // This is false for a blank line, a ruled line or a speck of dirt.
 pub fn Pattern.has_words(self) -> Bool { @has_letters or not @numbers.is_empty() }
+
+// Whether the line is like "7" or "- vii -".
+pub fn Pattern.is_bare_number(self) -> Bool { not @has_letters and not @numbers.is_empty() }
+
+pub fn Pattern.looks_like_folio(self) -> Bool { @is_bare_number() or @says_page }

@@ -1,0 +1,53 @@
+import runninghead { Label }
+import ./helpers { is_untouched, removed, stripped }
+
+fn labels(sketches: [Text]) -> List<Label> {
+  stripped(sketches).stretches.map(stretch => stretch.label)
+}
+
+fn printed(texts: Str) -> List<Label> { texts.words().map(text => Label.printed(text)) }
+
+test "a label is the printed number, and not the page's position" {
+  form = each("*|#", "*|- # -", "*|Page # of 11", "Report 2026, p.#|*", "*|第#页")
+  expect labels([9, 10, 11].map(number => form.replace("#", "{number}"))) == printed("9 10 11")
+}
+
+test "front matter, the body and an appendix each have their own numbers" {
+  numbers = "iii iv v 1 2 3 A-1 A-2 A-3"
+  expect labels(numbers.words().map(number => "*|{number}")) == printed(numbers)
+}
+
+test "the numbers may jump where pages are missing" {
+  numbers = "4 5 6 20 21 22"
+  expect labels(numbers.words().map(number => "*|{number}")) == printed(numbers)
+}
+
+test "numbers that don't advance with the pages are body text" {
+  sketches = each("12 7 40 3", "10 20 30 40", "9 8 7 6").words().map(number => "*|{number}")
+  expect is_untouched(stripped(sketches))
+  expect labels(sketches).all(label => label is :unknown)
+}
+
+test "a footer whose numbers stand still is removed, but is no label" {
+  footer = each("2026", "2024 2025 2026")
+  sketches = List.filled(3, "*|{footer}")
+  expect removed(stripped(sketches)).all(text => text == footer)
+  expect labels(sketches).all(label => label is :unknown)
+}
+
+test "a page number is preferred to a serial stamp, and both are removed" {
+  sketches = [1, 2, 3].map(number => "*|Page {number}|ACME0050{number}")
+  expect labels(sketches) == printed("1 2 3")
+  expect removed(stripped(sketches))[0] == "Page 1|ACME00501"
+}
+
+test "a footnote on each page isn't a page number" {
+  sketches: List<Text> = ["*|1 See the survey.", "*|2 Ibid.", "*|3 As the pilots report."]
+  expect is_untouched(stripped(sketches))
+  expect labels(sketches).all(label => label is :unknown)
+}
+
+test "a label survives scanning errors" {
+  expect labels(["Annual Report 16|*", "Annual Report l7|*", "Annual Rep0rt 18|*"])
+    == printed("16 17 18")
+}
