@@ -37,6 +37,10 @@ pub fn strip(pages: [List<Text>], options: Options = Options {}) -> Document {
     }
   }
 
+  claim every at in 0..pages.size {
+    label.is_borne_out(result.stretches[at].label, pages, at, options)
+  }
+
   edges = Survey(pages, options)
   folios = folio.find(edges)
   var proposed = running.find(edges)
@@ -61,7 +65,7 @@ pub fn strip(pages: [List<Text>], options: Options = Options {}) -> Document {
     pages: stripped,
     stretches: List.filled_by(pages.size, at => Stretch {
       page: at,
-      label: label.label_of(folios, at),
+      label: label.label_of(pages, at, edges, folios),
     }),
   }
 }

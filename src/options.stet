@@ -12,3 +12,7 @@ pub data Options {
   // How many characters may be wrong, missing or extra between two copies of a line.
   max_errors: Size = 2,
 }
+
+pub spec fn Options.are_nearby(self, page: Int, other: Int) -> Bool {
+  other != page and page - @nearby_pages <= other <= page + @nearby_pages
+}

@@ -31,7 +31,7 @@ spec fn recurs_on(
   at < pages.size
     and index < pages[at].size
     and 0 <= other < pages.size
-    and 1 <= (other - at).abs() <= options.nearby_pages
+    and options.are_nearby(at, other)
     and any row in 0..pages[other].size {
       is_near_edge(pages[other], row, options)
         and likeness.matches(
@@ -68,28 +68,14 @@ fn recurs(pages: [List<Text>], survey: Survey, line: EdgeLine) -> Bool {
     is_removable(pages, line.page, line.index, line.edge, survey.options)
   }
 
-  options = survey.options
-  var found = 0
-  for other in max(line.page - options.nearby_pages, 0)..min(
-    line.page + options.nearby_pages + 1,
-    pages.size,
-  ) {
-    invariant found
-      <= range_list(0, other).count(each => recurs_on(pages, line.page, line.index, each, options))
-
-    if other != line.page
-        and survey.pages[other].any(
-          each => likeness.matches(
-            line.pattern,
-            each.pattern,
-            other - line.page,
-            options.max_errors,
-          )
-        ) {
-      prove recurs_on(pages, line.page, line.index, other, options)
-      found += 1
-    }
-  }
-
-  survey.is_enough(found)
+  sharing = survey.neighbors_with(
+    line.page,
+    other => likeness.matches(
+      line.pattern,
+      other.pattern,
+      other.page - line.page,
+      survey.options.max_errors,
+    ),
+  )
+  survey.is_enough(sharing.size)
 }

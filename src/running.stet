@@ -29,7 +29,7 @@ fn pages_with_copy(survey: Survey, line: EdgeLine) -> List<Size> {
 }
 
 fn is_in_reserved_place(survey: Survey, line: EdgeLine, recurring: Selection) -> Bool {
-  printed = survey.neighbors_with(line.page, other => not other.pattern.is_blank())
+  printed = survey.neighbors(line.page)
   filled =
     survey.neighbors_with(line.page, other => line.is_level_with(other) and recurring.has(other))
   (filled.size + 1) * 100 >= (printed.size + 1) * reserved_percent

@@ -57,22 +57,29 @@ fn edge_lines(pages: [List<Text>], page: Size, edge: Edge, options: Options) -> 
   found
 }
 
-// Returns the pages near a page, in order, without the page itself.
-pub fn Survey.neighbors(self, page: Size) -> List<Size> {
+// Returns the nearby pages that have an edge line which passes a test. They're in order, and don't
+// include the page itself.
+pub fn Survey.neighbors_with(self, page: Size, passes: pure fn(EdgeLine) -> Bool) -> List<Size> {
+  require page < @pages.size
+  claim result.size == range_list(0, @pages.size)
+    .count(other => @options.are_nearby(page, other) and @pages[other].any(line => passes(line)))
+
+  first = max(page - @options.nearby_pages, 0)
+  end = min(page + @options.nearby_pages + 1, @pages.size)
   var found = List<Size>()
-  for other in max(page - @options.nearby_pages, 0)..min(
-    page + @options.nearby_pages + 1,
-    @pages.size,
-  ) {
-    if other != page { found.push(other) }
+  for other in first..end {
+    invariant found.size == range_list(0, other)
+      .count(each => @options.are_nearby(page, each) and @pages[each].any(line => passes(line)))
+
+    if other != page and @pages[other].any(line => passes(line)) { found.push(other) }
   }
 
   found
 }
 
-// Returns the nearby pages that have an edge line which passes a test.
-pub fn Survey.neighbors_with(self, page: Size, passes: pure fn(EdgeLine) -> Bool) -> List<Size> {
-  @neighbors(page).filter(other => @pages[other].any(line => passes(line)))
+// Returns the nearby pages that aren't blank.
+pub fn Survey.neighbors(self, page: Size) -> List<Size> {
+  @neighbors_with(page, line => not line.pattern.is_blank())
 }
 
 // Whether a page and this many of its neighbors are enough for a pattern to recur.

@@ -4,10 +4,14 @@ test "only lines with words add to the depth" {
 }
 
 test "a page's neighbors stop at the ends of the document" {
-  survey = Survey(List.filled(6, List<Text>()), Options { nearby_pages: 2 })
+  survey = Survey(List<List<Text>>.filled(6, ["a"]), Options { nearby_pages: 2 })
   expect survey.neighbors(0) == [1, 2]
   expect survey.neighbors(2) == [0, 1, 3, 4]
   expect survey.neighbors(5) == [3, 4]
+}
+
+test "a blank page is no neighbor" {
+  expect Survey([["a"], [], [" "], ["b"]], Options {}).neighbors(0) == [3]
 }
 
 test "copies are sought at the same edge" {
