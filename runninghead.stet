@@ -9,7 +9,8 @@ import ./src/options as settings
 import ./src/page
 import ./src/removal
 import ./src/running
-import ./src/survey { Survey }
+import ./src/stragglers
+import ./src/survey { Selection, Survey }
 import ./src/zone
 
 pub type PageCount = settings.PageCount
@@ -43,11 +44,7 @@ pub fn strip(pages: [List<Text>], options: Options = Options {}) -> Document {
 
   edges = Survey(pages, options)
   folios = folio.find(edges)
-  var proposed = running.find(edges)
-  for each in folios {
-    if each is some(found) { proposed.add(found.line) }
-  }
-
+  proposed = propose(edges, folios)
   var stripped = List<Page>()
   for at in 0..pages.size {
     invariant stripped.size == at
@@ -68,4 +65,14 @@ pub fn strip(pages: [List<Text>], options: Options = Options {}) -> Document {
       label: label.label_of(pages, at, edges, folios),
     }),
   }
+}
+
+// Returns the lines that look like headers and footers.
+fn propose(edges: Survey, folios: [folio.Folio?]) -> Selection {
+  var regular = running.find(edges)
+  for each in folios {
+    if each is some(found) { regular.add(found.line) }
+  }
+
+  stragglers.include(edges, folios, regular)
 }

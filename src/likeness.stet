@@ -16,6 +16,19 @@ pub fn matches(a: Pattern, b: Pattern, distance: Int, max_errors: Size) -> Bool 
   )
 }
 
+// Like `matches`, but a wrong number counts as one scanning error.
+pub fn matches_if_misnumbered(a: Pattern, b: Pattern, distance: Int, max_errors: Size) -> Bool {
+  is_within(a.symbols, b.symbols, allowance(a, b, max_errors), (x, y) => {
+    cost = change_cost(x, y, distance)
+    if cost is none and (x is :number(_) or y is :number(_)) { 1 } else { cost }
+  })
+}
+
+// The widest sense in which one line's pattern recurs in another.
+pub fn shares_pattern(a: Pattern, b: Pattern, distance: Int, max_errors: Size) -> Bool {
+  matches_if_misnumbered(a, b, distance, max_errors)
+}
+
 fn allowance(a: Pattern, b: Pattern, max_errors: Size) -> Size {
   min(max_errors, min(a.symbols.size, b.symbols.size) / symbols_per_error)
 }

@@ -34,7 +34,7 @@ spec fn recurs_on(
     and options.are_nearby(at, other)
     and any row in 0..pages[other].size {
       is_near_edge(pages[other], row, options)
-        and likeness.matches(
+        and likeness.shares_pattern(
           Pattern.of(pages[at][index]),
           Pattern.of(pages[other][row]),
           other - at,
@@ -70,7 +70,7 @@ fn recurs(pages: [List<Text>], survey: Survey, line: EdgeLine) -> Bool {
 
   sharing = survey.neighbors_with(
     line.page,
-    other => likeness.matches(
+    other => likeness.shares_pattern(
       line.pattern,
       other.pattern,
       other.page - line.page,

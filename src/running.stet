@@ -37,13 +37,14 @@ fn is_in_reserved_place(survey: Survey, line: EdgeLine, recurring: Selection) ->
 
 // Whether the line is on every page for a while, or on every left or every right page.
 fn is_in_unbroken_run(survey: Survey, line: EdgeLine) -> Bool {
-  is_short = line.pattern.symbols.size < short_line_symbols
-  needed = survey.options.min_pages + if is_short { short_line_extra_pages } else { 0 }
+  needed = survey.options.min_pages + if is_short(line) { short_line_extra_pages } else { 0 }
   copies = pages_with_copy(survey, line)
   [1, 2].any(
     step => run_length(copies, line.page, -step) + 1 + run_length(copies, line.page, step) >= needed
   )
 }
+
+pub fn is_short(line: EdgeLine) -> Bool { line.pattern.symbols.size < short_line_symbols }
 
 // Counts the steps that can be taken from `start` without leaving `pages`.
 fn run_length(pages: [Size], start: Size, step: Int) -> Int {

@@ -1,0 +1,43 @@
+// Finds running lines that are damaged or out of place on one page, by those on the pages around
+// it.
+import ./folio { Folio }
+import ./likeness
+import ./running
+import ./survey { EdgeLine, Selection, Survey }
+
+// Returns the lines that were already found, and the stragglers too.
+pub fn include(survey: Survey, folios: [Folio?], found: Selection) -> Selection {
+  survey.select(
+    line => found.has(line)
+      or has_misread_folio(survey, folios, line)
+      or is_displaced(survey, found, line)
+  )
+}
+
+// Such as "Annual Report 18" between pages 12 and 14.
+fn has_misread_folio(survey: Survey, folios: [Folio?], line: EdgeLine) -> Bool {
+  if folios[line.page] is not none or not line.pattern.has_words() { return false }
+  survey.is_enough(survey.neighbors(line.page).count(page => {
+    other = folios[page] else return false
+    line.is_level_with(other.line)
+      and likeness.matches_if_misnumbered(
+        line.pattern,
+        other.line.pattern,
+        page - line.page,
+        survey.options.max_errors,
+      )
+  }))
+}
+
+// Such as a header that a stamp has pushed down a line. A chapter's heading can look the same, but
+// it either comes before all of the chapter's headers or shares its page with one.
+fn is_displaced(survey: Survey, found: Selection, line: EdgeLine) -> Bool {
+  if running.is_short(line) { return false }
+  if survey.pages[line.page].any(other => survey.are_copies(line, other) and found.has(other)) {
+    return false
+  }
+
+  copies =
+    survey.neighbors_with(line.page, other => survey.are_copies(line, other) and found.has(other))
+  survey.is_enough(copies.size) and copies.any(page => page < line.page)
+}
