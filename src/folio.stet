@@ -10,7 +10,13 @@ pub fn Folio.number(self) -> read Numeral { @line.pattern.numbers[@position] }
 // `support` counts the nearby pages on which the number has advanced.
 data Candidate { line: read EdgeLine, position: Size, support: Int }
 
-pub fn find(survey: Survey) -> List<Folio?> { survey.pages.map(lines => best_folio(survey, lines)) }
+pub fn find(survey: Survey) -> List<Folio?> {
+  regular = survey.pages.map(lines => best_folio(survey, lines))
+  List.filled_by(
+    regular.size,
+    page => regular[page] else odd_folio(survey, regular, survey.pages[page]),
+  )
+}
 
 // Several numbers may advance, such as a page number and a serial stamp. One that's presented as a
 // page number wins, and then the one that holds over more pages, or is nearer the edge.
@@ -53,4 +59,42 @@ fn has_advanced(numbers: [Numeral], position: Size, others: [Numeral], distance:
   [position, position + others.size - numbers.size].any(
     at => others.get(at) is some(other) and numbers[position].advances_to(other, distance)
   )
+}
+
+// Looks for the number that a page's neighbors predict, on a line that reads unlike theirs. Only
+// regular folios are asked, so numbered footnotes or headings can't vouch for each other.
+fn odd_folio(survey: Survey, regular: [Folio?], lines: [EdgeLine]) -> Folio? {
+  var found = List<Folio>()
+  for line in lines {
+    for position in line.pattern.outer_numbers() {
+      odd = Folio { line, position }
+      support = survey.neighbors(line.page)
+        .count(page => regular[page] is some(usual) and continues(odd, usual))
+      if survey.is_enough(support) { found.push(odd) }
+    }
+  }
+
+  found.max_by(odd => (odd.line.pattern.is_bare_number(), odd.line.edge is :bottom))
+}
+
+fn continues(odd: Folio, usual: Folio) -> Bool {
+  usual.number().advances_to(odd.number(), odd.line.page - usual.line.page)
+    and (stands_alone(odd) or has_new_title(odd, usual))
+}
+
+// A chapter's first page often has just its number, at the very edge. But a 1 at the top of page 1
+// may be the chapter's own.
+fn stands_alone(odd: Folio) -> Bool {
+  odd.line.pattern.is_bare_number()
+    and odd.line.depth == 0
+    and (odd.number().value != 1 or odd.line.edge is :bottom)
+}
+
+// A short chapter's title may be in only one header. But page 1 often has no header, and begins
+// with "Chapter 1" or ends with footnote 1.
+fn has_new_title(odd: Folio, usual: Folio) -> Bool {
+  odd.line.is_level_with(usual.line)
+    and odd.line.pattern.has_letters
+    and usual.line.pattern.has_letters
+    and odd.number().value != 1
 }

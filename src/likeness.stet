@@ -24,9 +24,12 @@ pub fn matches_if_misnumbered(a: Pattern, b: Pattern, distance: Int, max_errors:
   })
 }
 
-// The widest sense in which one line's pattern recurs in another.
+// The widest sense in which one line's pattern recurs in another. They either read the same, or
+// a number at one end of the first has advanced in the second, whatever title stands beside it.
 pub fn shares_pattern(a: Pattern, b: Pattern, distance: Int, max_errors: Size) -> Bool {
   matches_if_misnumbered(a, b, distance, max_errors)
+    or a.outer_numbers()
+      .any(at => b.numbers.any(other => a.numbers[at].advances_to(other, distance)))
 }
 
 fn allowance(a: Pattern, b: Pattern, max_errors: Size) -> Size {

@@ -92,7 +92,15 @@ pub fn Pattern.is_blank(self) -> Bool { @symbols.is_empty() }
 // This is false for a blank line, a ruled line or a speck of dirt.
 pub fn Pattern.has_words(self) -> Bool { @has_letters or not @numbers.is_empty() }
 
-// Whether the line is like "7" or "- vii -".
-pub fn Pattern.is_bare_number(self) -> Bool { not @has_letters and not @numbers.is_empty() }
+// Whether the line is like "7", "- vii -" or "7 / 12". One with more numbers is a table's row.
+pub fn Pattern.is_bare_number(self) -> Bool { not @has_letters and 1 <= @numbers.size <= 2 }
 
 pub fn Pattern.looks_like_folio(self) -> Bool { @is_bare_number() or @says_page }
+
+// Returns the positions in `numbers` of those that begin or end the line.
+pub fn Pattern.outer_numbers(self) -> List<Size> {
+  var positions = List<Size>()
+  if @symbols.first() is some(:number(_)) { positions.push(0) }
+  if @symbols.last() is some(:number(_)) { positions.push(@numbers.size - 1) }
+  positions
+}

@@ -24,3 +24,26 @@ test "a heading that the headers repeat isn't taken for one of them" {
   expect removed(stripped(["Chapter 2|{header}|*"] + later))[0] == ""
   expect removed(stripped(later + ["{header}|{header}|*"]))[3] == header
 }
+
+test "a short chapter's header is known by its page number" {
+  headers: List<Text> = ["12 Ports", "Tides 13", "14 Ports", "Cargo 15", "16 Ports", "Pilots 17"]
+  document = stripped(headers.map(header => "{header}|*"))
+  expect removed(document) == headers
+  expect document.stretches[3].label == :printed("15")
+}
+
+test "a chapter's first page may have its number at the foot" {
+  document = stripped(["Ports 1|*", "Ports 2|*", "Chapter 3|*|3", "Ports 4|*"])
+  expect removed(document)[2] == "3"
+  expect document.stretches[2].label == :printed("3")
+}
+
+test "chapter 1 and footnote 1 stay on page 1" {
+  first = each("Chapter 1|*", "1 Introduction|*", "1|Introduction|*", "*|1 See the survey.")
+  expect removed(stripped([first, "Ports 2|*", "Ports 3|*", "Ports 4|*"]))[0] == ""
+  expect removed(stripped([first, "*|Ports 2", "*|Ports 3", "*|Ports 4"]))[0] == ""
+}
+
+test "a body line that ends in the page's number stays" {
+  expect removed(stripped(["*|4", "*|as in Figure 5", "*|6", "*|7"]))[1] == ""
+}
