@@ -6,6 +6,7 @@ pub module
 import ./src/folio
 import ./src/label
 import ./src/options as settings
+import ./src/padding
 import ./src/page
 import ./src/removal
 import ./src/running
@@ -74,5 +75,7 @@ fn propose(edges: Survey, folios: [folio.Folio?]) -> Selection {
     if each is some(found) { regular.add(found.line) }
   }
 
-  stragglers.include(edges, folios, regular)
+  var proposed = stragglers.include(edges, folios, regular)
+  padding.add(edges, edit proposed)
+  proposed
 }

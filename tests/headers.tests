@@ -73,3 +73,20 @@ test "there may be no pages, or no lines" {
   expect runninghead.strip([]).pages.is_empty()
   expect runninghead.strip(List.filled(4, List<Text>())).pages.size == 4
 }
+
+test "the blank lines around a header go with it" {
+  document = stripped(["|Report||*||1|", "|Report||*||2|", "|Report||*||3|", "||Heading||*||4|"])
+  expect removed(document) == ["|Report|||1|", "|Report|||2|", "|Report|||3|", "|4|"]
+}
+
+test "other blank lines stay" {
+  expect is_untouched(stripped(List.filled(3, "|*|")))
+  expect removed(stripped(["Report||*", "Report|*", "Report|*"]))[0] == "Report"
+  expect removed(stripped(["Report|one||*", "Report|two||*", "Report|six||*"]))[0] == "Report"
+}
+
+test "a header and a footer keep their edges on a page with no body" {
+  document = stripped(["Report||*||1", "Report||2", "Report||*||3"])
+  lines = document.pages[1].removed
+  expect lines.size == 3 and lines[0].edge == :top and lines[2].edge == :bottom
+}
