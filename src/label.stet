@@ -9,7 +9,20 @@ import ./zone { is_near_edge }
 pub type Label =
   // The page has this number on it, such as 17, xiv or A-3.
   | printed(Text)
+  // No number could be read on the page, but this one follows from the pages around it.
+  | inferred(Text)
   | unknown
+
+// An inferred number goes in brackets, as it does in a citation.
+pub Label is Shown {
+  fn text(self) -> Text {
+    match self {
+      :printed(text) => text
+      :inferred(text) => "[{text}]"
+      :unknown => "?"
+    }
+  }
+}
 
 pub spec fn is_borne_out(label: Label, pages: [List<Text>], at: Size, options: Options) -> Bool {
   if label is :printed(text) {
@@ -51,7 +64,23 @@ pub fn label_of(pages: [List<Text>], at: Size, survey: Survey, folios: [Folio?])
     return :printed(found.number().text())
   }
 
-  :unknown
+  if infer(survey, folios, at) is some(number) { :inferred(number.text()) } else { :unknown }
+}
+
+// Fills a gap in the numbers if its two sides agree. If they don't, a page is missing or extra.
+fn infer(survey: Survey, folios: [Folio?], at: Size) -> Numeral? {
+  numbered =
+    survey.neighbors(at).filter_map(page => folios[page].map(found => (page, copy found.number())))
+  (next_page, next) = try numbered.first_where(((page, _)) => page > at)
+  var gap_start = max(at - survey.options.nearby_pages, 0)
+  if numbered.last_where(((page, _)) => page < at) is some((last_page, last)) {
+    if last.advances_to(next, next_page - last_page) { return last.advanced(at - last_page) }
+    gap_start = last_page + 1
+  }
+
+  // A sequence may also begin in the gap, since a title page is counted but has no number.
+  page_one = next_page - next.value + 1
+  if page_one >= gap_start { next.advanced(at - next_page) } else { none }
 }
 
 // Holds a folio to the rule, however it was found.

@@ -51,3 +51,22 @@ test "a label survives scanning errors" {
   expect labels(["Annual Report 16|*", "Annual Report l7|*", "Annual Rep0rt 18|*"])
     == printed("16 17 18")
 }
+
+// Takes each page's number, with _ for none, and returns the labels as they're shown.
+fn shown(numbers: Str) -> Text {
+  sketches = numbers.words().map(number => if number == "_" { "*" } else { "*|{number}" })
+  labels(sketches).map(label => "{label}").join(" ")
+}
+
+test "a gap in the numbers is filled if both sides agree" {
+  expect shown("7 8 _ _ 11") == "7 8 [9] [10] 11"
+  expect shown("07 08 _ 10") == "07 08 [09] 10"
+}
+
+test "an inserted plate gets no number" { expect shown("7 8 9 _ 10 11 12") == "7 8 9 ? 10 11 12" }
+
+test "the first pages of a sequence are counted back" {
+  expect shown("_ _ _ iii iv v _ _ 2 3 4") == "? [i] [ii] iii iv v ? [1] 2 3 4"
+}
+
+test "the covers of an excerpt get no numbers" { expect shown("_ 41 42 43 _") == "? 41 42 43 ?" }

@@ -5,7 +5,7 @@ test "a header with a misread number is removed, and the number isn't believed" 
   document =
     stripped(["Annual Report 11|*", "Annual Report 12|*", "{header}|*", "Annual Report 14|*"])
   expect removed(document)[2] == header
-  expect document.stretches[2].label is not :printed(_)
+  expect document.stretches[2].label == :inferred("13")
 }
 
 test "a bare number that's out of sequence stays" {
