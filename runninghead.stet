@@ -3,6 +3,7 @@
 
 pub module
 
+import ./src/document
 import ./src/folio
 import ./src/label
 import ./src/options as settings
@@ -14,19 +15,15 @@ import ./src/stragglers
 import ./src/survey { Selection, Survey }
 import ./src/zone
 
-pub type PageCount = settings.PageCount
-
 pub type Options = settings.Options
-pub type Edge = zone.Edge
+pub type PageCount = settings.PageCount
+pub type Document = document.Document
+pub type Stretch = document.Stretch
+pub type Label = label.Label
 pub type Page = page.Page
 pub type KeptLine = page.KeptLine
 pub type RemovedLine = page.RemovedLine
-pub type Label = label.Label
-
-// What came from one page. `page` is its position in the input, from 0.
-pub data Stretch { page: Size, label: Label }
-
-pub type Document { pub readonly pages: List<Page>, pub readonly stretches: List<Stretch> }
+pub type Edge = zone.Edge
 
 // Takes a document's pages in order, each as a list of its lines.
 pub fn strip(pages: [List<Text>], options: Options = Options {}) -> Document {
@@ -59,13 +56,8 @@ pub fn strip(pages: [List<Text>], options: Options = Options {}) -> Document {
     stripped.push(removal.remove(pages, at, edges, proposed))
   }
 
-  Document {
-    pages: stripped,
-    stretches: List.filled_by(pages.size, at => Stretch {
-      page: at,
-      label: label.label_of(pages, at, edges, folios),
-    }),
-  }
+  labels = List.filled_by(pages.size, at => label.label_of(pages, at, edges, folios))
+  document.join(stripped, labels)
 }
 
 // Returns the lines that look like headers and footers.

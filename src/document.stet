@@ -1,0 +1,78 @@
+// Joins the kept lines into one text, and remembers which page each stretch of it came from.
+import ./label { Label }
+import ./page { KeptLine, Page }
+
+// One page's part of the body text, which is `text[start..end]`, counting bytes. `page` is the
+// page's position in the input, from 0.
+pub data Stretch { page: Size, label: Label, start: Size, end: Size }
+
+pub type Document {
+  // Every kept line in order, each followed by a newline.
+  pub readonly text: Text,
+  // These both have one item for each page that was passed in, even if it has no body.
+  pub readonly stretches: List<Stretch>,
+  pub readonly pages: List<Page>,
+}
+  // The stretches cover the text from end to end, and each is exactly its page's kept lines.
+  claim @stretches.size == @pages.size and covers(@stretches, @text.bytes, @pages)
+
+spec fn covers(stretches: [Stretch], text: [u8], pages: [Page]) -> Bool {
+  stretches.size <= pages.size
+    and text.size == end_before(stretches, stretches.size)
+    and every at, stretch in stretches {
+      stretch.page == at
+        and stretch.start == end_before(stretches, at)
+        and stretch.start <= stretch.end <= text.size
+        and text[stretch.start..stretch.end] == body_of(pages[at].kept)
+    }
+}
+
+spec fn end_before(stretches: [Stretch], at: Int) -> Int {
+  if 0 < at <= stretches.size { stretches[at - 1].end } else { 0 }
+}
+
+spec fn body_of(lines: [KeptLine]) -> [u8] {
+  last = lines.last() else return []
+  body_of(lines[..lines.size - 1]) + last.text.bytes + ['\n']
+}
+
+pub fn join(take pages: List<Page>, labels: [Label]) -> Document {
+  require labels.size == pages.size
+  claim result.pages == old pages
+  claim every at, label in labels { result.stretches[at].label == label }
+
+  var text = "", stretches = List<Stretch>()
+  for at, each in pages {
+    invariant stretches.size == at and covers(stretches, text.bytes, pages)
+    invariant every done in 0..at { stretches[done].label == labels[done] }
+
+    start = text.size
+    text.add(body(each.kept))
+    stretches.push(Stretch { page: at, label: labels[at], start, end: text.size })
+  }
+
+  Document { text, stretches, pages }
+}
+
+fn body(lines: [KeptLine]) -> Text {
+  claim result.bytes == body_of(lines)
+
+  var text = ""
+  for at, line in lines {
+    invariant text.bytes == body_of(lines[..at])
+
+    text.add(line.text)
+    text.push('\n')
+  }
+
+  text
+}
+
+// Returns the stretch that has the byte at this offset in `text`, or none if there's no such byte.
+pub fn Document.stretch_at(self, offset: Int) -> read Stretch? {
+  claim (result is not none) == (0 <= offset < @text.size)
+  claim if result is some(found) { found.start <= offset < found.end and @stretches.has(found) }
+
+  if offset < 0 { return none }
+  @stretches.get(@stretches.partition_point(stretch => stretch.end <= offset))
+}
