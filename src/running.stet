@@ -6,9 +6,11 @@ import ./survey { EdgeLine, Selection, Survey }
 // there. That leaves room for the pages that open chapters, which have none.
 const reserved_percent = 60
 
-// Lines with fewer symbols than this recur by chance, so a run of them has to be longer.
+// Lines with fewer symbols than this often recur by chance.
 const short_line_symbols = 10
-const short_line_extra_pages = 2
+
+// A run has to be this much longer if its line is short, or isn't at the very edge.
+const doubtful_extra_pages = 2
 
 pub fn find(survey: Survey) -> Selection {
   recurring = survey.select(
@@ -37,7 +39,11 @@ fn is_in_reserved_place(survey: Survey, line: EdgeLine, recurring: Selection) ->
 
 // Whether the line is on every page for a while, or on every left or every right page.
 fn is_in_unbroken_run(survey: Survey, line: EdgeLine) -> Bool {
-  needed = survey.options.min_pages + if is_short(line) { short_line_extra_pages } else { 0 }
+  // In a listing whose blocks are all one size, a line such as "*/" keeps step with the pages.
+  if not line.pattern.has_words() { return false }
+
+  is_doubtful = is_short(line) or line.depth > 0
+  needed = survey.options.min_pages + if is_doubtful { doubtful_extra_pages } else { 0 }
   copies = pages_with_copy(survey, line)
   [1, 2].any(
     step => run_length(copies, line.page, -step) + 1 + run_length(copies, line.page, step) >= needed

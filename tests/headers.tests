@@ -90,3 +90,20 @@ test "a header and a footer keep their edges on a page with no body" {
   lines = document.pages[1].removed
   expect lines.size == 3 and lines[0].edge == :top and lines[2].edge == :bottom
 }
+
+// Both of these were found by paginating real C headers.
+test "a listing's lines stay when they keep step with the pages for a while" {
+  (line, times) = each(("*/", 6), ("The nodes must have the same sort.", 4))
+  sketches = List.filled_by(20, at => if at % 2 == 0 and 4 <= at < 4 + times * 2 {
+    "Listing|{line}|*"
+  } else {
+    "Listing|*"
+  })
+
+  expect removed(stripped(sketches)).all(text => text == "Listing")
+}
+
+test "a header may have a second line on one side only" {
+  headers = List<Text>.filled_by(10, at => if at % 2 == 0 { "Ports|Tides" } else { "Ports" })
+  expect removed(stripped(headers.map(header => "{header}|*"))) == headers
+}
