@@ -1,7 +1,9 @@
 # Notes
 
 ## Open questions
-- The spec gives no numbers. Until the owner says otherwise, an edge zone is 3 lines that aren't blank, "nearby" is within 8 pages, and "enough" is 3 pages, counting the line's own. A caller can change each.
+- The spec gives no numbers. Until the owner says otherwise, an edge zone is 3 lines that aren't blank, "nearby" is within 8 pages, and "enough" is 3 pages, counting the line's own. A caller can change each. So by default, a document of one or two pages comes back whole.
+- Should content that behaves like a header stay? "Question 1", "Question 2" and so on at the top of successive pages meet the spec's rule, so they're removed, and give the labels if nothing better does. So is a heading that reads like the header and stands in its place.
+- Should a page that shows no number get a label? It does where one follows from its neighbors, and the label says that it's inferred.
 
 ## Rules that must always hold
 1. I can rebuild every page exactly from its kept and removed lines.
@@ -9,3 +11,16 @@
 3. A line is never removed unless its pattern recurs on enough nearby pages.
 4. A number is never reported as a page's printed number unless it advances with the pages.
 5. The body text has every kept line, in order, and each part of it is credited to the page that it came from.
+
+## Other rules
+- Spacing and the length of a run of one punctuation mark don't matter when lines are compared. A letter in the wrong case is a scanning error.
+- Other numbers in a line have to stay the same or advance. A different total, or a different lone capital as in "Appendix B", makes it a different line.
+- Numbers advance by one for each page that's passed in, so scans of two-page spreads have to be split first.
+- A recurring line that doesn't hold the page number is removed if 60% of the nearby pages have a recurring line in that place, or if it's on an unbroken run of `min_pages` successive or alternate pages. The run has to be two pages longer for a line of under ten characters or one that isn't at the very edge, and no run will do for a line of punctuation.
+- A header whose title is on too few pages is still removed if it begins or ends with the number that its neighbors predict. So is that number alone at either edge. On page 1, only a lone number at the foot is.
+- A header whose page number is misread is removed, but a bare number that's out of sequence stays.
+- A header of ten characters or more that's pushed out of place on one page is removed, unless it's the first of its kind or the page already has one.
+- Blank lines between the edge and the body are removed if that margin has a removed line, and enough nearby pages have a blank line in a zone. So a paragraph break at the end of a page can be lost. Other blank lines stay.
+- If several numbers advance, the label is one that stands alone or on a line with the word "page", and then the one that holds over more pages, or is nearer the edge.
+- A label is inferred in a gap whose two sides agree, or by counting back to a nearby page 1. It's never inferred after the last numbered page.
+- A label has its misread digits mended, so "l7" is reported as 17. Lines are never changed or joined, even at a hyphen.
