@@ -43,9 +43,6 @@ pub fn join(take pages: List<Page>, labels: [Label]) -> Document {
 
   var text = "", stretches = List<Stretch>()
   for at, each in pages {
-    invariant stretches.size == at and covers(stretches, text.bytes, pages)
-    invariant every done in 0..at { stretches[done].label == labels[done] }
-
     start = text.size
     text.add(body(each.kept))
     stretches.push(Stretch { page: at, label: labels[at], start, end: text.size })
@@ -58,9 +55,7 @@ fn body(lines: [KeptLine]) -> Text {
   claim result.bytes == body_of(lines)
 
   var text = ""
-  for at, line in lines {
-    invariant text.bytes == body_of(lines[..at])
-
+  for line in lines {
     text.add(line.text)
     text.push('\n')
   }

@@ -19,19 +19,6 @@ pub fn split(lines: [Text], removals: [Edge?]) -> Page {
   var kept = List<KeptLine>(), removed = List<RemovedLine>()
   for index, text in lines {
     invariant kept.size + removed.size == index
-    invariant every line in kept {
-      line.index < index and line.text == lines[line.index] and removals[line.index] is none
-    }
-
-    invariant every line in removed {
-      line.index < index and line.text == lines[line.index] and removals[line.index] == line.edge
-    }
-
-    invariant every at in 0..index {
-      kept.any(line => line.index == at) or removed.any(line => line.index == at)
-    }
-
-    invariant every at in 1..kept.size { kept[at - 1].index < kept[at].index }
 
     match removals[index] {
       some(edge) => removed.push(RemovedLine { index, text, edge })

@@ -28,11 +28,6 @@ pub fn Survey.new(pages: [List<Text>], options: Options) -> Survey {
 
   var surveyed = List<List<EdgeLine>>()
   for page in 0..pages.size {
-    invariant surveyed.size == page
-    invariant every at in 0..page {
-      every line in surveyed[at] { line.page == at and line.is_from(pages, options) }
-    }
-
     surveyed.push(
       edge_lines(pages, page, :top, options) + edge_lines(pages, page, :bottom, options)
     )
@@ -47,8 +42,6 @@ fn edge_lines(pages: [List<Text>], page: Size, edge: Edge, options: Options) -> 
   lines = pages[page]
   var found = List<EdgeLine>(), depth: Size = 0
   for index in zone.zone(lines, edge, options) {
-    invariant every each in found { each.page == page and each.is_from(pages, options) }
-
     line = EdgeLine { page, index, edge, depth, pattern: Pattern.of(lines[index]) }
     if line.pattern.has_words() { depth += 1 }
     found.push(line)

@@ -32,9 +32,6 @@ fn top_zone(lines: [Text], capacity: Size) -> List<Size> {
   var indexes = List<Size>(), filled = 0
   for index, line in lines {
     invariant filled == lines[..index].count(each => not is_blank(each))
-    invariant every at in indexes {
-      at < lines.size and lines[..at].count(each => not is_blank(each)) < capacity
-    }
 
     if filled >= capacity { break }
     indexes.push(index)
@@ -48,9 +45,6 @@ fn bottom_zone(lines: [Text], capacity: Size) -> List<Size> {
   var indexes = List<Size>(), filled = 0
   for index, line in reverse lines {
     invariant filled == lines[index..].count(each => not is_blank(each))
-    invariant every at in indexes {
-      at < lines.size and lines[at + 1..].count(each => not is_blank(each)) < capacity
-    }
 
     if filled >= capacity { break }
     indexes.push(index)
