@@ -24,6 +24,8 @@ const max_prefix_bytes = 16
 pub fn Pattern.of(line: Str) -> Pattern {
   var pattern = Pattern {}, rest = line, prefix = ""
   while not rest.is_empty() {
+    decreases rest.size
+
     (word, after_word) =
       unicode.split_prefix_where(rest, c => unicode.is_letter(c) or unicode.is_digit(c))
     (gap, after_gap) =
@@ -62,6 +64,8 @@ fn Pattern.add_word(edit self, word: Str, prefix: Str) {
 fn Pattern.add_letters_and_digits(edit self, word: Str) {
   var rest = word
   while not rest.is_empty() {
+    decreases rest.size
+
     (letters, after_letters) = unicode.split_prefix_where(rest, c => not unicode.is_digit(c))
     (digits, after_digits) = unicode.split_prefix_where(after_letters, c => unicode.is_digit(c))
     for c in letters.chars { @symbols.push(:text(c)) }
