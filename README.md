@@ -74,6 +74,6 @@ Checked on every call, with a proof that nothing gets past the check:
 - A line is removed only if its pattern is in an edge zone of at least `min_pages` nearby pages. Otherwise it's kept.
 - A label is `:printed` only if its number is in an edge zone of its page, and at least `min_pages` nearby pages show that number advanced by their distance from it.
 
-Both counts include the page itself. They rely on the code that reads numbers and decides whether two lines share a pattern, which is only tested.
+Both counts include the page itself, and an advancing number at one end of a line is a pattern whatever title stands beside it. The checks rely on the code that reads numbers and decides whether two lines share a pattern, which is only tested.
 
 Also only tested: that real headers and page numbers are found, that body lines which recur by chance are kept, that inferred labels are right, and that `strip` doesn't panic. The tests use written cases, generated books whose right answer is known, and a plain version of the edit distance.
