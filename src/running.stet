@@ -16,10 +16,22 @@ pub fn find(survey: Survey) -> Selection {
   recurring = survey.select(
     line => not line.pattern.is_blank() and survey.is_enough(pages_with_copy(survey, line).size)
   )
-  survey.select(
-    line => recurring.has(line)
-      and (is_in_reserved_place(survey, line, recurring) or is_in_unbroken_run(survey, line))
-  )
+  survey.select(line => recurring.has(line) and is_regular(survey, line, recurring))
+}
+
+fn is_regular(survey: Survey, line: EdgeLine, recurring: Selection) -> Bool {
+  if line.pattern.has_words() {
+    is_in_reserved_place(survey, line, recurring) or is_in_unbroken_run(survey, line)
+  } else {
+    // A ruled line is the same in every chapter. A listing's "/**" and "*/" can keep step with the
+    // pages for a while, or fill one place between them.
+    is_most(survey, line.page, pages_with_copy(survey, line))
+  }
+}
+
+// Whether a page and some of its neighbors are enough of the nearby pages to set a place aside.
+fn is_most(survey: Survey, page: Size, neighbors: [Size]) -> Bool {
+  (neighbors.size + 1) * 100 >= (survey.neighbors(page).size + 1) * reserved_percent
 }
 
 // Returns the nearby pages that have the same line in the same place.
@@ -31,17 +43,13 @@ fn pages_with_copy(survey: Survey, line: EdgeLine) -> List<Size> {
 }
 
 fn is_in_reserved_place(survey: Survey, line: EdgeLine, recurring: Selection) -> Bool {
-  printed = survey.neighbors(line.page)
   filled =
     survey.neighbors_with(line.page, other => line.is_level_with(other) and recurring.has(other))
-  (filled.size + 1) * 100 >= (printed.size + 1) * reserved_percent
+  is_most(survey, line.page, filled)
 }
 
 // Whether the line is on every page for a while, or on every left or every right page.
 fn is_in_unbroken_run(survey: Survey, line: EdgeLine) -> Bool {
-  // In a listing whose blocks are all one size, a line such as "*/" keeps step with the pages.
-  if not line.pattern.has_words() { return false }
-
   is_doubtful = is_short(line) or line.depth > 0
   needed = survey.options.min_pages + if is_doubtful { doubtful_extra_pages } else { 0 }
   copies = pages_with_copy(survey, line)

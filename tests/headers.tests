@@ -107,3 +107,11 @@ test "a header may have a second line on one side only" {
   headers = List<Text>.filled_by(10, at => if at % 2 == 0 { "Ports|Tides" } else { "Ports" })
   expect removed(stripped(headers.map(header => "{header}|*"))) == headers
 }
+
+test "a listing's punctuation stays when two kinds fill one place between them" {
+  expect is_untouched(stripped(List.filled_by(20, at => if at % 2 == 0 {
+    "*|/**"
+  } else {
+    "*|*/"
+  })))
+}
