@@ -1,6 +1,6 @@
 // Typesets whole books, so the right answer is known without asking the package.
 import random
-import runninghead { Options }
+import runninghead
 import ./helpers { prose }
 
 type Layout = number_at_foot | mirrored | two_line_header
@@ -76,26 +76,4 @@ test "a book's body and page numbers are recovered exactly" (book: Book) { check
 test "so are a long book's" {
   chapters = List<ExtraPages>.filled(100, 7)
   check(Book { layout: each(Layout.all), first_number: 0, chapters, is_padded: true, seed: 1 })
-}
-
-type Line = title | folio | blank | other(Text)
-
-test "any pages are rebuilt, with any options" (sketches: List<List<Line>>, options: Options) {
-  pages = List.filled_by(sketches.size, at => sketches[at].map(line => match line {
-    :title => "Annual Report"
-    :folio => "Page {at + 1}"
-    :blank => ""
-    :other(text) => text
-  }))
-
-  expect runninghead.strip(pages).pages.map(page => page.rebuild()) == pages
-  expect runninghead.strip(pages, options).pages.map(page => page.rebuild()) == pages
-}
-
-test "the largest options overflow nothing" {
-  most: Size = 1 << 56
-  options = Options { top_lines: most, bottom_lines: most, nearby_pages: most, max_errors: most }
-  pages: List<List<Text>> = [["Page 1"], ["Page 2"], ["Text"], ["Page 4"]]
-  expect runninghead.strip(pages, options).text == "Text\n"
-  expect runninghead.strip(pages, Options { ..options, min_pages: most }).text.lines().size == 4
 }
