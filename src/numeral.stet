@@ -5,7 +5,7 @@ import unicode
 type System = decimal(Int) | lower_roman | upper_roman
 
 pub type Numeral {
-  prefix: Text,  // The section that the number counts within, such as the "A-" of A-3.
+  prefix: List<Char>,  // The section that the number counts within, such as the "A-" of A-3.
   system: System,
   pub readonly value: Size,
   width: Size,  // The digits are padded with zeros to this many.
@@ -30,19 +30,19 @@ const roman_digits: List<(Text, Int)> = [
 ]
 
 // Returns none if the word isn't a number, or is too large to count pages.
-pub fn Numeral.parse(word: Str, prefix: Str = "") -> Numeral? {
+pub fn Numeral.parse(word: [Char], prefix: [Char] = []) -> Numeral? {
   parse_decimal(word, prefix) else parse_roman(word, prefix)
 }
 
 // If a word has one real digit, the rest may be letters that a scanner took digits for, as in "l7".
-fn parse_decimal(word: Str, prefix: Str) -> Numeral? {
-  first = try word.chars.first_where(c => unicode.is_digit(c))
+fn parse_decimal(word: [Char], prefix: [Char]) -> Numeral? {
+  first = try word.first_where(c => unicode.is_digit(c))
   zero = Int(first) - try unicode.digit_value(first)
   var value: Size = 0, width: Size = 1
-  for c in word.chars {
+  for c in word {
     digit = try (unicode.digit_value(c) else digit_like(c))
     value = try Size.of(value * 10 + digit)
-    if value == 0 and width == 1 { width = word.char_count() }
+    if value == 0 and width == 1 { width = word.size }
   }
 
   Numeral { prefix, system: :decimal(zero), value, width }
@@ -58,26 +58,36 @@ pub table digit_like(c: Char) -> Int? {
 }
 
 // Only the standard spelling counts, so that words such as "did" and "civil" aren't numbers.
-fn parse_roman(word: Str, prefix: Str) -> Numeral? {
-  system: System = if word.trim_chars(ascii_set("ivxlcdm")).is_empty() {
+fn parse_roman(word: [Char], prefix: [Char]) -> Numeral? {
+  system: System = if word.all(c => c is 'a'..='z') {
     :lower_roman
-  } else if word.trim_chars(ascii_set("IVXLCDM")).is_empty() {
+  } else if word.all(c => c is 'A'..='Z') {
     :upper_roman
   } else {
     return none
   }
 
-  lower = word.lower_ascii()
-  var rest = lower[..], value: Size = 0
-  for (letters, worth) in roman_digits {
-    while rest.strip_prefix(letters) is some(after) {
-      rest = after
-      value += worth
-    }
+  var total = 0, last = 0
+  for c in word {
+    worth = try roman_worth(c.lower_ascii())
+    total += if last < worth { worth - 2 * last } else { worth }
+    last = worth
   }
 
-  if value == 0 or roman(value) != lower { return none }
+  value = try Size.of(total)
+  if value == 0 or roman(value) != Text.from_chars(word).lower_ascii() { return none }
   Numeral { prefix, system, value, width: 1 }
+}
+
+table roman_worth(c: Char) -> Int? {
+  'i'  => 1
+  'v'  => 5
+  'x'  => 10
+  'l'  => 50
+  'c'  => 100
+  'd'  => 500
+  'm'  => 1000
+  else => none
 }
 
 fn roman(value: Size) -> Text {
@@ -91,7 +101,7 @@ fn roman(value: Size) -> Text {
 }
 
 pub fn Numeral.text(self) -> Text {
-  @prefix + match @system {
+  Text.from_chars(@prefix) + match @system {
     :decimal(zero) => in_script(@value.zero_pad(@width), zero)
     :lower_roman => roman(@value)
     :upper_roman => roman(@value).upper_ascii()

@@ -19,59 +19,75 @@ pub data Pattern {
 }
 
 // This is room for a section such as "10.12.3-". A longer chain is a serial number or the like.
-const max_prefix_bytes = 16
+const max_prefix_size = 16
 
-pub fn Pattern.of(line: Str) -> Pattern {
-  var pattern = Pattern {}, rest = line, prefix = ""
-  while not rest.is_empty() {
-    decreases rest.size
+pub fn Pattern.of(line: Str) -> Pattern { read_line(line.char_list()) }
 
-    (word, after_word) =
-      unicode.split_prefix_where(rest, c => unicode.is_letter(c) or unicode.is_digit(c))
-    (gap, after_gap) =
-      unicode.split_prefix_where(after_word, c => not (unicode.is_letter(c) or unicode.is_digit(c)))
-    pattern.add_word(word, prefix)
-    pattern.add_punctuation(gap)
-    prefix = if names_section(word, gap) { prefix + word + gap } else { "" }
-    if prefix.size > max_prefix_bytes { prefix = "" }
-    rest = after_gap
+fn read_line(line: [Char]) -> Pattern {
+  // `section` is where the prefix of the word at `start` begins.
+  var pattern = Pattern {}, section: Size = 0, start: Size = 0
+  while start < line.size {
+    decreases line.size - start
+
+    end = run_end(line, start, c => is_in_word(c))
+    next = run_end(line, end, c => not is_in_word(c))
+    pattern.add_word(line, section, start, end)
+    pattern.add_punctuation(line[end..next])
+    if not names_section(line[start..end], line[end..next]) or next - section > max_prefix_size {
+      section = next
+    }
+
+    start = next
   }
 
   pattern
 }
 
-// Whether a word and what follows it could begin a label such as 3-12, 3.12 or ES-4.
-fn names_section(word: Str, gap: Str) -> Bool {
-  if word.is_empty() { return false }
-  is_dash = gap == "-" or gap == "‐" or gap == "–"
-  if word.chars.all(c => unicode.is_digit(c)) { return is_dash or gap == "." }
-  is_dash and word.size <= 3 and word.chars.all(c => unicode.is_upper(c))
+fn is_in_word(c: Char) -> Bool { unicode.is_letter(c) or unicode.is_digit(c) }
+
+// Returns where the run of characters that pass a test ends.
+inline fn run_end(line: [Char], start: Size, passes: pure fn(Char) -> Bool) -> Size {
+  start + (line[start..].find_where(c => not passes(c)) else line.size - start)
 }
 
-fn Pattern.add_word(edit self, word: Str, prefix: Str) {
-  if word.equals_no_case_ascii("page") { @says_page = true }
-  if Numeral.parse(word, prefix) is some(number) {
+// Whether a word and what follows it could begin a label such as 3-12, 3.12 or ES-4.
+fn names_section(word: [Char], gap: [Char]) -> Bool {
+  [mark] = gap else return false
+  if word.is_empty() { return false }
+  is_dash = mark is '-' | '‐' | '–'
+  if word.all(c => unicode.is_digit(c)) { return is_dash or mark == '.' }
+  is_dash and word.size <= 3 and word.all(c => unicode.is_upper(c))
+}
+
+fn Pattern.add_word(edit self, line: [Char], section: Size, start: Size, end: Size) {
+  word = line[start..end]
+  if word is ['p' | 'P', 'a' | 'A', 'g' | 'G', 'e' | 'E'] { @says_page = true }
+  if Numeral.parse(word, line[section..start]) is some(number) {
     @add_number(number)
-  } else if word.char_count() == 1 and word.chars.all(c => unicode.is_upper(c)) {
-    @add_exact(word)
+  } else if word is [c] and unicode.is_upper(c) {
+    @symbols.push(:exact(c))
     @has_letters = true
   } else {
-    @add_letters_and_digits(word)
+    @add_letters_and_digits(line, start, end)
   }
 }
 
 // A number may be joined to letters, as in "ACME000123" or "第12页".
-fn Pattern.add_letters_and_digits(edit self, word: Str) {
-  var rest = word
-  while not rest.is_empty() {
-    decreases rest.size
+fn Pattern.add_letters_and_digits(edit self, line: [Char], word_start: Size, word_end: Size) {
+  var at = word_start
+  while at < word_end {
+    decreases word_end - at
 
-    (letters, after_letters) = unicode.split_prefix_where(rest, c => not unicode.is_digit(c))
-    (digits, after_digits) = unicode.split_prefix_where(after_letters, c => unicode.is_digit(c))
-    for c in letters.chars { @symbols.push(:text(c)) }
-    if not letters.is_empty() { @has_letters = true }
-    if Numeral.parse(digits) is some(number) { @add_number(number) } else { @add_exact(digits) }
-    rest = after_digits
+    if unicode.is_digit(line[at]) {
+      end = run_end(line[..word_end], at, c => unicode.is_digit(c))
+      digits = line[at..end]
+      if Numeral.parse(digits) is some(number) { @add_number(number) } else { @add_exact(digits) }
+      at = end
+    } else {
+      @symbols.push(:text(line[at]))
+      @has_letters = true
+      at += 1
+    }
   }
 }
 
@@ -80,12 +96,12 @@ fn Pattern.add_number(edit self, number: Numeral) {
   @numbers.push(number)
 }
 
-fn Pattern.add_exact(edit self, text: Str) {
-  for c in text.chars { @symbols.push(:exact(c)) }
+fn Pattern.add_exact(edit self, digits: [Char]) {
+  for c in digits { @symbols.push(:exact(c)) }
 }
 
-fn Pattern.add_punctuation(edit self, gap: Str) {
-  for c in gap.chars {
+fn Pattern.add_punctuation(edit self, gap: [Char]) {
+  for c in gap {
     is_repeat = @symbols.last() is some(:text(last)) and last == c
     if not c.is_space() and not is_repeat { @symbols.push(:text(c)) }
   }

@@ -11,6 +11,7 @@ test "numbers are found wherever they stand" {
 
 test "a number keeps its section" {
   expect numbers_in("ES-4") == ["ES-4"]
+  expect numbers_in("ПР-4") == ["ПР-4"]
   expect numbers_in("5.2-14") == ["5", "5.2", "5.2-14"]
   expect numbers_in(each("p.12", "P.12", "PAGE-12", "A - 12")) == ["12"]
 }
