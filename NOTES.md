@@ -4,12 +4,13 @@
 - The spec gives no numbers. Until the owner says otherwise, an edge zone is 3 lines that aren't blank, "nearby" is within 8 pages, and "enough" is 3 pages, counting the line's own. A caller can change each. So by default, a document of one or two pages comes back whole.
 - Should content that behaves like a header stay? "Question 1", "Question 2" and so on at the top of successive pages meet the spec's rule, so they're removed, and give the labels if nothing better does. So is a heading that reads like the header and stands in its place.
 - Should a page that shows no number get a label? It does where one follows from its neighbors, and the label says that it's inferred.
+- Is "S1" or "B1" a page of a supplement, or a misread 51 or 81? Either guess could give a wrong citation, so it's never a printed label. Among 50 and 52 it's inferred to be 51.
 
 ## Rules that must always hold
 1. I can rebuild every page exactly from its kept and removed lines.
 2. A line outside the edge zones is never removed.
 3. A line is never removed unless its pattern recurs on enough nearby pages.
-4. A number is never reported as a page's printed number unless it advances with the pages.
+4. A number is never reported as a page's printed number unless it's whole, and advances with the pages.
 5. The body text has every kept line, in order, and each part of it is credited to the page that it came from.
 
 ## Other rules
@@ -22,5 +23,7 @@
 - A header of ten characters or more that's pushed out of place on one page is removed, unless it's the first of its kind or the page already has one.
 - Blank lines between the edge and the body are removed if that margin has a removed line, and enough nearby pages have a blank line in a zone. So a paragraph break at the end of a page can be lost. Other blank lines stay.
 - If several numbers advance, the label is one that stands alone or on a line with the word "page", and then the one that holds over more pages, or is nearer the edge.
+- A number isn't whole if a point, a comma or a dash joins it to more digits that aren't its section. So the 3 of "3-1" is no label, and nor is any part of "1,000".
+- A lone capital before a number is part of the label, as in "A12". Other letters that touch it aren't, as in "ACME000123".
 - A label is inferred in a gap whose two sides agree, or by counting back to a nearby page 1. It's never inferred after the last numbered page.
 - A label has its misread digits mended, so "l7" is reported as 17. Lines are never changed or joined, even at a hyphen.

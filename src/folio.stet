@@ -1,11 +1,12 @@
 // Finds each page's folio, which is the printer's word for a page number.
 import ./numeral { Numeral }
+import ./pattern { Number }
 import ./survey { EdgeLine, Survey }
 
 // `position` says which of the line's numbers it is.
 pub data Folio { line: EdgeLine, position: Size } where position < line.pattern.numbers.size
 
-pub fn Folio.number(self) -> read Numeral { @line.pattern.numbers[@position] }
+pub fn Folio.number(self) -> read Numeral { @line.pattern.numbers[@position].numeral }
 
 // `support` counts the nearby pages on which the number has advanced.
 data Candidate { line: read EdgeLine, position: Size, support: Int }
@@ -55,10 +56,12 @@ fn advancing_number(survey: Survey, line: EdgeLine) -> Candidate? {
 
 // Only the number in the same position counts, so that "2024 2025 2026" above every page's table
 // doesn't seem to advance. That's counted from either end, since a misread letter can add a number.
-fn has_advanced(numbers: [Numeral], position: Size, others: [Numeral], distance: Int) -> Bool {
-  [position, position + others.size - numbers.size].any(
-    at => others.get(at) is some(other) and numbers[position].advances_to(other, distance)
-  )
+fn has_advanced(numbers: [Number], position: Size, others: [Number], distance: Int) -> Bool {
+  number = numbers[position]
+  number.is_whole
+    and [position, position + others.size - numbers.size].any(
+      at => others.get(at) is some(other) and other.follows(number.numeral, distance)
+    )
 }
 
 // Looks for the number that a page's neighbors predict, on a line that reads unlike theirs. Only
@@ -78,7 +81,7 @@ fn odd_folio(survey: Survey, regular: [Folio?], lines: [EdgeLine]) -> Folio? {
 }
 
 fn continues(odd: Folio, usual: Folio) -> Bool {
-  usual.number().advances_to(odd.number(), odd.line.page - usual.line.page)
+  odd.line.pattern.numbers[odd.position].follows(usual.number(), odd.line.page - usual.line.page)
     and (stands_alone(odd) or has_new_title(odd, usual))
 }
 

@@ -52,7 +52,7 @@ spec fn agrees(
 ) -> Bool {
   0 <= other < pages.size and any row in 0..pages[other].size {
     is_near_edge(pages[other], row, options)
-      and Pattern.of(pages[other][row]).numbers.any(shown => number.advances_to(shown, other - at))
+      and Pattern.of(pages[other][row]).numbers.any(shown => shown.follows(number, other - at))
   }
 }
 
@@ -90,7 +90,7 @@ fn advances(pages: [List<Text>], at: Size, survey: Survey, number: Numeral) -> B
 
   prove every other in 0..pages.size {
     if survey.pages[other].any(
-      line => line.pattern.numbers.any(shown => number.advances_to(shown, line.page - at))
+      line => line.pattern.numbers.any(shown => shown.follows(number, line.page - at))
     ) {
       agrees(pages, at, number, other, survey.options)
     }
@@ -98,10 +98,8 @@ fn advances(pages: [List<Text>], at: Size, survey: Survey, number: Numeral) -> B
 
   agreeing = survey.neighbors_with(
     at,
-    line => line.pattern.numbers.any(shown => number.advances_to(shown, line.page - at)),
+    line => line.pattern.numbers.any(shown => shown.follows(number, line.page - at)),
   )
   survey.is_enough(agreeing.size)
-    and survey.pages[at].any(
-      line => line.pattern.numbers.any(shown => number.advances_to(shown, 0))
-    )
+    and survey.pages[at].any(line => line.pattern.numbers.any(shown => shown.follows(number, 0)))
 }

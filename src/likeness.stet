@@ -29,7 +29,7 @@ pub fn matches_if_misnumbered(a: Pattern, b: Pattern, distance: Int, max_errors:
 pub fn shares_pattern(a: Pattern, b: Pattern, distance: Int, max_errors: Size) -> Bool {
   matches_if_misnumbered(a, b, distance, max_errors)
     or a.outer_numbers()
-      .any(at => b.numbers.any(other => a.numbers[at].advances_to(other, distance)))
+      .any(at => b.numbers.any(other => a.numbers[at].numeral.advances_to(other.numeral, distance)))
 }
 
 fn allowance(a: Pattern, b: Pattern, max_errors: Size) -> Size {

@@ -9,11 +9,19 @@ pub type Symbol =
   | exact(Char)
   | number(Frozen<Numeral>)
 
+// Only a whole number can be a label. The 12 of "12.50" may advance, but no page is called that.
+pub data Number { numeral: Numeral, is_whole: Bool }
+
+// Whether this is the page number that belongs `distance` pages after `earlier`.
+pub fn Number.follows(self, earlier: Numeral, distance: Int) -> Bool {
+  @is_whole and earlier.advances_to(@numeral, distance)
+}
+
 // Spaces are left out, and a run of one punctuation mark counts once, because both stretch to fill
 // a line. So a blank line has no symbols.
 pub data Pattern {
   symbols: List<Symbol> = [],
-  numbers: List<Numeral> = [],
+  numbers: List<Number> = [],
   has_letters: Bool = false,  // A Roman number's letters don't count.
   says_page: Bool = false,
 }
@@ -54,15 +62,14 @@ inline fn run_end(line: [Char], start: Size, passes: pure fn(Char) -> Bool) -> S
 fn names_section(word: [Char], gap: [Char]) -> Bool {
   [mark] = gap else return false
   if word.is_empty() { return false }
-  is_dash = mark is '-' | '‐' | '–'
-  if word.all(c => unicode.is_digit(c)) { return is_dash or mark == '.' }
-  is_dash and word.size <= 3 and word.all(c => unicode.is_upper(c))
+  if word.all(c => unicode.is_digit(c)) { return is_dash(mark) or mark == '.' }
+  is_dash(mark) and word.size <= 3 and word.all(c => unicode.is_upper(c))
 }
 
 fn Pattern.add_word(edit self, line: [Char], section: Size, start: Size, end: Size) {
   word = line[start..end]
   if word is ['p' | 'P', 'a' | 'A', 'g' | 'G', 'e' | 'E'] { @says_page = true }
-  if Numeral.parse(word, line[section..start]) is some(number) {
+  if read_number(line, section, start, end) is some(number) {
     @add_number(number)
   } else if word is [c] and unicode.is_upper(c) {
     @symbols.push(:exact(c))
@@ -72,7 +79,8 @@ fn Pattern.add_word(edit self, line: [Char], section: Size, start: Size, end: Si
   }
 }
 
-// A number may be joined to letters, as in "ACME000123" or "第12页".
+// A number may be joined to letters, as in "ACME000123" or "第12页". A lone capital before it
+// is its section, as in a newspaper's "A12".
 fn Pattern.add_letters_and_digits(edit self, line: [Char], word_start: Size, word_end: Size) {
   var at = word_start
   while at < word_end {
@@ -80,8 +88,17 @@ fn Pattern.add_letters_and_digits(edit self, line: [Char], word_start: Size, wor
 
     if unicode.is_digit(line[at]) {
       end = run_end(line[..word_end], at, c => unicode.is_digit(c))
-      digits = line[at..end]
-      if Numeral.parse(digits) is some(number) { @add_number(number) } else { @add_exact(digits) }
+      section = if at == word_start + 1 and unicode.is_upper(line[word_start]) {
+        word_start
+      } else {
+        at
+      }
+
+      match read_number(line, section, at, end) {
+        some(number) => @add_number(number)
+        none => @add_exact(line[at..end])
+      }
+
       at = end
     } else {
       @symbols.push(:text(line[at]))
@@ -91,8 +108,25 @@ fn Pattern.add_letters_and_digits(edit self, line: [Char], word_start: Size, wor
   }
 }
 
-fn Pattern.add_number(edit self, number: Numeral) {
-  @symbols.push(:number(Frozen.of(number)))
+// Reads `line[start..end]`, whose prefix begins at `section`.
+fn read_number(line: [Char], section: Size, start: Size, end: Size) -> Number? {
+  numeral = try Numeral.parse(line[start..end], line[section..start])
+  is_part = (line[..section] is [.., digit, mark] and is_joined(digit, mark))
+    or (line[end..] is [mark, digit, ..] and is_joined(digit, mark))
+
+  // "S1" may be a misread 51, but it's as likely to be the first page of a supplement.
+  Number { numeral, is_whole: not is_part and line[start] is not 'S' | 'B' }
+}
+
+// Whether a mark and the digit beyond it carry a number on, as in 12.50, 1,000 or 3-1.
+fn is_joined(digit: Char, mark: Char) -> Bool {
+  (is_dash(mark) or mark is '.' | ',') and unicode.is_digit(digit)
+}
+
+fn is_dash(c: Char) -> Bool { c is '-' | '‐' | '–' }
+
+fn Pattern.add_number(edit self, number: Number) {
+  @symbols.push(:number(Frozen.of(number.numeral)))
   @numbers.push(number)
 }
 

@@ -1,4 +1,6 @@
-fn numbers_in(line: Str) -> List<Text> { Pattern.of(line).numbers.map(number => number.text()) }
+fn numbers_in(line: Str) -> List<Text> {
+  Pattern.of(line).numbers.map(number => number.numeral.text())
+}
 
 test "numbers are found wherever they stand" {
   expect numbers_in("Page 3 of 12") == ["3", "12"]
@@ -14,6 +16,20 @@ test "a number keeps its section" {
   expect numbers_in("ПР-4") == ["ПР-4"]
   expect numbers_in("5.2-14") == ["5", "5.2", "5.2-14"]
   expect numbers_in(each("p.12", "P.12", "PAGE-12", "A - 12")) == ["12"]
+}
+
+test "a part of a longer number isn't whole" {
+  (line, whole) = each(
+    ("5.2-14", "5.2-14"),
+    ("1,000", ""),
+    ("S1", ""),
+    ("7/12", "7 12"),
+    ("-7-", "7"),
+    ("2026, 7.", "2026 7"),
+  )
+
+  numbers = Pattern.of(line).numbers.filter(number => number.is_whole)
+  expect numbers.map(number => number.numeral.text()).join(" ") == whole
 }
 
 test "spacing and the length of a rule don't matter" {

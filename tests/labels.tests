@@ -70,3 +70,15 @@ test "the first pages of a sequence are counted back" {
 }
 
 test "the covers of an excerpt get no numbers" { expect shown("_ 41 42 43 _") == "? 41 42 43 ?" }
+
+test "a part of a number is never a label" {
+  expect shown(each("3-1 4-1 5-1", "12.50 13.50 14.50", "1,001 1,002 1,003")) == "? ? ?"
+}
+
+test "a part of a number doesn't vouch for a label" { expect shown("3 4.5 5") == "? ? ?" }
+
+test "a section's letter is neither dropped nor taken for a digit" {
+  expect shown("A1 A2 _ A4") == "A1 A2 [A3] A4"
+  expect shown(each("S1 S2 S3", "B1 B2 B3")) == "? ? ?"
+  expect shown("49 50 S1 52") == "49 50 [51] 52"
+}

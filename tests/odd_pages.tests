@@ -47,3 +47,7 @@ test "chapter 1 and footnote 1 stay on page 1" {
 test "a body line that ends in the page's number stays" {
   expect removed(stripped(["*|4", "*|as in Figure 5", "*|6", "*|7"]))[1] == ""
 }
+
+test "a heading whose section has the page's number stays" {
+  expect removed(stripped(["Ports 1|*", "Ports 2|*", "3.1 Methods|*", "Ports 4|*"]))[2] == ""
+}
