@@ -11,7 +11,8 @@
 2. A line outside the edge zones is never removed.
 3. A line is never removed unless its pattern recurs on enough nearby pages.
 4. A number is never reported as a page's printed number unless it's whole, and advances with the pages.
-5. The body text has every kept line, in order, and each part of it is credited to the page that it came from.
+5. An inferred label always leads to the next printed number. It also leads back to the last one, or to a page 1 in the same gap.
+6. The body text has every kept line, in order, and each part of it is credited to the page that it came from.
 
 ## Other rules
 - Spacing and the length of a run of one punctuation mark don't matter when lines are compared. A letter in the wrong case is a scanning error.
@@ -25,5 +26,5 @@
 - If several numbers advance, the label is one that stands alone or on a line with the word "page", and then the one that holds over more pages, or is nearer the edge.
 - A number isn't whole if a point, a comma or a dash joins it to more digits that aren't its section. So the 3 of "3-1" is no label, and nor is any part of "1,000".
 - A lone capital before a number is part of the label, as in "A12". Other letters that touch it aren't, as in "ACME000123".
-- A label is inferred in a gap whose two sides agree, or by counting back to a nearby page 1. It's never inferred after the last numbered page.
+- A label is inferred only from nearby pages, and never after the last numbered page.
 - A label has its misread digits mended, so "l7" is reported as 17. Lines are never changed or joined, even at a hyphen.

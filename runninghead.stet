@@ -36,9 +36,7 @@ pub fn strip(pages: [List<Text>], options: Options = Options {}) -> Document {
     }
   }
 
-  claim every at in 0..pages.size {
-    label.is_borne_out(result.stretches[at].label, pages, at, options)
-  }
+  claim label.are_borne_out(result.stretches.map(stretch => stretch.label), pages, options)
 
   edges = Survey(pages, options)
   folios = folio.find(edges)
@@ -56,8 +54,7 @@ pub fn strip(pages: [List<Text>], options: Options = Options {}) -> Document {
     stripped.push(removal.remove(pages, at, edges, proposed))
   }
 
-  labels = List.filled_by(pages.size, at => label.label_of(pages, at, edges, folios))
-  document.join(stripped, labels)
+  document.join(stripped, label.find(pages, edges, folios))
 }
 
 // Returns the lines that look like headers and footers.

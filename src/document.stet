@@ -39,7 +39,7 @@ spec fn body_of(lines: [KeptLine]) -> [u8] {
 pub fn join(take pages: List<Page>, labels: [Label]) -> Document {
   require labels.size == pages.size
   claim result.pages == old pages
-  claim every at, label in labels { result.stretches[at].label == label }
+  claim result.stretches.map(stretch => stretch.label) == labels
 
   var text = "", stretches = List<Stretch>()
   for at, each in pages {

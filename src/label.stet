@@ -24,18 +24,55 @@ pub Label is Shown {
   }
 }
 
-pub spec fn is_borne_out(label: Label, pages: [List<Text>], at: Size, options: Options) -> Bool {
-  if label is :printed(text) {
-    any number: Numeral {
-      is_page_number(pages, at, number, options) and number.text() == text
-    }
-  } else {
-    true
+// Whether some reading of the pages' printed numbers accounts for every label.
+pub spec fn are_borne_out(labels: [Label], pages: [List<Text>], options: Options) -> Bool {
+  labels.size == pages.size and any printed: List<Numeral?> {
+    are_page_numbers(printed, pages, options)
+      and every at in 0..pages.size { is_label_for(labels[at], printed, at, options) }
   }
 }
 
+spec fn are_page_numbers(printed: [Numeral?], pages: [List<Text>], options: Options) -> Bool {
+  printed.size == pages.size and every at in 0..pages.size {
+    if printed[at] is some(number) { is_page_number(pages, at, number, options) }
+  }
+}
+
+spec fn is_label_for(label: Label, printed: [Numeral?], at: Int, options: Options) -> Bool {
+  0 <= at < printed.size and match label {
+    :printed(text) => printed[at] is some(number) and number.text() == text
+    :inferred(text) => printed[at] is none and any number: Numeral {
+      is_implied(printed, at, number, options) and number.text() == text
+    }
+    :unknown => printed[at] is none
+  }
+}
+
+// An inferred number leads to the next printed one, which is nearby. It also either leads back to
+// the last printed one, or counts from a nearby page 1 that lies in the same gap.
+spec fn is_implied(printed: [Numeral?], at: Int, number: Numeral, options: Options) -> Bool {
+  number.value >= 1
+    and (any next in at + 1..printed.size {
+      is_gap(printed, at, next) and fits(printed, at, number, next, options)
+    })
+    and ((any last in 0..at {
+      is_gap(printed, last + 1, at) and fits(printed, at, number, last, options)
+    }) or (number.value - 1 <= options.nearby_pages and is_gap(printed, at - number.value + 1, at)))
+}
+
+spec fn is_gap(printed: [Numeral?], start: Int, end: Int) -> Bool {
+  0 <= start <= end <= printed.size and every page in start..end { printed[page] is none }
+}
+
+spec fn fits(printed: [Numeral?], at: Int, number: Numeral, other: Int, options: Options) -> Bool {
+  0 <= other < printed.size
+    and options.are_nearby(at, other)
+    and printed[other] is some(shown)
+    and number.leads_to(shown, other - at)
+}
+
 // A page number is in one of the page's edge zones, and advances on enough nearby pages.
-spec fn is_page_number(pages: [List<Text>], at: Size, number: Numeral, options: Options) -> Bool {
+spec fn is_page_number(pages: [List<Text>], at: Int, number: Numeral, options: Options) -> Bool {
   agrees(pages, at, number, at, options)
     and 1 + range_list(0, pages.size)
         .count(other => options.are_nearby(at, other) and agrees(pages, at, number, other, options))
@@ -45,7 +82,7 @@ spec fn is_page_number(pages: [List<Text>], at: Size, number: Numeral, options: 
 // Whether page `other` shows the number that it should, if page `at` has this one.
 spec fn agrees(
   pages: [List<Text>],
-  at: Size,
+  at: Int,
   number: Numeral,
   other: Int,
   options: Options,
@@ -56,24 +93,51 @@ spec fn agrees(
   }
 }
 
-pub fn label_of(pages: [List<Text>], at: Size, survey: Survey, folios: [Folio?]) -> Label {
-  proved require at < pages.size and survey.is_of(pages)
-  claim is_borne_out(result, pages, at, survey.options)
+// Returns each page's label.
+pub fn find(pages: [List<Text>], survey: Survey, folios: [Folio?]) -> List<Label> {
+  proved require survey.is_of(pages)
+  claim are_borne_out(result, pages, survey.options)
 
-  if folios[at] is some(found) and advances(pages, at, survey, found.number()) {
-    return :printed(found.number().text())
+  printed = printed_numbers(pages, survey, folios)
+  List.filled_by(pages.size, at => label_of(printed, at, survey))
+}
+
+fn printed_numbers(pages: [List<Text>], survey: Survey, folios: [Folio?]) -> List<Numeral?> {
+  proved require survey.is_of(pages)
+  claim are_page_numbers(result, pages, survey.options)
+
+  var printed = List<Numeral?>.filled(pages.size, none)
+  for at in 0..pages.size {
+    invariant are_page_numbers(printed, pages, survey.options)
+
+    if folios[at] is some(found) and advances(pages, at, survey, found.number()) {
+      printed[at] = found.number()
+    }
   }
 
-  if infer(survey, folios, at) is some(number) { :inferred(number.text()) } else { :unknown }
+  printed
+}
+
+fn label_of(printed: [Numeral?], at: Size, survey: Survey) -> Label {
+  require at < printed.size
+  claim is_label_for(result, printed, at, survey.options)
+
+  if printed[at] is some(number) { return :printed(number.text()) }
+  if infer(printed, at, survey) is some(number) { :inferred(number.text()) } else { :unknown }
 }
 
 // Fills a gap in the numbers if its two sides agree. If they don't, a page is missing or extra.
-fn infer(survey: Survey, folios: [Folio?], at: Size) -> Numeral? {
-  numbered =
-    survey.neighbors(at).filter_map(page => folios[page].map(found => (page, copy found.number())))
-  (next_page, next) = try numbered.first_where(((page, _)) => page > at)
+fn infer(printed: [Numeral?], at: Size, survey: Survey) -> Numeral? {
+  require at < printed.size and printed[at] is none
+  claim if result is some(number) { is_implied(printed, at, number, survey.options) }
+
   var gap_start = max(at - survey.options.nearby_pages, 0)
-  if numbered.last_where(((page, _)) => page < at) is some((last_page, last)) {
+  end = min(at + survey.options.nearby_pages + 1, printed.size)
+  next_page = at + try printed[at..end].find_where(number => number is not none)
+  next = try printed[next_page]
+  if printed[gap_start..at].find_last_where(number => number is not none) is some(offset) {
+    last_page = gap_start + offset
+    last = try printed[last_page]
     if last.advances_to(next, next_page - last_page) { return last.advanced(at - last_page) }
     gap_start = last_page + 1
   }

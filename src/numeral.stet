@@ -119,15 +119,19 @@ fn in_script(digits: Str, zero: Int) -> Text {
 }
 
 // Whether `other` is the number that belongs `distance` pages after this one.
+pub spec fn Numeral.leads_to(self, other: Numeral, distance: Int) -> Bool {
+  other.prefix == @prefix and other.system == @system and other.value == @value + distance
+}
+
 pub fn Numeral.advances_to(self, other: Numeral, distance: Int) -> Bool {
-  claim if result { other.value == @value + distance }
+  claim result == @leads_to(other, distance)
 
   other.value - @value == distance and other.system == @system and other.prefix == @prefix
 }
 
 // Returns the number that belongs `distance` pages after this one, or none if that's before page 1.
 pub fn Numeral.advanced(self, distance: Int) -> Numeral? {
-  claim if result is some(other) { @advances_to(other, distance) }
+  claim if result is some(other) { @leads_to(other, distance) and other.value >= 1 }
 
   value = try Size.of(try Int(@value).checked_add(distance))
   if value == 0 { return none }
