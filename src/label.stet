@@ -3,7 +3,8 @@ import ./folio { Folio }
 import ./numeral { Numeral }
 import ./options { Options }
 import ./pattern { Pattern }
-import ./survey { Survey }
+import ./stragglers
+import ./survey { EdgeLine, Survey }
 import ./zone { is_near_edge }
 
 pub type Label =
@@ -99,7 +100,19 @@ pub fn find(pages: [List<Text>], survey: Survey, folios: [Folio?]) -> List<Label
   claim are_borne_out(result, pages, survey.options)
 
   printed = printed_numbers(pages, survey, folios)
-  List.filled_by(pages.size, at => label_of(printed, at, survey))
+  strays = survey.pages.map(lines => lines.filter(line => is_stray(survey, folios, line)))
+  List.filled_by(pages.size, at => label_of(printed, strays, at, survey.options))
+}
+
+// A number this large on a page near page 1 is likely to be a title page's year.
+const first_year = 1000
+
+// Whether a line that gave no label looks as though it holds a page number all the same.
+fn is_stray(survey: Survey, folios: [Folio?], line: EdgeLine) -> Bool {
+  folios[line.page] is none
+    and line.pattern.numbers.any(number => number.is_whole and number.numeral.value < first_year)
+    and ((line.depth == 0 and line.pattern.looks_like_folio())
+      or stragglers.has_misread_folio(survey, folios, line))
 }
 
 fn printed_numbers(pages: [List<Text>], survey: Survey, folios: [Folio?]) -> List<Numeral?> {
@@ -118,21 +131,25 @@ fn printed_numbers(pages: [List<Text>], survey: Survey, folios: [Folio?]) -> Lis
   printed
 }
 
-fn label_of(printed: [Numeral?], at: Size, survey: Survey) -> Label {
+fn label_of(printed: [Numeral?], strays: [List<EdgeLine>], at: Size, options: Options) -> Label {
   require at < printed.size
-  claim is_label_for(result, printed, at, survey.options)
+  claim is_label_for(result, printed, at, options)
 
   if printed[at] is some(number) { return :printed(number.text()) }
-  if infer(printed, at, survey) is some(number) { :inferred(number.text()) } else { :unknown }
+  if infer(printed, strays, at, options) is some(number) {
+    :inferred(number.text())
+  } else {
+    :unknown
+  }
 }
 
 // Fills a gap in the numbers if its two sides agree. If they don't, a page is missing or extra.
-fn infer(printed: [Numeral?], at: Size, survey: Survey) -> Numeral? {
+fn infer(printed: [Numeral?], strays: [List<EdgeLine>], at: Size, options: Options) -> Numeral? {
   require at < printed.size and printed[at] is none
-  claim if result is some(number) { is_implied(printed, at, number, survey.options) }
+  claim if result is some(number) { is_implied(printed, at, number, options) }
 
-  var gap_start = max(at - survey.options.nearby_pages, 0)
-  end = min(at + survey.options.nearby_pages + 1, printed.size)
+  var gap_start = max(at - options.nearby_pages, 0)
+  end = min(at + options.nearby_pages + 1, printed.size)
   next_page = at + try printed[at..end].find_where(number => number is not none)
   next = try printed[next_page]
   if printed[gap_start..at].find_last_where(number => number is not none) is some(offset) {
@@ -144,7 +161,18 @@ fn infer(printed: [Numeral?], at: Size, survey: Survey) -> Numeral? {
 
   // A sequence may also begin in the gap, since a title page is counted but has no number.
   page_one = next_page - next.value + 1
-  if page_one >= gap_start { next.advanced(at - next_page) } else { none }
+  if page_one < gap_start { return none }
+
+  // But if a page there shows some other number, the gap may hold a plate or another sequence.
+  for lines in strays[gap_start..next_page] {
+    for line in lines {
+      if not line.pattern.numbers.any(shown => shown.follows(next, line.page - next_page)) {
+        return none
+      }
+    }
+  }
+
+  next.advanced(at - next_page)
 }
 
 // Holds a folio to the rule, however it was found.

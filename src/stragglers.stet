@@ -15,7 +15,7 @@ pub fn include(survey: Survey, folios: [Folio?], found: Selection) -> Selection 
 }
 
 // Such as "Annual Report 18" between pages 12 and 14.
-fn has_misread_folio(survey: Survey, folios: [Folio?], line: EdgeLine) -> Bool {
+pub fn has_misread_folio(survey: Survey, folios: [Folio?], line: EdgeLine) -> Bool {
   if folios[line.page] is not none or not line.pattern.has_words() { return false }
   survey.is_enough(survey.neighbors(line.page).count(page => {
     other = folios[page] else return false

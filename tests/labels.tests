@@ -82,3 +82,17 @@ test "a section's letter is neither dropped nor taken for a digit" {
   expect shown(each("S1 S2 S3", "B1 B2 B3")) == "? ? ?"
   expect shown("49 50 S1 52") == "49 50 [51] 52"
 }
+
+test "pages aren't counted back over one that shows another number" {
+  expect shown("1 2 _ 3 4 5") == "? ? ? 3 4 5"
+  expect shown("1 _ 2 3 4") == "? ? 2 3 4"
+  expect shown(each("i ii 3 4 5", "40 41 3 4 5")) == "? ? 3 4 5"
+  expect labels(["*", "Ports 2|*", "*", "Ports 3|*", "Ports 4|*", "Ports 5|*"])[..3]
+    .all(label => label is :unknown)
+}
+
+test "a year or a chapter's number doesn't stop the count" {
+  first = each("*|2026", "1|*", "Chapter 7|*", "Annual Report|*")
+  later = [2, 3, 4].map(number => "Annual Report {number}|*")
+  expect labels([copy first] + later)[0] == :inferred("1")
+}
