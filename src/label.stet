@@ -41,9 +41,9 @@ spec fn are_page_numbers(printed: [Numeral?], pages: [List<Text>], options: Opti
 
 spec fn is_label_for(label: Label, printed: [Numeral?], at: Int, options: Options) -> Bool {
   0 <= at < printed.size and match label {
-    :printed(text) => printed[at] is some(number) and number.text() == text
+    :printed(text) => printed[at] is some(number) and number.is_written_as(text)
     :inferred(text) => printed[at] is none and any number: Numeral {
-      is_implied(printed, at, number, options) and number.text() == text
+      is_implied(printed, at, number, options) and number.is_written_as(text)
     }
     :unknown => printed[at] is none
   }

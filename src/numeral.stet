@@ -1,8 +1,11 @@
 // Reads and writes the numbers that pages are labeled with, such as 17, 007, xiv and A-3.
 import unicode
 
-// A script's decimal digits are known by the code point of its zero.
-type System = decimal(Int) | lower_roman | upper_roman
+// A script's decimal digits are known by the code point of its zero. Unicode puts the other nine
+// right after it, so they can't run into the surrogates or past the last character.
+type Zero = Int where 0 <= it < 0xD800 - 9 or 0xE000 <= it <= 0x10FFFF - 9
+
+type System = decimal(Zero) | lower_roman | upper_roman
 
 pub type Numeral {
   prefix: List<Char>,  // The section that the number counts within, such as the "A-" of A-3.
@@ -29,24 +32,88 @@ const roman_digits: List<(Text, Int)> = [
   ("i", 1),
 ]
 
+// Whether a word, after this prefix, is a way to print the number.
+pub spec fn Numeral.is_spelled_by(self, word: [Char], prefix: [Char]) -> Bool {
+  @prefix == prefix and not word.is_empty() and match @system {
+    :decimal(zero) => (any c in word {
+      unicode.digit_value(c) is some(digit) and Int(c) == zero + digit
+    })
+      and (every c in word { digit_worth(c) is not none })
+      and @value == decimal_value(word)
+      and @width == if digit_worth(word[0]) is some(0) { word.size } else { 1 }
+    :lower_roman => (every c in word { c is 'i' | 'v' | 'x' | 'l' | 'c' | 'd' | 'm' })
+      and @value == roman_value(word, 0)
+    :upper_roman => (every c in word { c is 'I' | 'V' | 'X' | 'L' | 'C' | 'D' | 'M' })
+      and @value == roman_value(word, 0)
+  }
+}
+
+spec fn digit_worth(c: Char) -> Int? {
+  if unicode.digit_value(c) is some(digit) { digit } else { misread_digit(c) }
+}
+
+pub spec fn misread_digit(c: Char) -> Int? {
+  match c {
+    'O' | 'o' => 0
+    'l' | 'I' | 'i' | '|' => 1
+    'S' | 's' => 5
+    'B' => 8
+    else => none
+  }
+}
+
+spec fn decimal_value(word: [Char]) -> Int {
+  last = word.last() else return 0
+  decimal_value(word[..word.size - 1]) * 10 + (digit_worth(last) else 0)
+}
+
+// A letter is subtracted if a greater one comes next. `following` is what comes after the word.
+spec fn roman_value(word: [Char], following: Int) -> Int {
+  last = word.last() else return 0
+  worth = letter_worth(last)
+  roman_value(word[..word.size - 1], worth) + if worth < following { -worth } else { worth }
+}
+
+spec fn letter_worth(c: Char) -> Int {
+  match c {
+    'i' | 'I' => 1
+    'v' | 'V' => 5
+    'x' | 'X' => 10
+    'l' | 'L' => 50
+    'c' | 'C' => 100
+    'd' | 'D' => 500
+    'm' | 'M' => 1000
+    else => 0
+  }
+}
+
 // Returns none if the word isn't a number, or is too large to count pages.
 pub fn Numeral.parse(word: [Char], prefix: [Char] = []) -> Numeral? {
+  claim if result is some(number) { number.is_spelled_by(word, prefix) }
+
   parse_decimal(word, prefix) else parse_roman(word, prefix)
 }
 
 // If a word has one real digit, the rest may be letters that a scanner took digits for, as in "l7".
 fn parse_decimal(word: [Char], prefix: [Char]) -> Numeral? {
+  claim if result is some(number) { number.is_spelled_by(word, prefix) }
+
   first = try word.first_where(c => unicode.is_digit(c))
-  zero = Int(first) - try unicode.digit_value(first)
-  var value: Size = 0, width: Size = 1
-  for c in word {
-    digit = try (unicode.digit_value(c) else digit_like(c))
+  zero = try Zero.of(Int(first) - try unicode.digit_value(first))
+  width = if read_digit(word[0]) == 0 { word.size } else { 1 }
+  var value: Size = 0
+  for at, c in word {
+    invariant value == decimal_value(word[..at])
+    invariant every done in word[..at] { digit_worth(done) is not none }
+
+    digit = try read_digit(c)
     value = try Size.of(value * 10 + digit)
-    if value == 0 and width == 1 { width = word.size }
   }
 
   Numeral { prefix, system: :decimal(zero), value, width }
 }
+
+fn read_digit(c: Char) -> Int? { unicode.digit_value(c) else digit_like(c) }
 
 // Returns the digit that scanners confuse with a character.
 pub table digit_like(c: Char) -> Int? {
@@ -59,6 +126,8 @@ pub table digit_like(c: Char) -> Int? {
 
 // Only the standard spelling counts, so that words such as "did" and "civil" aren't numbers.
 fn parse_roman(word: [Char], prefix: [Char]) -> Numeral? {
+  claim if result is some(number) { number.is_spelled_by(word, prefix) }
+
   system: System = if word.all(c => c is 'a'..='z') {
     :lower_roman
   } else if word.all(c => c is 'A'..='Z') {
@@ -68,7 +137,11 @@ fn parse_roman(word: [Char], prefix: [Char]) -> Numeral? {
   }
 
   var total = 0, last = 0
-  for c in word {
+  for at, c in word {
+    invariant total == roman_value(word[..at], 0)
+    invariant last == if at == 0 { 0 } else { letter_worth(word[at - 1]) }
+    invariant every done in word[..at] { letter_worth(done) > 0 }
+
     worth = try roman_worth(c.lower_ascii())
     total += if last < worth { worth - 2 * last } else { worth }
     last = worth
@@ -101,21 +174,34 @@ fn roman(value: Size) -> Text {
 }
 
 pub fn Numeral.text(self) -> Text {
-  Text.from_chars(@prefix) + match @system {
-    :decimal(zero) => in_script(@value.zero_pad(@width), zero)
-    :lower_roman => roman(@value)
-    :upper_roman => roman(@value).upper_ascii()
+  claim @is_written_as(result)
+
+  digits = match @system {
+    :decimal(zero) => in_script(@value, @width, zero)
+    :lower_roman => roman(@value).char_list()
+    :upper_roman => roman(@value).upper_ascii().char_list()
+  }
+
+  Text.from_chars(@prefix + digits)
+}
+
+// Whether a text is the number's prefix and then its digits. Roman letters are left to the tests.
+pub spec fn Numeral.is_written_as(self, text: [u8]) -> Bool {
+  any digits: List<Char> {
+    utf8_chars(text) == (@prefix + digits).map(c => Int(u32(c)))
+      and if @system is :decimal(zero) { are_digits_of(digits, @value, @width, zero) } else { true }
   }
 }
 
-fn in_script(digits: Str, zero: Int) -> Text {
-  var text = ""
-  for digit in digits.bytes {
-    code = u32(zero + Int(digit) - ascii_zero)
-    text.push_char(Char.of(code) else panic("Unicode keeps each script's ten digits together"))
-  }
+spec fn are_digits_of(digits: [Char], value: Int, width: Int, zero: Int) -> Bool {
+  ascii = zero_padded(value, width)
+  digits.size == ascii.size and every at, c in digits { Int(c) - zero == ascii[at] - ascii_zero }
+}
 
-  text
+fn in_script(value: Size, width: Size, zero: Zero) -> List<Char> {
+  claim are_digits_of(result, value, width, zero)
+
+  value.zero_pad(width).bytes.map(digit => Char(u32(zero + Int(digit) - ascii_zero)))
 }
 
 // Whether `other` is the number that belongs `distance` pages after this one.
