@@ -2,7 +2,7 @@
 import ./folio { Folio }
 import ./numeral { Numeral }
 import ./options { Options }
-import ./pattern { Pattern }
+import ./reading
 import ./stragglers
 import ./survey { EdgeLine, Survey }
 import ./zone { is_near_edge }
@@ -72,7 +72,7 @@ spec fn fits(printed: [Numeral?], at: Int, number: Numeral, other: Int, options:
     and number.leads_to(shown, other - at)
 }
 
-// A page number is in one of the page's edge zones, and advances on enough nearby pages.
+// A page number stands whole in one of the page's edge zones, and advances on enough nearby pages.
 spec fn is_page_number(pages: [List<Text>], at: Int, number: Numeral, options: Options) -> Bool {
   agrees(pages, at, number, at, options)
     and 1 + range_list(0, pages.size)
@@ -89,8 +89,10 @@ spec fn agrees(
   options: Options,
 ) -> Bool {
   0 <= other < pages.size and any row in 0..pages[other].size {
-    is_near_edge(pages[other], row, options)
-      and Pattern.of(pages[other][row]).numbers.any(shown => shown.follows(number, other - at))
+    is_near_edge(pages[other], row, options) and any shown: Numeral {
+      number.leads_to(shown, other - at)
+        and reading.shows_whole(pages[other][row].chars.remaining(), shown)
+    }
   }
 }
 

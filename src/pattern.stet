@@ -1,6 +1,7 @@
 // Reduces a line to what stays the same when it's printed again on another page.
 import unicode
 import ./numeral { Numeral }
+import ./reading { has_digit_at, has_word_char_at }
 
 pub type Symbol =
   // A character that a scanner may have got wrong.
@@ -29,18 +30,38 @@ pub data Pattern {
 // This is room for a section such as "10.12.3-". A longer chain is a serial number or the like.
 const max_prefix_size = 16
 
-pub fn Pattern.of(line: Str) -> Pattern { read_line(line.char_list()) }
+pub fn Pattern.of(line: Str) -> Pattern {
+  claim result.is_of(line)
+
+  read_line(line.char_list())
+}
+
+pub spec fn Pattern.is_of(self, line: Str) -> Bool {
+  chars = line.chars.remaining()
+  @has_read(chars, chars.size)
+}
+
+spec fn Pattern.has_read(self, line: [Char], end: Int) -> Bool {
+  reading.accounts_for(@symbols, line, end) and every number in @numbers {
+    if number.is_whole { reading.shows_whole(line, number.numeral) }
+  }
+}
 
 fn read_line(line: [Char]) -> Pattern {
+  claim result.has_read(line, line.size)
+
   // `section` is where the prefix of the word at `start` begins.
   var pattern = Pattern {}, section: Size = 0, start: Size = 0
   while start < line.size {
     decreases line.size - start
+    invariant section <= start <= line.size and pattern.has_read(line, start)
+    invariant start == line.size
+      or not (has_word_char_at(line, start - 1) or has_word_char_at(line, section - 1))
 
     end = run_end(line, start, c => is_in_word(c))
     next = run_end(line, end, c => not is_in_word(c))
     pattern.add_word(line, section, start, end)
-    pattern.add_punctuation(line[end..next])
+    pattern.add_punctuation(line, end, next)
     if not names_section(line[start..end], line[end..next]) or next - section > max_prefix_size {
       section = next
     }
@@ -67,6 +88,11 @@ fn names_section(word: [Char], gap: [Char]) -> Bool {
 }
 
 fn Pattern.add_word(edit self, line: [Char], section: Size, start: Size, end: Size) {
+  proved require section <= start <= end <= line.size and @has_read(line, start)
+  proved require reading.stands_apart(line, start, end) and not has_digit_at(line, section - 1)
+  proved require every at in start..end { has_word_char_at(line, at) }
+  claim @has_read(line, end)
+
   word = line[start..end]
   if word is ['p' | 'P', 'a' | 'A', 'g' | 'G', 'e' | 'E'] { @says_page = true }
   if read_number(line, section, start, end) is some(number) {
@@ -82,9 +108,17 @@ fn Pattern.add_word(edit self, line: [Char], section: Size, start: Size, end: Si
 // A number may be joined to letters, as in "ACME000123" or "第12页". A lone capital before it
 // is its section, as in a newspaper's "A12".
 fn Pattern.add_letters_and_digits(edit self, line: [Char], word_start: Size, word_end: Size) {
+  proved require word_start <= word_end <= line.size and @has_read(line, word_start)
+  proved require reading.stands_apart(line, word_start, word_end)
+  proved require every each in word_start..word_end { has_word_char_at(line, each) }
+  proved require not (word_end == word_start + 1 and unicode.is_upper(line[word_start]))
+  claim @has_read(line, word_end)
+
   var at = word_start
   while at < word_end {
     decreases word_end - at
+    invariant word_start <= at <= word_end and @has_read(line, at)
+    invariant not (has_digit_at(line, at - 1) and has_digit_at(line, at))
 
     if unicode.is_digit(line[at]) {
       end = run_end(line[..word_end], at, c => unicode.is_digit(c))
@@ -96,7 +130,7 @@ fn Pattern.add_letters_and_digits(edit self, line: [Char], word_start: Size, wor
 
       match read_number(line, section, at, end) {
         some(number) => @add_number(number)
-        none => @add_exact(line[at..end])
+        none => @add_exact(line, at, end)
       }
 
       at = end
@@ -110,6 +144,15 @@ fn Pattern.add_letters_and_digits(edit self, line: [Char], word_start: Size, wor
 
 // Reads `line[start..end]`, whose prefix begins at `section`.
 fn read_number(line: [Char], section: Size, start: Size, end: Size) -> Number? {
+  proved require reading.can_hold_number(line, section, start, end)
+  claim if result is some(number) {
+    reading.is_number_at(number.numeral, line, section, start, end)
+  }
+
+  claim if result is some(number) {
+    number.is_whole == reading.is_whole_at(number.numeral, line, section, start, end)
+  }
+
   numeral = try Numeral.parse(line[start..end], line[section..start])
   is_part = (line[..section] is [.., digit, mark] and is_joined(digit, mark))
     or (line[end..] is [mark, digit, ..] and is_joined(digit, mark))
@@ -130,12 +173,27 @@ fn Pattern.add_number(edit self, number: Number) {
   @numbers.push(number)
 }
 
-fn Pattern.add_exact(edit self, digits: [Char]) {
-  for c in digits { @symbols.push(:exact(c)) }
+fn Pattern.add_exact(edit self, line: [Char], start: Size, end: Size) {
+  proved require start <= end <= line.size and @has_read(line, start)
+  proved require every at in start..end { has_digit_at(line, at) }
+  claim @has_read(line, end)
+
+  for at in start..end {
+    invariant @has_read(line, at)
+
+    @symbols.push(:exact(line[at]))
+  }
 }
 
-fn Pattern.add_punctuation(edit self, gap: [Char]) {
-  for c in gap {
+fn Pattern.add_punctuation(edit self, line: [Char], start: Size, end: Size) {
+  proved require start <= end <= line.size and @has_read(line, start)
+  proved require every at in start..end { not has_word_char_at(line, at) }
+  claim @has_read(line, end)
+
+  for at in start..end {
+    invariant @has_read(line, at)
+
+    c = line[at]
     is_repeat = @symbols.last() is some(:text(last)) and last == c
     if not c.is_space() and not is_repeat { @symbols.push(:text(c)) }
   }

@@ -114,4 +114,5 @@ pub spec fn EdgeLine.is_from(self, pages: [List<Text>], options: Options) -> Boo
   @page < pages.size
     and zone.is_in_zone(pages[@page], @index, @edge, options)
     and @pattern == Pattern.of(pages[@page][@index])
+    and @pattern.is_of(pages[@page][@index])
 }

@@ -1,0 +1,94 @@
+// Says what it is to read a line faithfully. These are the claims' terms, and they deliberately
+// share no code with the reader in pattern.stet.
+import unicode
+import ./numeral { Numeral }
+import ./pattern { Symbol }
+
+// Whether the symbols stand for `line[..end]` in order, leaving out just the filler.
+pub spec fn accounts_for(symbols: [Symbol], line: [Char], end: Int) -> Bool {
+  decreases max(end, 0)
+
+  if not (0 < end <= line.size) { return end == 0 and symbols.is_empty() }
+  (is_filler(line[end - 1], symbols) and accounts_for(symbols, line, end - 1))
+    or (symbols.last() is some(last) and any start in 0..end {
+      earlier = symbols[..symbols.size - 1]
+      stands_for(last, line, start, end)
+        and not (last is :text(c) and is_filler(c, earlier))
+        and accounts_for(earlier, line, start)
+    })
+}
+
+// Filler is a space, or a punctuation mark that repeats the one before it.
+pub spec fn is_filler(c: Char, before: [Symbol]) -> Bool {
+  not is_word_char(c) and (c.is_space() or (before.last() is some(:text(last)) and last == c))
+}
+
+// A digit or a lone capital is never mere text, so it can't pass for a scanning error.
+pub spec fn stands_for(symbol: Symbol, line: [Char], start: Int, end: Int) -> Bool {
+  0 <= start < end <= line.size and match symbol {
+    :exact(c) => end == start + 1 and line[start] == c and is_word_char(c)
+    :text(c) => end == start + 1
+      and line[start] == c
+      and not unicode.is_digit(c)
+      and not (unicode.is_letter(c) and unicode.is_upper(c) and stands_apart(line, start, end))
+    :number(number) => any section in 0..=start { is_number_at(number, line, section, start, end) }
+  }
+}
+
+// A number is a word, or all of a run of digits in one. Its prefix is `line[section..start]`.
+pub spec fn is_number_at(
+  number: Numeral,
+  line: [Char],
+  section: Int,
+  start: Int,
+  end: Int,
+) -> Bool {
+  can_hold_number(line, section, start, end)
+    and number.is_spelled_by(line[start..end], line[section..start])
+}
+
+pub spec fn can_hold_number(line: [Char], section: Int, start: Int, end: Int) -> Bool {
+  0 <= section <= start <= end <= line.size
+    and not has_digit_at(line, section - 1)
+    and (stands_apart(line, start, end) or is_digit_run(line, start, end))
+}
+
+pub spec fn shows_whole(line: [Char], number: Numeral) -> Bool {
+  any section in 0..line.size {
+    any start in section..line.size {
+      any end in start..=line.size { is_whole_at(number, line, section, start, end) }
+    }
+  }
+}
+
+// No point, comma or dash joins a whole number to more digits, and it isn't a guess at S1 or B1.
+pub spec fn is_whole_at(number: Numeral, line: [Char], section: Int, start: Int, end: Int) -> Bool {
+  is_number_at(number, line, section, start, end)
+    and not (has_digit_at(line, section - 2) and has_joiner_at(line, section - 1))
+    and not (has_joiner_at(line, end) and has_digit_at(line, end + 1))
+    and line.get(start) is not some('S' | 'B')
+}
+
+pub spec fn stands_apart(line: [Char], start: Int, end: Int) -> Bool {
+  not has_word_char_at(line, start - 1) and not has_word_char_at(line, end)
+}
+
+spec fn is_digit_run(line: [Char], start: Int, end: Int) -> Bool {
+  not has_digit_at(line, start - 1)
+    and not has_digit_at(line, end)
+    and every at in start..end { has_digit_at(line, at) }
+}
+
+pub spec fn is_word_char(c: Char) -> Bool { unicode.is_letter(c) or unicode.is_digit(c) }
+
+pub spec fn has_word_char_at(line: [Char], at: Int) -> Bool {
+  0 <= at < line.size and is_word_char(line[at])
+}
+
+pub spec fn has_digit_at(line: [Char], at: Int) -> Bool {
+  0 <= at < line.size and unicode.is_digit(line[at])
+}
+
+spec fn has_joiner_at(line: [Char], at: Int) -> Bool {
+  0 <= at < line.size and line[at] is '.' | ',' | '-' | '‐' | '–'
+}
