@@ -1,6 +1,7 @@
 // Decides whether two lines on different pages are copies of one running line.
 import ./numeral { Numeral, digit_like }
 import ./pattern { Pattern, Symbol }
+import ./resemblance { Costs, errors }
 
 // Short lines get fewer errors, or any two short words would match.
 const symbols_per_error = 5
@@ -8,28 +9,30 @@ const symbols_per_error = 5
 // Whether `b`, which is `distance` pages after `a`, is the same line but for advancing numbers and
 // small scanning errors.
 pub fn matches(a: Pattern, b: Pattern, distance: Int, max_errors: Size) -> Bool {
-  is_within(
-    a.symbols,
-    b.symbols,
-    allowance(a, b, max_errors),
-    (x, y) => change_cost(x, y, distance),
-  )
+  claim result == resemblance.reads_the_same(a.symbols, b.symbols, distance, max_errors, false)
+
+  is_within(a.symbols, b.symbols, allowance(a, b, max_errors), distance, forgives_numbers: false)
 }
 
 // Like `matches`, but a wrong number counts as one scanning error.
 pub fn matches_if_misnumbered(a: Pattern, b: Pattern, distance: Int, max_errors: Size) -> Bool {
-  is_within(a.symbols, b.symbols, allowance(a, b, max_errors), (x, y) => {
-    cost = change_cost(x, y, distance)
-    if cost is none and (x is :number(_) or y is :number(_)) { 1 } else { cost }
-  })
+  claim result == resemblance.reads_the_same(a.symbols, b.symbols, distance, max_errors, true)
+
+  is_within(a.symbols, b.symbols, allowance(a, b, max_errors), distance, forgives_numbers: true)
 }
 
 // The widest sense in which one line's pattern recurs in another. They either read the same, or
 // a number at one end of the first has advanced in the second, whatever title stands beside it.
 pub fn shares_pattern(a: Pattern, b: Pattern, distance: Int, max_errors: Size) -> Bool {
+  claim result == resemblance.recurs_as(a.symbols, b.symbols, distance, max_errors)
+
   matches_if_misnumbered(a, b, distance, max_errors)
-    or a.outer_numbers()
-      .any(at => b.numbers.any(other => a.numbers[at].numeral.advances_to(other.numeral, distance)))
+    or (a.symbols.first() is some(:number(first)) and has_successor(b, first, distance))
+    or (a.symbols.last() is some(:number(last)) and has_successor(b, last, distance))
+}
+
+fn has_successor(line: Pattern, number: Numeral, distance: Int) -> Bool {
+  line.symbols.any(symbol => symbol is :number(other) and number.advances_to(other, distance))
 }
 
 fn allowance(a: Pattern, b: Pattern, max_errors: Size) -> Size {
@@ -54,8 +57,7 @@ fn number_cost(a: Numeral, b: Numeral, distance: Int) -> Int? {
 
 // A letter turns into a number if it's misread, as in "Rep0rt", or split off, as in "Annua l".
 fn letter_cost(c: Char, number: Numeral) -> Int? {
-  is_roman = c.lower_ascii() is 'i' | 'v' | 'x' | 'l' | 'c' | 'd' | 'm'
-  if is_roman and number.text() == "{c}" { return 0 }
+  if number.is_letter(c) { return 0 }
   if digit_like(c) == number.value { 1 } else { none }
 }
 
@@ -66,7 +68,11 @@ fn skip_cost(symbol: Symbol) -> Int? {
 
 // Whether the edit distance is at most `limit`. Only the cells within `limit` of the diagonal can
 // be that small, so the others are never worked out, and the time is linear in the lines' length.
-fn is_within(a: [Symbol], b: [Symbol], limit: Size, cost: pure fn(Symbol, Symbol) -> Int?) -> Bool {
+fn is_within(a: [Symbol], b: [Symbol], limit: Size, distance: Int, forgives_numbers: Bool) -> Bool {
+  spec costs = Costs { distance, forgives_numbers, too_many: limit + 1 }
+
+  claim result == (errors(a, b, a.size, b.size, costs) <= limit)
+
   if (a.size - b.size).abs() > limit { return false }
   too_many = Int(limit) + 1
 
@@ -74,25 +80,58 @@ fn is_within(a: [Symbol], b: [Symbol], limit: Size, cost: pure fn(Symbol, Symbol
   var row = List.filled(b.size + 1, too_many)
   row[0] = 0
   for j in 0..min(limit, b.size) {
+    invariant every k in 0..=j { row[k] == errors(a, b, 0, k, costs) }
+    invariant every k in j + 1..=b.size { row[k] == too_many }
+
     row[j + 1] = min(row[j] + (skip_cost(b[j]) else too_many), too_many)
   }
 
   for i, symbol in a {
+    invariant every k in max(i - limit, 0)..=b.size { row[k] == errors(a, b, i, k, costs) }
+
     skip = skip_cost(symbol) else too_many
     first = max(i - limit, 0)
     var diagonal = row[first]
     row[first] = if first == 0 { min(diagonal + skip, too_many) } else { too_many }
     var best = row[first]
     for j in first..min(i + limit + 1, b.size) {
-      changed = diagonal + (cost(symbol, b[j]) else too_many)
+      invariant diagonal == errors(a, b, i, j, costs)
+      invariant every k in first..=j { row[k] == errors(a, b, i + 1, k, costs) }
+      invariant every k in first..=j { best <= errors(a, b, i + 1, k, costs) }
+      invariant every k in j + 1..=b.size { row[k] == errors(a, b, i, k, costs) }
+
+      is_forgiven = forgives_numbers and (symbol is :number(_) or b[j] is :number(_))
+      changed =
+        diagonal + (change_cost(symbol, b[j], distance) else if is_forgiven { 1 } else { too_many })
+      prove changed == diagonal + resemblance.to_change(a[i], b[j], costs)
       skipped = min(row[j + 1] + skip, row[j] + (skip_cost(b[j]) else too_many))
       diagonal = row[j + 1]
       row[j + 1] = min(min(changed, skipped), too_many)
+      prove row[j + 1] == errors(a, b, i + 1, j + 1, costs)
       best = min(best, row[j + 1])
     }
 
-    if best > limit { return false }
+    if best > limit {
+      proof errors_never_fall(a, b, i + 1, a.size, b.size, costs)
+      return false
+    }
   }
 
   row[b.size] <= limit
+}
+
+// Once a whole row has too many errors, so has every cell below it.
+proof fn errors_never_fall(a: [Symbol], b: [Symbol], row: Int, i: Int, j: Int, costs: Costs) {
+  require costs.too_many >= 1 and 1 <= row <= i <= a.size and 0 <= j <= b.size
+  require every k in 0..=b.size { errors(a, b, row, k, costs) == costs.too_many }
+  decreases i + j
+  claim errors(a, b, i, j, costs) == costs.too_many
+
+  if i > row {
+    errors_never_fall(a, b, row, i - 1, j, costs)
+    if j > 0 {
+      errors_never_fall(a, b, row, i, j - 1, costs)
+      errors_never_fall(a, b, row, i - 1, j - 1, costs)
+    }
+  }
 }

@@ -73,7 +73,7 @@ test "the banded search agrees with the whole table" (left: List<Piece>, right: 
   b = Pattern.of(joined(right)).symbols
   distance = plain_distance(a, b)
   for limit in 0..8 {
-    expect is_within(a, b, limit, (x, y) => change_cost(x, y, 1)) == (distance <= limit)
+    expect is_within(a, b, limit, 1, forgives_numbers: false) == (distance <= limit)
   }
 }
 

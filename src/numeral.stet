@@ -204,6 +204,18 @@ fn in_script(value: Size, width: Size, zero: Zero) -> List<Char> {
   value.zero_pad(width).bytes.map(digit => Char(u32(zero + Int(digit) - ascii_zero)))
 }
 
+// Whether the number is just this Roman letter.
+pub spec fn Numeral.is_spelled_by_letter(self, c: Char) -> Bool {
+  @system is not :decimal(_) and @is_spelled_by([c], [])
+}
+
+pub fn Numeral.is_letter(self, c: Char) -> Bool {
+  claim result == @is_spelled_by_letter(c)
+
+  system: System = if c is 'a'..='z' { :lower_roman } else { :upper_roman }
+  @system == system and @prefix.is_empty() and roman_worth(c.lower_ascii()) == @value
+}
+
 // Whether `other` is the number that belongs `distance` pages after this one.
 pub spec fn Numeral.leads_to(self, other: Numeral, distance: Int) -> Bool {
   other.prefix == @prefix and other.system == @system and other.value == @value + distance

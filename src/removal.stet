@@ -4,6 +4,7 @@ import ./likeness
 import ./options { Options }
 import ./page { Page }
 import ./pattern { Pattern }
+import ./resemblance
 import ./survey { EdgeLine, Selection, Survey }
 import ./zone { Edge, is_in_zone, is_near_edge }
 
@@ -34,13 +35,16 @@ spec fn recurs_on(
     and options.are_nearby(at, other)
     and any row in 0..pages[other].size {
       is_near_edge(pages[other], row, options)
-        and likeness.shares_pattern(
-          Pattern.of(pages[at][index]),
-          Pattern.of(pages[other][row]),
-          other - at,
-          options.max_errors,
-        )
+        and share_a_pattern(pages[at][index], pages[other][row], other - at, options)
     }
+}
+
+spec fn share_a_pattern(line: Str, other: Str, distance: Int, options: Options) -> Bool {
+  any a: Pattern, b: Pattern {
+    a.is_of(line)
+      and b.is_of(other)
+      and resemblance.recurs_as(a.symbols, b.symbols, distance, options.max_errors)
+  }
 }
 
 pub fn remove(pages: [List<Text>], at: Size, survey: Survey, proposed: Selection) -> Page {

@@ -113,6 +113,5 @@ pub spec fn Survey.is_of(self, pages: [List<Text>]) -> Bool {
 pub spec fn EdgeLine.is_from(self, pages: [List<Text>], options: Options) -> Bool {
   @page < pages.size
     and zone.is_in_zone(pages[@page], @index, @edge, options)
-    and @pattern == Pattern.of(pages[@page][@index])
     and @pattern.is_of(pages[@page][@index])
 }

@@ -1,0 +1,86 @@
+// Says when two lines have the same pattern. These are the claims' terms, and they deliberately
+// share no code with the comparison in likeness.stet.
+import ./numeral { Numeral, misread_digit }
+import ./pattern { Symbol }
+
+// Whether `a` recurs as `b`, which is `distance` pages after it.
+pub spec fn recurs_as(a: [Symbol], b: [Symbol], distance: Int, max_errors: Int) -> Bool {
+  reads_the_same(a, b, distance, max_errors, true)
+    or (not a.is_empty() and any other in b {
+      has_advanced(a[0], other, distance) or has_advanced(a[a.size - 1], other, distance)
+    })
+}
+
+spec fn has_advanced(a: Symbol, b: Symbol, distance: Int) -> Bool {
+  a is :number(earlier) and b is :number(later) and earlier.leads_to(later, distance)
+}
+
+// Lines read the same if they differ by at most one error for every five symbols of the shorter.
+pub spec fn reads_the_same(
+  a: [Symbol],
+  b: [Symbol],
+  distance: Int,
+  max_errors: Int,
+  forgives_numbers: Bool,
+) -> Bool {
+  limit = min(max_errors, min(a.size, b.size) / 5)
+  errors(a, b, a.size, b.size, Costs { distance, forgives_numbers, too_many: limit + 1 }) <= limit
+}
+
+// A difference of meaning costs `too_many`, and counting stops there.
+pub spec data Costs { distance: Int, forgives_numbers: Bool, too_many: Int }
+
+// The fewest errors that turn `a[..i]` into `b[..j]`.
+pub spec fn errors(a: [Symbol], b: [Symbol], i: Int, j: Int, costs: Costs) -> Int {
+  decreases max(i, 0) + max(j, 0)
+  claim if costs.too_many >= 1 {
+    min(max(i - j, j - i), costs.too_many) <= result <= costs.too_many
+  }
+
+  if not (0 <= i <= a.size and 0 <= j <= b.size) { return costs.too_many }
+  if i == 0 and j == 0 { return 0 }
+  lost = if i > 0 {
+    errors(a, b, i - 1, j, costs) + to_skip(a[i - 1], costs)
+  } else {
+    costs.too_many
+  }
+
+  added = if j > 0 {
+    errors(a, b, i, j - 1, costs) + to_skip(b[j - 1], costs)
+  } else {
+    costs.too_many
+  }
+
+  changed = if i > 0 and j > 0 {
+    errors(a, b, i - 1, j - 1, costs) + to_change(a[i - 1], b[j - 1], costs)
+  } else {
+    costs.too_many
+  }
+
+  min(min(lost, added), min(changed, costs.too_many))
+}
+
+pub spec fn to_skip(symbol: Symbol, costs: Costs) -> Int {
+  if symbol is :text(_) { 1 } else { costs.too_many }
+}
+
+pub spec fn to_change(a: Symbol, b: Symbol, costs: Costs) -> Int {
+  wrong_number = if costs.forgives_numbers { 1 } else { costs.too_many }
+  match (a, b) {
+    (:text(x) | :exact(x), :text(y) | :exact(y)) if x == y => 0
+    (:text(_), :text(_)) => 1
+    (:number(x), :number(y)) if stays_or_advances(x, y, costs.distance) => 0
+    (:number(x), :text(c)) | (:text(c), :number(x)) if x.is_spelled_by_letter(c) => 0
+    (:number(x), :text(c)) | (:text(c), :number(x)) if is_misread_as(x, c) => 1
+    (:number(_), _) | (_, :number(_)) => wrong_number
+    else => costs.too_many
+  }
+}
+
+spec fn stays_or_advances(a: Numeral, b: Numeral, distance: Int) -> Bool {
+  a.value == b.value or a.leads_to(b, distance)
+}
+
+spec fn is_misread_as(number: Numeral, c: Char) -> Bool {
+  misread_digit(c) is some(digit) and digit == number.value
+}
