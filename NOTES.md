@@ -13,6 +13,7 @@
 4. A number is never reported as a page's printed number unless it's whole, and advances with the pages.
 5. An inferred label always leads to the next printed number. It also leads back to the last one, or to a page 1 in the same gap.
 6. The body text has every kept line, in order, and each part of it is credited to the page that it came from.
+7. No pages and no options make `strip` panic, or run forever.
 
 ## Other rules
 - Spacing and the length of a run of one punctuation mark don't matter when lines are compared. A letter in the wrong case is a scanning error.

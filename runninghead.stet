@@ -27,6 +27,8 @@ pub type Edge = zone.Edge
 
 // Takes a document's pages in order, each as a list of its lines.
 pub fn strip(pages: [List<Text>], options: Options = Options {}) -> Document {
+  claim never panics
+  claim terminates
   claim result.pages.size == pages.size
   claim every at in 0..pages.size { result.pages[at].is_split_of(pages[at]) }
   claim every at in 0..pages.size { result.pages[at].rebuild() == pages[at] }
@@ -59,6 +61,8 @@ pub fn strip(pages: [List<Text>], options: Options = Options {}) -> Document {
 
 // Returns the lines that look like headers and footers.
 fn propose(edges: Survey, folios: [folio.Folio?]) -> Selection {
+  require folios.size == edges.pages.size
+
   var regular = running.find(edges)
   for each in folios {
     if each is some(found) { regular.add(found.line) }

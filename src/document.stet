@@ -65,6 +65,7 @@ fn body(lines: [KeptLine]) -> Text {
 
 // Returns the stretch that has the byte at this offset in `text`, or none if there's no such byte.
 pub fn Document.stretch_at(self, offset: Int) -> read Stretch? {
+  claim never panics
   claim (result is not none) == (0 <= offset < @text.size)
   claim if result is some(found) { found.start <= offset < found.end and @stretches.has(found) }
 

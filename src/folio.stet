@@ -10,13 +10,13 @@ pub fn Folio.number(self) -> read Numeral { @line.pattern.numbers[@position].num
 
 // `support` counts the nearby pages on which the number has advanced.
 data Candidate { line: read EdgeLine, position: Size, support: Int }
+  where position < line.pattern.numbers.size
 
 pub fn find(survey: Survey) -> List<Folio?> {
+  claim result.size == survey.pages.size
+
   regular = survey.pages.map(lines => best_folio(survey, lines))
-  List.filled_by(
-    regular.size,
-    page => regular[page] else odd_folio(survey, regular, survey.pages[page]),
-  )
+  List.filled_by(regular.size, page => regular[page] else odd_folio(survey, regular, page))
 }
 
 // Several numbers may advance, such as a page number and a serial stamp. One that's presented as a
@@ -57,6 +57,8 @@ fn advancing_number(survey: Survey, line: EdgeLine) -> Candidate? {
 // Only the number in the same position counts, so that "2024 2025 2026" above every page's table
 // doesn't seem to advance. That's counted from either end, since a misread letter can add a number.
 fn has_advanced(numbers: [Number], position: Size, others: [Number], distance: Int) -> Bool {
+  require position < numbers.size
+
   number = numbers[position]
   number.is_whole
     and [position, position + others.size - numbers.size].any(
@@ -66,13 +68,15 @@ fn has_advanced(numbers: [Number], position: Size, others: [Number], distance: I
 
 // Looks for the number that a page's neighbors predict, on a line that reads unlike theirs. Only
 // regular folios are asked, so numbered footnotes or headings can't vouch for each other.
-fn odd_folio(survey: Survey, regular: [Folio?], lines: [EdgeLine]) -> Folio? {
+fn odd_folio(survey: Survey, regular: [Folio?], at: Size) -> Folio? {
+  require at < survey.pages.size and regular.size == survey.pages.size
+
   var found = List<Folio>()
-  for line in lines {
+  for line in survey.pages[at] {
     for position in line.pattern.outer_numbers() {
       odd = Folio { line, position }
-      support = survey.neighbors(line.page)
-        .count(page => regular[page] is some(usual) and continues(odd, usual))
+      support =
+        survey.neighbors(at).count(page => regular[page] is some(usual) and continues(odd, usual))
       if survey.is_enough(support) { found.push(odd) }
     }
   }

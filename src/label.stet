@@ -111,6 +111,8 @@ const first_year = 1000
 
 // Whether a line that gave no label looks as though it holds a page number all the same.
 fn is_stray(survey: Survey, folios: [Folio?], line: EdgeLine) -> Bool {
+  require line.page < survey.pages.size and folios.size == survey.pages.size
+
   folios[line.page] is none
     and line.pattern.numbers.any(number => number.is_whole and number.numeral.value < first_year)
     and ((line.depth == 0 and line.pattern.looks_like_folio())
@@ -134,7 +136,7 @@ fn printed_numbers(pages: [List<Text>], survey: Survey, folios: [Folio?]) -> Lis
 }
 
 fn label_of(printed: [Numeral?], strays: [List<EdgeLine>], at: Size, options: Options) -> Label {
-  require at < printed.size
+  require at < printed.size and strays.size == printed.size
   claim is_label_for(result, printed, at, options)
 
   if printed[at] is some(number) { return :printed(number.text()) }
@@ -147,7 +149,7 @@ fn label_of(printed: [Numeral?], strays: [List<EdgeLine>], at: Size, options: Op
 
 // Fills a gap in the numbers if its two sides agree. If they don't, a page is missing or extra.
 fn infer(printed: [Numeral?], strays: [List<EdgeLine>], at: Size, options: Options) -> Numeral? {
-  require at < printed.size and printed[at] is none
+  require at < printed.size and printed[at] is none and strays.size == printed.size
   claim if result is some(number) { is_implied(printed, at, number, options) }
 
   var gap_start = max(at - options.nearby_pages, 0)

@@ -20,12 +20,13 @@ pub fn Number.follows(self, earlier: Numeral, distance: Int) -> Bool {
 
 // Spaces are left out, and a run of one punctuation mark counts once, because both stretch to fill
 // a line. So a blank line has no symbols.
-pub data Pattern {
-  symbols: List<Symbol> = [],
-  numbers: List<Number> = [],
-  has_letters: Bool = false,  // A Roman number's letters don't count.
+pub type Pattern {
+  pub readonly symbols: List<Symbol> = [],
+  pub readonly numbers: List<Number> = [],
+  pub readonly has_letters: Bool = false,  // A Roman number's letters don't count.
   says_page: Bool = false,
 }
+  claim @numbers.size == @symbols.count(symbol => symbol is :number(_))
 
 // This is room for a section such as "10.12.3-". A longer chain is a serial number or the like.
 const max_prefix_size = 16
@@ -211,6 +212,8 @@ pub fn Pattern.looks_like_folio(self) -> Bool { @is_bare_number() or @says_page 
 
 // Returns the positions in `numbers` of those that begin or end the line.
 pub fn Pattern.outer_numbers(self) -> List<Size> {
+  claim every position in result { position < @numbers.size }
+
   var positions = List<Size>()
   if @symbols.first() is some(:number(_)) { positions.push(0) }
   if @symbols.last() is some(:number(_)) { positions.push(@numbers.size - 1) }

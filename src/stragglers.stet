@@ -16,6 +16,8 @@ pub fn include(survey: Survey, folios: [Folio?], found: Selection) -> Selection 
 
 // Such as "Annual Report 18" between pages 12 and 14.
 pub fn has_misread_folio(survey: Survey, folios: [Folio?], line: EdgeLine) -> Bool {
+  require line.page < survey.pages.size and folios.size == survey.pages.size
+
   if folios[line.page] is not none or not line.pattern.has_words() { return false }
   survey.is_enough(survey.neighbors(line.page).count(page => {
     other = folios[page] else return false

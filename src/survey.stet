@@ -22,6 +22,9 @@ pub fn EdgeLine.is_level_with(self, other: EdgeLine) -> Bool {
 
 // A page has its top zone and then its bottom zone, each from the edge inward.
 pub type Survey { pub readonly pages: List<List<EdgeLine>>, pub readonly options: Options }
+  claim every at, lines in @pages {
+    every line in lines { line.page == at }
+  }
 
 pub fn Survey.new(pages: [List<Text>], options: Options) -> Survey {
   claim result.options == options and result.is_of(pages)
@@ -54,6 +57,7 @@ fn edge_lines(pages: [List<Text>], page: Size, edge: Edge, options: Options) -> 
 // include the page itself.
 pub fn Survey.neighbors_with(self, page: Size, passes: pure fn(EdgeLine) -> Bool) -> List<Size> {
   require page < @pages.size
+  claim every other in result { other < @pages.size }
   claim result.size == range_list(0, @pages.size)
     .count(other => @options.are_nearby(page, other) and @pages[other].any(line => passes(line)))
 
@@ -72,6 +76,9 @@ pub fn Survey.neighbors_with(self, page: Size, passes: pure fn(EdgeLine) -> Bool
 
 // Returns the nearby pages that aren't blank.
 pub fn Survey.neighbors(self, page: Size) -> List<Size> {
+  require page < @pages.size
+  claim every other in result { other < @pages.size }
+
   @neighbors_with(page, line => not line.pattern.is_blank())
 }
 
