@@ -71,8 +71,11 @@ fn has_advanced(numbers: [Number], position: Size, others: [Number], distance: I
 fn odd_folio(survey: Survey, regular: [Folio?], at: Size) -> Folio? {
   require at < survey.pages.size and regular.size == survey.pages.size
 
+  // If the page has a number of its own at the very edge, "Chapter 2" is a heading.
+  has_lone_number = survey.pages[at].any(line => line.is_lone_number())
   var found = List<Folio>()
   for line in survey.pages[at] {
+    if has_lone_number and not line.is_lone_number() { continue }
     for position in line.pattern.outer_numbers() {
       odd = Folio { line, position }
       support =
@@ -81,7 +84,7 @@ fn odd_folio(survey: Survey, regular: [Folio?], at: Size) -> Folio? {
     }
   }
 
-  found.max_by(odd => (odd.line.pattern.is_bare_number(), odd.line.edge is :bottom))
+  found.max_by(odd => odd.line.edge is :bottom)
 }
 
 fn continues(odd: Folio, usual: Folio) -> Bool {
@@ -92,9 +95,7 @@ fn continues(odd: Folio, usual: Folio) -> Bool {
 // A chapter's first page often has just its number, at the very edge. But a 1 at the top of page 1
 // may be the chapter's own.
 fn stands_alone(odd: Folio) -> Bool {
-  odd.line.pattern.is_bare_number()
-    and odd.line.depth == 0
-    and (odd.number().value != 1 or odd.line.edge is :bottom)
+  odd.line.is_lone_number() and (odd.number().value != 1 or odd.line.edge is :bottom)
 }
 
 // A short chapter's title may be in only one header. But page 1 often has no header, and begins

@@ -20,6 +20,8 @@ pub fn EdgeLine.is_level_with(self, other: EdgeLine) -> Bool {
     and @pattern.has_words() == other.pattern.has_words()
 }
 
+pub fn EdgeLine.is_lone_number(self) -> Bool { @depth == 0 and @pattern.is_bare_number() }
+
 // A page has its top zone and then its bottom zone, each from the edge inward.
 pub type Survey { pub readonly pages: List<List<EdgeLine>>, pub readonly options: Options }
   claim every at, lines in @pages {

@@ -51,3 +51,8 @@ test "a body line that ends in the page's number stays" {
 test "a heading whose section has the page's number stays" {
   expect removed(stripped(["Ports 1|*", "Ports 2|*", "3.1 Methods|*", "Ports 4|*"]))[2] == ""
 }
+
+test "a heading isn't taken for a header on a page that has its own number" {
+  document = stripped(["Chapter 2|*|1", "*", "Ports 4|*", "Ports 5|*", "Ports 6|*"])
+  expect removed(document)[0] == "" and document.stretches[0].label is :unknown
+}
