@@ -3,8 +3,8 @@ import ./folio { Folio }
 import ./numeral { Numeral }
 import ./options { Options }
 import ./reading
-import ./stragglers
-import ./survey { EdgeLine, Survey }
+import ./stray { Strays }
+import ./survey { Survey }
 import ./zone { is_near_edge }
 
 pub type Label =
@@ -102,21 +102,8 @@ pub fn find(pages: [List<Text>], survey: Survey, folios: [Folio?]) -> List<Label
   claim are_borne_out(result, pages, survey.options)
 
   printed = printed_numbers(pages, survey, folios)
-  strays = survey.pages.map(lines => lines.filter(line => is_stray(survey, folios, line)))
+  strays = Strays(survey, folios)
   List.filled_by(pages.size, at => label_of(printed, strays, at, survey.options))
-}
-
-// A number this large on a page near page 1 is likely to be a title page's year.
-const first_year = 1000
-
-// Whether a line that gave no label looks as though it holds a page number all the same.
-fn is_stray(survey: Survey, folios: [Folio?], line: EdgeLine) -> Bool {
-  require line.page < survey.pages.size and folios.size == survey.pages.size
-
-  folios[line.page] is none
-    and line.pattern.numbers.any(number => number.is_whole and number.numeral.value < first_year)
-    and ((line.depth == 0 and line.pattern.looks_like_folio())
-      or stragglers.has_misread_folio(survey, folios, line))
 }
 
 fn printed_numbers(pages: [List<Text>], survey: Survey, folios: [Folio?]) -> List<Numeral?> {
@@ -135,8 +122,8 @@ fn printed_numbers(pages: [List<Text>], survey: Survey, folios: [Folio?]) -> Lis
   printed
 }
 
-fn label_of(printed: [Numeral?], strays: [List<EdgeLine>], at: Size, options: Options) -> Label {
-  require at < printed.size and strays.size == printed.size
+fn label_of(printed: [Numeral?], strays: Strays, at: Size, options: Options) -> Label {
+  require at < printed.size and strays.pages.size == printed.size
   claim is_label_for(result, printed, at, options)
 
   if printed[at] is some(number) { return :printed(number.text()) }
@@ -148,8 +135,8 @@ fn label_of(printed: [Numeral?], strays: [List<EdgeLine>], at: Size, options: Op
 }
 
 // Fills a gap in the numbers if its two sides agree. If they don't, a page is missing or extra.
-fn infer(printed: [Numeral?], strays: [List<EdgeLine>], at: Size, options: Options) -> Numeral? {
-  require at < printed.size and printed[at] is none and strays.size == printed.size
+fn infer(printed: [Numeral?], strays: Strays, at: Size, options: Options) -> Numeral? {
+  require at < printed.size and printed[at] is none and strays.pages.size == printed.size
   claim if result is some(number) { is_implied(printed, at, number, options) }
 
   var gap_start = max(at - options.nearby_pages, 0)
@@ -159,23 +146,17 @@ fn infer(printed: [Numeral?], strays: [List<EdgeLine>], at: Size, options: Optio
   if printed[gap_start..at].find_last_where(number => number is not none) is some(offset) {
     last_page = gap_start + offset
     last = try printed[last_page]
-    if last.advances_to(next, next_page - last_page) { return last.advanced(at - last_page) }
+    if last.advances_to(next, next_page - last_page) {
+      if strays.has_shifted(last_page, next_page, next) { return none }
+      return last.advanced(at - last_page)
+    }
+
     gap_start = last_page + 1
   }
 
   // A sequence may also begin in the gap, since a title page is counted but has no number.
   page_one = next_page - next.value + 1
-  if page_one < gap_start { return none }
-
-  // But if a page there shows some other number, the gap may hold a plate or another sequence.
-  for lines in strays[gap_start..next_page] {
-    for line in lines {
-      if not line.pattern.numbers.any(shown => shown.follows(next, line.page - next_page)) {
-        return none
-      }
-    }
-  }
-
+  if page_one < gap_start or strays.has_other_sequence(gap_start, next_page, next) { return none }
   next.advanced(at - next_page)
 }
 

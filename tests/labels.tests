@@ -96,3 +96,9 @@ test "a year or a chapter's number doesn't stop the count" {
   later = [2, 3, 4].map(number => "Annual Report {number}|*")
   expect labels([copy first] + later)[0] == :inferred("1")
 }
+
+test "a gap isn't filled if a plate and a missing page have shifted its numbers" {
+  expect shown("7 8 9 _ 10 12 13 14") == "7 8 9 ? ? 12 13 14"
+  headers: List<Text> = ["Ports 7", "Ports 8", "Cargo 10", "A plate", "Ports 11"]
+  expect labels(headers.map(header => "{header}|*"))[2..4].all(label => label is :unknown)
+}
