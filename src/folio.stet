@@ -72,10 +72,11 @@ fn odd_folio(survey: Survey, regular: [Folio?], at: Size) -> Folio? {
   require at < survey.pages.size and regular.size == survey.pages.size
 
   // If the page has a number of its own at the very edge, "Chapter 2" is a heading.
-  has_lone_number = survey.pages[at].any(line => line.is_lone_number())
+  has_own_number =
+    survey.pages[at].any(line => line.is_lone_number() and is_carried_on(survey, line))
   var found = List<Folio>()
   for line in survey.pages[at] {
-    if has_lone_number and not line.is_lone_number() { continue }
+    if has_own_number and not line.is_lone_number() { continue }
     for position in line.pattern.outer_numbers() {
       odd = Folio { line, position }
       support =
@@ -85,6 +86,23 @@ fn odd_folio(survey: Survey, regular: [Folio?], at: Size) -> Folio? {
   }
 
   found.max_by(odd => odd.line.edge is :bottom)
+}
+
+// Whether even one nearby page continues a line's number at its very edge. A total seldom passes.
+fn is_carried_on(survey: Survey, line: EdgeLine) -> Bool {
+  require line.page < survey.pages.size
+
+  line.pattern.numbers.any(
+    number => not survey
+      .neighbors_with(
+        line.page,
+        other => other.depth == 0
+          and other.pattern.numbers.any(
+            next => next.follows(number.numeral, other.page - line.page)
+          ),
+      )
+      .is_empty()
+  )
 }
 
 fn continues(odd: Folio, usual: Folio) -> Bool {

@@ -53,6 +53,11 @@ test "a heading whose section has the page's number stays" {
 }
 
 test "a heading isn't taken for a header on a page that has its own number" {
-  document = stripped(["Chapter 2|*|1", "*", "Ports 4|*", "Ports 5|*", "Ports 6|*"])
+  document = stripped(["Chapter 2|*|1", "Ports 2|*", "Ports 4|*", "Ports 5|*", "Ports 6|*"])
   expect removed(document)[0] == "" and document.stretches[0].label is :unknown
+}
+
+test "a total at the foot doesn't hide a short chapter's header" {
+  document = stripped(["12 Ports|*", "Tides 13|*|520", "14 Ports|*", "Cargo 15|*", "16 Ports|*"])
+  expect removed(document)[1] == "Tides 13"
 }
