@@ -26,9 +26,14 @@ pub fn matches_if_misnumbered(a: Pattern, b: Pattern, distance: Int, max_errors:
 pub fn shares_pattern(a: Pattern, b: Pattern, distance: Int, max_errors: Size) -> Bool {
   claim result == resemblance.recurs_as(a.symbols, b.symbols, distance, max_errors)
 
-  matches_if_misnumbered(a, b, distance, max_errors)
-    or (a.symbols.first() is some(:number(first)) and has_successor(b, first, distance))
-    or (a.symbols.last() is some(:number(last)) and has_successor(b, last, distance))
+  if matches_if_misnumbered(a, b, distance, max_errors) { return true }
+  for at, symbol in a.symbols {
+    if symbol is :number(number) and a.is_outer(at, number) and has_successor(b, number, distance) {
+      return true
+    }
+  }
+
+  false
 }
 
 fn has_successor(line: Pattern, number: Numeral, distance: Int) -> Bool {

@@ -8,7 +8,8 @@ type Zero = Int where 0 <= it < 0xD800 - 9 or 0xE000 <= it <= 0x10FFFF - 9
 type System = decimal(Zero) | lower_roman | upper_roman
 
 pub type Numeral {
-  prefix: List<Char>,  // The section that the number counts within, such as the "A-" of A-3.
+  // The section that the number counts within, such as the "A-" of A-3.
+  pub readonly prefix: List<Char>,
   system: System,
   pub readonly value: Size,
   width: Size,  // The digits are padded with zeros to this many.

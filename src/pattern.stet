@@ -215,7 +215,16 @@ pub fn Pattern.outer_numbers(self) -> List<Size> {
   claim every position in result { position < @numbers.size }
 
   var positions = List<Size>()
-  if @symbols.first() is some(:number(_)) { positions.push(0) }
-  if @symbols.last() is some(:number(_)) { positions.push(@numbers.size - 1) }
+  for at, symbol in @symbols {
+    if symbol is :number(number) and @is_outer(at, number) {
+      positions.push(@symbols[..at].count(earlier => earlier is :number(_)))
+    }
+  }
+
   positions
+}
+
+// A number begins its line if there's only room for its section before it.
+pub fn Pattern.is_outer(self, at: Size, number: Numeral) -> Bool {
+  at <= number.prefix.size or at == @symbols.size - 1
 }

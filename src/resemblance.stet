@@ -5,10 +5,14 @@ import ./pattern { Symbol }
 
 // Whether `a` recurs as `b`, which is `distance` pages after it.
 pub spec fn recurs_as(a: [Symbol], b: [Symbol], distance: Int, max_errors: Int) -> Bool {
-  reads_the_same(a, b, distance, max_errors, true)
-    or (not a.is_empty() and any other in b {
-      has_advanced(a[0], other, distance) or has_advanced(a[a.size - 1], other, distance)
-    })
+  reads_the_same(a, b, distance, max_errors, true) or any at in 0..a.size {
+    is_outer_number(a, at) and any other in b { has_advanced(a[at], other, distance) }
+  }
+}
+
+// Whether a symbol is a number that ends the line, or that begins it along with its section.
+spec fn is_outer_number(line: [Symbol], at: Int) -> Bool {
+  line.get(at) is some(:number(number)) and (at <= number.prefix.size or at == line.size - 1)
 }
 
 spec fn has_advanced(a: Symbol, b: Symbol, distance: Int) -> Bool {

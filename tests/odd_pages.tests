@@ -61,3 +61,11 @@ test "a total at the foot doesn't hide a short chapter's header" {
   document = stripped(["12 Ports|*", "Tides 13|*|520", "14 Ports|*", "Cargo 15|*", "16 Ports|*"])
   expect removed(document)[1] == "Tides 13"
 }
+
+test "a short chapter's header may begin with a section's number" {
+  section = each("2-", "A-", "10.3-")
+  headers = ["Tides #3", "#4 Ports", "Tides #5", "#6 Ports", "Tides #7"].map(
+    header => header.replace("#", section)
+  )
+  expect removed(stripped(headers.map(header => "{header}|*"))) == headers
+}
