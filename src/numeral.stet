@@ -35,7 +35,7 @@ const roman_digits: List<(Text, Int)> = [
 
 // Whether a word, after this prefix, is a way to print the number.
 pub spec fn Numeral.is_spelled_by(self, word: [Char], prefix: [Char]) -> Bool {
-  @prefix == prefix and not word.is_empty() and match @system {
+  is_mended_from(@prefix, prefix) and not word.is_empty() and match @system {
     :decimal(zero) => (any c in word {
       unicode.digit_value(c) is some(digit) and Int(c) == zero + digit
     })
@@ -46,6 +46,12 @@ pub spec fn Numeral.is_spelled_by(self, word: [Char], prefix: [Char]) -> Bool {
       and @value == roman_value(word, 0)
     :upper_roman => (every c in word { c is 'I' | 'V' | 'X' | 'L' | 'C' | 'D' | 'M' })
       and @value == roman_value(word, 0)
+  }
+}
+
+spec fn is_mended_from(section: [Char], scanned: [Char]) -> Bool {
+  section.size == scanned.size and every at, c in section {
+    c == scanned[at] or (misread_digit(scanned[at]) is some(digit) and Int(c) == ascii_zero + digit)
   }
 }
 
@@ -111,10 +117,25 @@ fn parse_decimal(word: [Char], prefix: [Char]) -> Numeral? {
     value = try Size.of(value * 10 + digit)
   }
 
-  Numeral { prefix, system: :decimal(zero), value, width }
+  Numeral { prefix: mend_section(prefix), system: :decimal(zero), value, width }
 }
 
 fn read_digit(c: Char) -> Int? { unicode.digit_value(c) else digit_like(c) }
+
+// Mends a 0 or a 1 that was misread beside a real digit, as in the "1O-" of "1O-2".
+pub fn mend_section(section: [Char]) -> List<Char> {
+  claim is_mended_from(result, section)
+
+  List.filled_by(section.size, at => {
+    if digit_like(section[at]) is some(digit)
+        and digit <= 1
+        and [at - 1, at + 1].any(side => section.get(side) is some('0'..='9')) {
+      Char(u32(ascii_zero + digit))
+    } else {
+      section[at]
+    }
+  })
+}
 
 // Returns the digit that scanners confuse with a character.
 pub table digit_like(c: Char) -> Int? {
@@ -150,7 +171,7 @@ fn parse_roman(word: [Char], prefix: [Char]) -> Numeral? {
 
   value = try Size.of(total)
   if value == 0 or roman(value) != Text.from_chars(word).lower_ascii() { return none }
-  Numeral { prefix, system, value, width: 1 }
+  Numeral { prefix: mend_section(prefix), system, value, width: 1 }
 }
 
 table roman_worth(c: Char) -> Int? {

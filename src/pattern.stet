@@ -1,6 +1,6 @@
 // Reduces a line to what stays the same when it's printed again on another page.
 import unicode
-import ./numeral { Numeral }
+import ./numeral { Numeral, mend_section }
 import ./reading { has_digit_at, has_word_char_at }
 
 pub type Symbol =
@@ -83,8 +83,8 @@ inline fn run_end(line: [Char], start: Size, passes: pure fn(Char) -> Bool) -> S
 // Whether a word and what follows it could begin a label such as 3-12, 3.12 or ES-4.
 fn names_section(word: [Char], gap: [Char]) -> Bool {
   [mark] = gap else return false
-  if word.is_empty() { return false }
-  if word.all(c => unicode.is_digit(c)) { return is_dash(mark) or mark == '.' }
+  if word.is_empty() or not (is_dash(mark) or mark == '.') { return false }
+  if mend_section(word).all(c => unicode.is_digit(c)) { return true }
   is_dash(mark) and word.size <= 3 and word.all(c => unicode.is_upper(c))
 }
 

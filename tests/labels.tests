@@ -102,3 +102,9 @@ test "a gap isn't filled if a plate and a missing page have shifted its numbers"
   headers: List<Text> = ["Ports 7", "Ports 8", "Cargo 10", "A plate", "Ports 11"]
   expect labels(headers.map(header => "{header}|*"))[2..4].all(label => label is :unknown)
 }
+
+test "a misread section is mended, and not dropped" {
+  expect shown("1O-2 10-3 l0-4") == "10-2 10-3 10-4"
+  expect shown("1O-2 1O-3 1O-4") == "10-2 10-3 10-4"
+  expect shown("I-2 I-3 I-4") == "I-2 I-3 I-4"
+}
