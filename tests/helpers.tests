@@ -5,6 +5,11 @@ const words: List<Text> = [
   "harbor", "tide", "vessel", "cargo", "pilot", "dredging", "berth", "crane",
 ]
 
+pub const roman: List<Text> = [
+  "i", "ii", "iii", "iv", "v", "vi", "vii", "viii", "ix", "x", "xi", "xii", "xiii", "xiv", "xv",
+  "xvi", "xvii", "xviii", "xix", "xx",
+]
+
 // Returns a line of prose that's different for each seed.
 pub fn prose(seed: Int) -> Text {
   var rng = random.new(seed)

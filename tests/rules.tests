@@ -2,16 +2,12 @@
 // checks know what it says without the package's reading or its test of likeness.
 import random
 import runninghead { Document, Edge, Label, Options }
+import ./helpers { roman }
 
 // Some of these are one, two or three errors from each other.
 const titles: List<Text> = [
   "", "", "Annual Report", "Annual Repart", "Anual Repart", "Anual Rcpart", "Tides", "Tiles", "Yes",
   "Yet",
-]
-
-const roman: List<Text> = [
-  "i", "ii", "iii", "iv", "v", "vi", "vii", "viii", "ix", "x", "xi", "xii", "xiii", "xiv", "xv",
-  "xvi", "xvii", "xviii", "xix", "xx",
 ]
 
 table Series | prefix: Str {
