@@ -7,8 +7,8 @@ pub type Edge = top | bottom
 // Blank lines aren't counted, since extractors differ in how many they write for a margin.
 pub spec fn is_in_zone(lines: [Text], index: Int, edge: Edge, options: Options) -> Bool {
   0 <= index < lines.size and match edge {
-    :top => lines[..index].count(line => not is_blank(line)) < options.top_lines
-    :bottom => lines[index + 1..].count(line => not is_blank(line)) < options.bottom_lines
+    :top => lines[..index].count(line => has_ink(line)) < options.top_lines
+    :bottom => lines[index + 1..].count(line => has_ink(line)) < options.bottom_lines
   }
 }
 
@@ -16,7 +16,15 @@ pub spec fn is_near_edge(lines: [Text], index: Int, options: Options) -> Bool {
   is_in_zone(lines, index, :top, options) or is_in_zone(lines, index, :bottom, options)
 }
 
-fn is_blank(line: Str) -> Bool { line.chars.all(c => c.is_space()) }
+spec fn has_ink(line: Str) -> Bool {
+  any c in line.chars.remaining() { not c.is_space() }
+}
+
+fn is_blank(line: Str) -> Bool {
+  claim result == not has_ink(line)
+
+  line.chars.all(c => c.is_space())
+}
 
 // Returns the indexes of a zone's lines, from the edge inward. On a short page, the zones overlap.
 pub fn zone(lines: [Text], edge: Edge, options: Options) -> List<Size> {
@@ -31,7 +39,7 @@ pub fn zone(lines: [Text], edge: Edge, options: Options) -> List<Size> {
 fn top_zone(lines: [Text], capacity: Size) -> List<Size> {
   var indexes = List<Size>(), filled = 0
   for index, line in lines {
-    invariant filled == lines[..index].count(each => not is_blank(each))
+    invariant filled == lines[..index].count(each => has_ink(each))
 
     if filled >= capacity { break }
     indexes.push(index)
@@ -44,7 +52,7 @@ fn top_zone(lines: [Text], capacity: Size) -> List<Size> {
 fn bottom_zone(lines: [Text], capacity: Size) -> List<Size> {
   var indexes = List<Size>(), filled = 0
   for index, line in reverse lines {
-    invariant filled == lines[index..].count(each => not is_blank(each))
+    invariant filled == lines[index..].count(each => has_ink(each))
 
     if filled >= capacity { break }
     indexes.push(index)
