@@ -122,19 +122,23 @@ fn parse_decimal(word: [Char], prefix: [Char]) -> Numeral? {
 
 fn read_digit(c: Char) -> Int? { unicode.digit_value(c) else digit_like(c) }
 
-// Mends a 0 or a 1 that was misread beside a real digit, as in the "1O-" of "1O-2".
+// Mends the 0s and 1s that were misread beside a real digit, as in the "1O-" of "1O-2".
 pub fn mend_section(section: [Char]) -> List<Char> {
   claim is_mended_from(result, section)
 
   List.filled_by(section.size, at => {
-    if digit_like(section[at]) is some(digit)
-        and digit <= 1
-        and [at - 1, at + 1].any(side => section.get(side) is some('0'..='9')) {
-      Char(u32(ascii_zero + digit))
-    } else {
-      section[at]
-    }
+    digit = zero_or_one_like(section[at]) else return section[at]
+    before = section[..at].last_where(c => zero_or_one_like(c) is none)
+    after = section[at..].first_where(c => zero_or_one_like(c) is none)
+    if before is some('0'..='9') or after is some('0'..='9') { digit } else { section[at] }
   })
+}
+
+// An S or a B in a section is more likely to be its name than a 5 or an 8.
+table zero_or_one_like(c: Char) -> Char? {
+  'O' or 'o'        => '0'
+  'l' or 'I' or 'i' => '1'
+  else              => none
 }
 
 // Returns the digit that scanners confuse with a character.

@@ -83,7 +83,8 @@ inline fn run_end(line: [Char], start: Size, passes: pure fn(Char) -> Bool) -> S
 // Whether a word and what follows it could begin a label such as 3-12, 3.12 or ES-4.
 fn names_section(word: [Char], gap: [Char]) -> Bool {
   [mark] = gap else return false
-  if word.is_empty() or not (is_dash(mark) or mark == '.') { return false }
+  if not (is_dash(mark) or mark == '.') { return false }
+  if word.is_empty() or word.size > max_prefix_size { return false }
   if mend_section(word).all(c => unicode.is_digit(c)) { return true }
   is_dash(mark) and word.size <= 3 and word.all(c => unicode.is_upper(c))
 }

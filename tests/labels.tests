@@ -106,5 +106,6 @@ test "a gap isn't filled if a plate and a missing page have shifted its numbers"
 test "a misread section is mended, and not dropped" {
   expect shown("1O-2 10-3 l0-4") == "10-2 10-3 10-4"
   expect shown("1O-2 1O-3 1O-4") == "10-2 10-3 10-4"
+  expect shown("1OO-2 lO0-3 100-4") == "100-2 100-3 100-4"
   expect shown("I-2 I-3 I-4") == "I-2 I-3 I-4"
 }
