@@ -26,6 +26,7 @@
 - Blank lines between the edge and the body are removed if that margin has a removed line, and enough nearby pages have a blank line in a zone. So a paragraph break at the end of a page can be lost. Other blank lines stay.
 - If several numbers advance, the label is one that stands alone or on a line with the word "page", and then the one that holds over more pages, or is nearer the edge.
 - A number isn't whole if a point, a comma or a dash joins it to more digits that aren't its section. So the 3 of "3-1" is no label, and nor is any part of "1,000".
+- A section is made of numbers and words of up to three capitals, and has at most 16 characters with its marks.
 - A lone capital before a number is part of the label, as in "A12". Other letters that touch it aren't, as in "ACME000123".
 - A label is inferred only from nearby pages, and never after the last numbered page. A gap isn't filled if one of its pages shows the number of another. Pages aren't counted back to page 1 if one in the gap seems to show another page number. A number of 1000 or more there is taken for a year.
 - A label has its misread digits mended, so "l7" is reported as 17. Lines are never changed or joined, even at a hyphen.
