@@ -2,8 +2,8 @@
 
 ## Open questions
 - The spec gives no numbers. Until the owner says otherwise, an edge zone is 3 lines that aren't blank, "nearby" is within 8 pages, and "enough" is 3 pages, counting the line's own. A caller can change each. So by default, a document of one or two pages comes back whole.
-- Should content that behaves like a header stay? "Question 1", "Question 2" and so on at the top of successive pages meet the spec's rule, so they're removed, and give the labels if nothing better does. So is a heading that reads like the header and stands in its place.
-- Should a page that shows no number get a label? It does where one follows from its neighbors, and the label says that it's inferred.
+- Should content that behaves like a header stay? "Question 1", "Question 2" and so on at the top of successive pages meet the spec's rule, so they're removed, and give the labels if nothing better does. So is a heading that reads like the header and stands in its place. The headings of successive one-page chapters go the same way, and a nearby "Chapter 1" on a page with no number can then pass for a misnumbered header.
+- Should a page that shows no number get a label? It does where one follows from its neighbors, and the label says that it's inferred. It can be wrong if the gap has a plate or a missing page, and no number in the gap shows that.
 - Is "S1" or "B1" a page of a supplement, or a misread 51 or 81? Either guess could give a wrong citation, so it's never a printed label. Among 50 and 52 it's inferred to be 51.
 
 ## Rules that must always hold

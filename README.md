@@ -42,7 +42,7 @@ demo/main.stet is a whole program to start from. It reads text whose pages end i
 | `document.pages[n].removed` | Its removed lines, which also have an `edge`, `:top` or `:bottom`. |
 | `document.pages[n].rebuild()` | The page exactly as you passed it in. |
 
-Positions count from 0, and offsets count bytes. Page numbers may be like 17, 007, xiv, A-3 or 5.2-14, in any script's digits.
+Positions count from 0, and offsets count bytes. Page numbers may be like 17, 007, xiv, A-3, A12 or 5.2-14, in any script's digits.
 
 | Label | Shown as | Meaning |
 |-|-|-|
@@ -65,15 +65,27 @@ The package sees only text. Content that stands in the same place on page after 
 
 ## What's proved, and what's tested
 
-Proved, for every call that returns:
+Proved, for any pages and any options:
+- `strip` ends and never panics, unless memory runs out. `rebuild` and `stretch_at` never panic either.
 - Each line is either kept or removed, unchanged, and `rebuild` gives back every page exactly.
 - The text is exactly the kept lines in order, each stretch is its own page's part of it, and `stretch_at` finds the stretch for every offset in the text.
 - No line outside an edge zone is removed.
+- An `:inferred` label counts on to the next printed number, which is nearby and in the same section and system. It also counts back to the last printed number, or to a page 1 in the same gap.
 
 Checked on every call, with a proof that nothing gets past the check:
 - A line is removed only if its pattern is in an edge zone of at least `min_pages` nearby pages. Otherwise it's kept.
-- A label is `:printed` only if its number is in an edge zone of its page, and at least `min_pages` nearby pages show that number advanced by their distance from it.
+- A label is `:printed` only if its number stands whole in an edge zone of its page, and at least `min_pages` nearby pages show that number, whole, and advanced by their distance from it. A number isn't whole if a point, a comma or a dash joins it to more digits.
 
-Both counts include the page itself, and an advancing number at one end of a line is a pattern whatever title stands beside it. The checks rely on the code that reads numbers and decides whether two lines share a pattern, which is only tested.
+Both counts include the page itself. Two lines share a pattern if they're within the errors that `max_errors` allows, where a wrong number counts as one. An advancing number at one end of a line is a pattern too, whatever title stands beside it.
 
-Also only tested: that real headers and page numbers are found, that body lines which recur by chance are kept, that inferred labels are right, and that `strip` doesn't panic. The tests use written cases, generated books whose right answer is known, and a plain version of the edit distance.
+These claims don't take the code's word for what a line says, or for which lines are alike. They have their own definitions, in src/reading.stet, src/resemblance.stet and src/numeral.stet, and the code is proved to meet them:
+- Reading a line drops only spaces and repeated punctuation, never splits a run of digits, and gives each number the value that's spelled there.
+- The comparison of two lines gives exactly the answer of a plain edit distance.
+
+The proofs stop there, and these are only tested:
+- That real headers and page numbers are found, and that body lines which recur by chance are kept. A `strip` that removed and labeled nothing would meet every claim.
+- Which words are taken for numbers, which letters before a number are its section, and how a Roman label is written out. What counts as a letter, a digit or a space is left to Stet's Unicode tables.
+- Which number becomes the label when several advance, and that a stray number in a gap stops a label from being inferred.
+- That a label is the one that the printer meant. It can't always be: a plate after an unnumbered page 1 is taken for page 1, and "Chapter 4", "Chapter 5" and "Chapter 6" on successive pages pass for page numbers.
+
+The tests use written cases, drawn pages that are held to every rule under any options, and generated books whose right answer is known. Those have short chapters with headings, Roman and section numbers, misread titles and numbers, misleading body lines, and blank, missing and inserted pages. With a mishap in every chapter, over 90% of their pages get the right label, and fewer than 1 in 2,000 a wrong one.
