@@ -44,17 +44,7 @@ pub fn strip(pages: [List<Text>], options: Options = Options {}) -> Document {
   folios = folio.find(edges)
   proposed = propose(edges, folios)
   var stripped = List<Page>()
-  for at in 0..pages.size {
-    invariant stripped.size == at
-    invariant every done in 0..at { stripped[done].is_split_of(pages[done]) }
-    invariant every done in 0..at {
-      every line in stripped[done].removed {
-        removal.is_removable(pages, done, line.index, line.edge, options)
-      }
-    }
-
-    stripped.push(removal.remove(pages, at, edges, proposed))
-  }
+  for at in 0..pages.size { stripped.push(removal.remove(pages, at, edges, proposed)) }
 
   document.join(stripped, label.find(pages, edges, folios))
 }

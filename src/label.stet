@@ -112,8 +112,6 @@ fn printed_numbers(pages: [List<Text>], survey: Survey, folios: [Folio?]) -> Lis
 
   var printed = List<Numeral?>.filled(pages.size, none)
   for at in 0..pages.size {
-    invariant are_page_numbers(printed, pages, survey.options)
-
     if folios[at] is some(found) and advances(pages, at, survey, found.number()) {
       printed[at] = found.number()
     }

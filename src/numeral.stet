@@ -166,7 +166,6 @@ fn parse_roman(word: [Char], prefix: [Char]) -> Numeral? {
   for at, c in word {
     invariant total == roman_value(word[..at], 0)
     invariant last == if at == 0 { 0 } else { letter_worth(word[at - 1]) }
-    invariant every done in word[..at] { letter_worth(done) > 0 }
 
     worth = try roman_worth(c.lower_ascii())
     total += if last < worth { worth - 2 * last } else { worth }

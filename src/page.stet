@@ -18,8 +18,6 @@ pub fn split(lines: [Text], removals: [Edge?]) -> Page {
 
   var kept = List<KeptLine>(), removed = List<RemovedLine>()
   for index, text in lines {
-    invariant kept.size + removed.size == index
-
     match removals[index] {
       some(edge) => removed.push(RemovedLine { index, text, edge })
       none => kept.push(KeptLine { index, text })

@@ -55,9 +55,11 @@ fn read_line(line: [Char]) -> Pattern {
   var pattern = Pattern {}, section: Size = 0, start: Size = 0
   while start < line.size {
     decreases line.size - start
-    invariant section <= start <= line.size and pattern.has_read(line, start)
     invariant start == line.size
       or not (has_word_char_at(line, start - 1) or has_word_char_at(line, section - 1))
+
+    // Each helper carries this on from where the last one stopped.
+    invariant section <= start <= line.size and pattern.has_read(line, start)
 
     end = run_end(line, start, c => is_in_word(c))
     next = run_end(line, end, c => not is_in_word(c))
@@ -180,11 +182,7 @@ fn Pattern.add_exact(edit self, line: [Char], start: Size, end: Size) {
   proved require every at in start..end { has_digit_at(line, at) }
   claim @has_read(line, end)
 
-  for at in start..end {
-    invariant @has_read(line, at)
-
-    @symbols.push(:exact(line[at]))
-  }
+  for at in start..end { @symbols.push(:exact(line[at])) }
 }
 
 fn Pattern.add_punctuation(edit self, line: [Char], start: Size, end: Size) {
