@@ -74,7 +74,7 @@ Proved, for any pages and any options:
 
 Checked on every call, with a proof that nothing gets past the check:
 - A line is removed only if its pattern is in an edge zone of at least `min_pages` nearby pages. Otherwise it's kept.
-- A label is `:printed` only if its number stands whole in an edge zone of its page, and at least `min_pages` nearby pages show that number, whole, and advanced by their distance from it. A number isn't whole if a point, a comma or a dash joins it to more digits.
+- A label is `:printed` only if its number stands whole in an edge zone of its page, and at least `min_pages` nearby pages show that number, whole, and advanced by their distance from it. A number isn't whole if a point, a comma or a dash joins it to digits that aren't its section.
 
 Both counts include the page itself. Two lines share a pattern if they're within the errors that `max_errors` allows, where a wrong number counts as one. An advancing number at one end of a line is a pattern too, whatever title stands beside it.
 
