@@ -109,3 +109,16 @@ test "a misread section is mended, and not dropped" {
   expect shown("1OO-2 lO0-3 100-4") == "100-2 100-3 100-4"
   expect shown("I-2 I-3 I-4") == "I-2 I-3 I-4"
 }
+
+// In the form, # is the page's number and @ is the next page's.
+test "another number that advances isn't taken for the page's own" {
+  form = each(
+    "Statement of account, Page #|*|Continued on page @",
+    "Log for March @, 2026   Page #|*",
+    "*|ACME00050#   Page #",
+    "Question @ goes on to the next page|*|Exam #",
+  )
+
+  sketches = [1, 2, 3].map(page => form.replace("#", "{page}").replace("@", "{page + 1}"))
+  expect labels(sketches) == printed("1 2 3")
+}
