@@ -24,7 +24,8 @@
 - A header whose page number is misread is removed, but a bare number that's out of sequence stays.
 - A header of ten characters or more that's pushed out of place on one page is removed, unless it's the first of its kind or the page already has one.
 - Blank lines between the edge and the body are removed if that margin has a removed line, and enough nearby pages have a blank line in a zone. So a paragraph break at the end of a page can be lost. Other blank lines stay.
-- If several numbers advance, the label is one that stands alone or on a line with the word "page", and then the one that holds over more pages, or is nearer the edge.
+- If several numbers advance, the label is one that stands alone or beside the word "page", and then the one that holds over more pages, is nearer the edge, or is at an end of its line. A number of six digits or more is taken for a serial stamp, and comes last.
+- A number after words such as "continued on page" or "brought forward from page" is never a label. Only English words are known.
 - A number isn't whole if a point, a comma or a dash joins it to more digits that aren't its section. So the 3 of "3-1" is no label, and nor is any part of "1,000".
 - A section is made of numbers and words of up to three capitals, and has at most 16 characters with its marks.
 - A lone capital before a number is part of the label, as in "A12". Other letters that touch it aren't, as in "ACME000123".

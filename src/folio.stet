@@ -9,8 +9,17 @@ pub data Folio { line: EdgeLine, position: Size } where position < line.pattern.
 pub fn Folio.number(self) -> read Numeral { @line.pattern.numbers[@position].numeral }
 
 // `support` counts the nearby pages on which the number has advanced.
-data Candidate { line: read EdgeLine, position: Size, support: Int }
+data Candidate { line: read EdgeLine, position: Size, support: Int, is_outer: Bool }
   where position < line.pattern.numbers.size
+
+// How much the number is presented as a page number.
+fn Candidate.standing(self) -> Int {
+  match @line.pattern.numbers[@position].role {
+    :named => 2
+    :plain => if @line.pattern.is_bare_number() { 2 } else { 1 }
+    :stamp | :pointer => 0
+  }
+}
 
 pub fn find(survey: Survey) -> List<Folio?> {
   claim result.size == survey.pages.size
@@ -22,21 +31,22 @@ pub fn find(survey: Survey) -> List<Folio?> {
 // Several numbers may advance, such as a page number and a serial stamp. One that's presented as a
 // page number wins, and then the one that holds over more pages, or is nearer the edge.
 fn best_folio(survey: Survey, lines: [EdgeLine]) -> Folio? {
-  candidates = lines.filter_map(line => advancing_number(survey, line))
+  candidates = lines.flat_map(line => advancing_numbers(survey, line))
   best = try candidates.max_by(
     each => (
-      each.line.pattern.looks_like_folio(),
+      each.standing(),
       each.support,
       -each.line.depth,
       -each.line.pattern.symbols.size,
+      each.is_outer,
     )
   )
   Folio { line: best.line, position: best.position }
 }
 
-fn advancing_number(survey: Survey, line: EdgeLine) -> Candidate? {
+fn advancing_numbers(survey: Survey, line: EdgeLine) -> List<Candidate> {
   numbers = line.pattern.numbers
-  if numbers.is_empty() { return none }
+  if numbers.is_empty() { return [] }
   var support = List.filled(numbers.size, 0)
   for page in survey.neighbors(line.page) {
     twin = survey.pages[page].first_where(
@@ -49,9 +59,15 @@ fn advancing_number(survey: Survey, line: EdgeLine) -> Candidate? {
     }
   }
 
-  position = try support.find_max_by(count => count)
-  if not survey.is_enough(support[position]) { return none }
-  Candidate { line, position, support: support[position] }
+  outer = line.pattern.outer_numbers()
+  var found = List<Candidate>()
+  for position, count in support {
+    if survey.is_enough(count) {
+      found.push(Candidate { line, position, support: count, is_outer: outer.has(position) })
+    }
+  }
+
+  found
 }
 
 // Only the number in the same position counts, so that "2024 2025 2026" above every page's table

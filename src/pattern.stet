@@ -2,6 +2,7 @@
 import unicode
 import ./numeral { Numeral, mend_section }
 import ./reading { has_digit_at, has_word_char_at }
+import ./role { Role, is_in_word }
 
 pub type Symbol =
   // A character that a scanner may have got wrong.
@@ -11,11 +12,11 @@ pub type Symbol =
   | number(Frozen<Numeral>)
 
 // Only a whole number can be a label. The 12 of "12.50" may advance, but no page is called that.
-pub data Number { numeral: Numeral, is_whole: Bool }
+pub data Number { numeral: Numeral, is_whole: Bool, role: Role }
 
 // Whether this is the page number that belongs `distance` pages after `earlier`.
 pub fn Number.follows(self, earlier: Numeral, distance: Int) -> Bool {
-  @is_whole and earlier.advances_to(@numeral, distance)
+  @is_whole and @role is not :pointer and earlier.advances_to(@numeral, distance)
 }
 
 // Spaces are left out, and a run of one punctuation mark counts once, because both stretch to fill
@@ -24,7 +25,6 @@ pub type Pattern {
   pub readonly symbols: List<Symbol> = [],
   pub readonly numbers: List<Number> = [],
   pub readonly has_letters: Bool = false,  // A Roman number's letters don't count.
-  says_page: Bool = false,
 }
   claim @numbers.size == @symbols.count(symbol => symbol is :number(_))
 
@@ -75,8 +75,6 @@ fn read_line(line: [Char]) -> Pattern {
   pattern
 }
 
-fn is_in_word(c: Char) -> Bool { unicode.is_letter(c) or unicode.is_digit(c) }
-
 // Returns where the run of characters that pass a test ends.
 inline fn run_end(line: [Char], start: Size, passes: pure fn(Char) -> Bool) -> Size {
   start + (line[start..].find_where(c => not passes(c)) else line.size - start)
@@ -98,7 +96,6 @@ fn Pattern.add_word(edit self, line: [Char], section: Size, start: Size, end: Si
   claim @has_read(line, end)
 
   word = line[start..end]
-  if word is ['p' | 'P', 'a' | 'A', 'g' | 'G', 'e' | 'E'] { @says_page = true }
   if read_number(line, section, start, end) is some(number) {
     @add_number(number)
   } else if word is [c] and unicode.is_upper(c) {
@@ -162,7 +159,8 @@ fn read_number(line: [Char], section: Size, start: Size, end: Size) -> Number? {
     or (line[end..] is [mark, digit, ..] and is_joined(digit, mark))
 
   // "S1" may be a misread 51, but it's as likely to be the first page of a supplement.
-  Number { numeral, is_whole: not is_part and line[start] is not 'S' | 'B' }
+  is_whole = not is_part and line[start] is not 'S' | 'B'
+  Number { numeral, is_whole, role: Role.of(line[..section], line[start..end], line[end..]) }
 }
 
 // Whether a mark and the digit beyond it carry a number on, as in 12.50, 1,000 or 3-1.
@@ -207,7 +205,9 @@ pub fn Pattern.has_words(self) -> Bool { @has_letters or not @numbers.is_empty()
 // Whether the line is like "7", "- vii -" or "7 / 12". One with more numbers is a table's row.
 pub fn Pattern.is_bare_number(self) -> Bool { not @has_letters and 1 <= @numbers.size <= 2 }
 
-pub fn Pattern.looks_like_folio(self) -> Bool { @is_bare_number() or @says_page }
+pub fn Pattern.looks_like_folio(self) -> Bool {
+  @is_bare_number() or @numbers.any(number => number.role is :named)
+}
 
 // Returns the positions in `numbers` of those that begin or end the line.
 pub fn Pattern.outer_numbers(self) -> List<Size> {

@@ -1,0 +1,45 @@
+// Guesses what a number is for, from the words around it.
+import unicode
+
+pub type Role =
+  | named    // As in "Page 7" or "7 | Page".
+  | pointer  // It's another page's number, as in "Continued on page 8".
+  | stamp    // A serial number, as in "ACME000507".
+  | plain
+
+// No book has this many digits in its page numbers.
+const stamp_digits = 6
+
+// `before` and `after` are the rest of the line, on each side of the number and its section.
+pub fn Role.of(before: [Char], digits: [Char], after: [Char]) -> Role {
+  match last_words(before, 3) {
+    ["continued" | "continues" | "forward" | "turn" | "go", "on" | "from" | "to", "page"] =>
+      :pointer
+    _ if digits.count(c => unicode.is_digit(c)) >= stamp_digits => :stamp
+    [.., "page"] | [.., "page", "no" | "number"] => :named
+    _ if is_just_page(after) => :named
+    else => :plain
+  }
+}
+
+// Returns the words that end a text, in lower case, going back no further than its last digit.
+fn last_words(text: [Char], count: Size) -> List<Text> {
+  var words = List<Text>(), rest = text
+  for _ in 0..count {
+    last = rest.find_last_where(c => is_in_word(c)) else break
+    if unicode.is_digit(rest[last]) { break }
+    start = (rest[..last].find_last_where(c => not unicode.is_letter(c)) else -1) + 1
+    words.insert(0, Text.from_chars(rest[start..=last]).lower_ascii())
+    rest = rest[..start]
+  }
+
+  words
+}
+
+fn is_just_page(text: [Char]) -> Bool {
+  start = text.find_where(c => is_in_word(c)) else return false
+  text[start..] is ['p' | 'P', 'a' | 'A', 'g' | 'G', 'e' | 'E', ..]
+    and not text[start + 4..].any(c => is_in_word(c))
+}
+
+pub fn is_in_word(c: Char) -> Bool { unicode.is_letter(c) or unicode.is_digit(c) }
