@@ -69,3 +69,14 @@ test "a short chapter's header may begin with a section's number" {
   )
   expect removed(stripped(headers.map(header => "{header}|*"))) == headers
 }
+
+test "an opening page's number may have dashes, a section or the word Page" {
+  (section, foot) = each(("", "- 3 -"), ("A-", "A-3"), ("", "Page 3"))
+  document = stripped([1, 2, 3, 4].map(page => if page == 3 {
+    "Chapter 3|*|{foot}"
+  } else {
+    "Ports {section}{page}|*"
+  }))
+
+  expect removed(document)[2] == foot
+}
