@@ -15,7 +15,7 @@ data Candidate { line: read EdgeLine, position: Size, support: Int, is_outer: Bo
 // How much the number is presented as a page number.
 fn Candidate.standing(self) -> Int {
   match @line.pattern.numbers[@position].role {
-    :named => 2
+    :alone | :named => 2
     :plain => if @line.pattern.is_bare_number() { 2 } else { 1 }
     :stamp | :pointer => 0
   }

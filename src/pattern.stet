@@ -160,7 +160,7 @@ fn read_number(line: [Char], section: Size, start: Size, end: Size) -> Number? {
 
   // "S1" may be a misread 51, but it's as likely to be the first page of a supplement.
   is_whole = not is_part and line[start] is not 'S' | 'B'
-  Number { numeral, is_whole, role: Role.of(line[..section], line[start..end], line[end..]) }
+  Number { numeral, is_whole, role: Role.of(line[..section], line[section..end], line[end..]) }
 }
 
 // Whether a mark and the digit beyond it carry a number on, as in 12.50, 1,000 or 3-1.
@@ -202,14 +202,17 @@ pub fn Pattern.is_blank(self) -> Bool { @symbols.is_empty() }
 // This is false for a blank line, a ruled line or a speck of dirt.
 pub fn Pattern.has_words(self) -> Bool { @has_letters or not @numbers.is_empty() }
 
-// Whether the line is like "7", "- vii -" or "7 / 12". One with more numbers is a table's row.
-pub fn Pattern.is_bare_number(self) -> Bool { not @has_letters and 1 <= @numbers.size <= 2 }
+// Whether the line is like "7", "- vii -", "Page A-7" or "7 / 12".
+// A table's row, with more numbers, isn't.
+pub fn Pattern.is_bare_number(self) -> Bool {
+  (not @has_letters and 1 <= @numbers.size <= 2) or @numbers.last()?.role == :alone
+}
 
 pub fn Pattern.looks_like_folio(self) -> Bool {
   @is_bare_number() or @numbers.any(number => number.role is :named)
 }
 
-// Returns the positions in `numbers` of those that begin or end the line.
+// Returns the positions in `numbers` of those that begin or end the line, or stand alone on it.
 pub fn Pattern.outer_numbers(self) -> List<Size> {
   claim every position in result { position < @numbers.size }
 
@@ -225,5 +228,14 @@ pub fn Pattern.outer_numbers(self) -> List<Size> {
 
 // A number begins its line if there's only room for its section before it.
 pub fn Pattern.is_outer(self, at: Size, number: Numeral) -> Bool {
-  at <= number.prefix.size or at == @symbols.size - 1
+  require at < @symbols.size
+
+  start = at - number.prefix.size
+  start <= 0
+    or at == @symbols.size - 1
+    or (is_punctuation(@symbols[at + 1..]) and is_punctuation(@symbols[..start]))
+}
+
+fn is_punctuation(symbols: [Symbol]) -> Bool {
+  symbols.all(symbol => symbol is :text(c) and not is_in_word(c))
 }

@@ -2,6 +2,7 @@
 // share no code with the comparison in likeness.stet.
 import ./numeral { Numeral, misread_digit }
 import ./pattern { Symbol }
+import ./reading { is_word_char }
 
 // Whether `a` recurs as `b`, which is `distance` pages after it.
 pub spec fn recurs_as(a: [Symbol], b: [Symbol], distance: Int, max_errors: Int) -> Bool {
@@ -10,9 +11,13 @@ pub spec fn recurs_as(a: [Symbol], b: [Symbol], distance: Int, max_errors: Int) 
   }
 }
 
-// Whether a symbol is a number that ends the line, or that begins it along with its section.
+// Whether a symbol is a number that, along with its section, begins the line, ends it, or has
+// nothing but punctuation around it.
 spec fn is_outer_number(line: [Symbol], at: Int) -> Bool {
-  line.get(at) is some(:number(number)) and (at <= number.prefix.size or at == line.size - 1)
+  line.get(at) is some(:number(number))
+    and (at <= number.prefix.size or at == line.size - 1 or every other, symbol in line {
+      at - number.prefix.size <= other <= at or (symbol is :text(c) and not is_word_char(c))
+    })
 }
 
 spec fn has_advanced(a: Symbol, b: Symbol, distance: Int) -> Bool {

@@ -2,24 +2,30 @@
 import unicode
 
 pub type Role =
-  | named    // As in "Page 7" or "7 | Page".
+  | alone    // Its line has no other word, except perhaps "Page" before it.
+  | named    // As in "Ports, page 7" or "7 | Page".
   | pointer  // It's another page's number, as in "Continued on page 8".
-  | stamp    // A serial number, as in "ACME000507".
+  | stamp    // A serial number or a date, as in "ACME000507" or "2026-01-05".
   | plain
 
 // No book has this many digits in its page numbers.
 const stamp_digits = 6
 
-// `before` and `after` are the rest of the line, on each side of the number and its section.
-pub fn Role.of(before: [Char], digits: [Char], after: [Char]) -> Role {
+// `number` includes its section. `before` and `after` are the rest of the line.
+pub fn Role.of(before: [Char], number: [Char], after: [Char]) -> Role {
+  if is_stamp(number) { return :stamp }
+  if not has_word(after) and (not has_word(before) or is_just_page(before)) { return :alone }
   match last_words(before, 3) {
     ["continued" | "continues" | "forward" | "turn" | "go", "on" | "from" | "to", "page"] =>
       :pointer
-    _ if digits.count(c => unicode.is_digit(c)) >= stamp_digits => :stamp
     [.., "page"] | [.., "page", "no" | "number"] => :named
-    _ if is_just_page(after) => :named
-    else => :plain
+    else => if is_just_page(after) { :named } else { :plain }
   }
+}
+
+fn is_stamp(number: [Char]) -> Bool {
+  number.last_items(stamp_digits).count(c => unicode.is_digit(c)) == stamp_digits
+    or number is ['1' | '2', '0'..='9', '0'..='9', _, '-', _, _, '-', _, _]
 }
 
 // Returns the words that end a text, in lower case, going back no further than its last digit.
@@ -39,7 +45,9 @@ fn last_words(text: [Char], count: Size) -> List<Text> {
 fn is_just_page(text: [Char]) -> Bool {
   start = text.find_where(c => is_in_word(c)) else return false
   text[start..] is ['p' | 'P', 'a' | 'A', 'g' | 'G', 'e' | 'E', ..]
-    and not text[start + 4..].any(c => is_in_word(c))
+    and not has_word(text[start + 4..])
 }
+
+fn has_word(text: [Char]) -> Bool { text.any(c => is_in_word(c)) }
 
 pub fn is_in_word(c: Char) -> Bool { unicode.is_letter(c) or unicode.is_digit(c) }

@@ -2,7 +2,7 @@
 import ./helpers { stripped }
 
 type Style = bare | dashed | named | named_after | out_of | titled | mirrored
-type Rival = stamp | bare_stamp | next_page | last_page | date | question
+type Rival = stamp | bare_stamp | date_stamp | next_page | last_page | date | question
 type Place = other_edge | outer_line | inner_line | before | after
 
 fn folio(style: Style, page: Int) -> Text {
@@ -21,6 +21,7 @@ fn rival_line(rival: Rival, page: Int) -> Text {
   match rival {
     :stamp => "ACME{(page + 500).zero_pad(6)}"
     :bare_stamp => (page + 500).zero_pad(8)
+    :date_stamp => "2026-01-{page + 3}"
     :next_page => "Continued on page {page + 1}"
     :last_page => "(BROUGHT FORWARD FROM PAGE {page - 1})"
     :date => "Day {page + 3}, 2026"
