@@ -122,3 +122,9 @@ test "another number that advances isn't taken for the page's own" {
   sketches = [1, 2, 3].map(page => form.replace("#", "{page}").replace("@", "{page + 1}"))
   expect labels(sketches) == printed("1 2 3")
 }
+
+test "a label doesn't lose its section" {
+  numbers =
+    each("VIII-1 VIII-2 VIII-3", "A.1 A.2 A.3", "3\u{2011}1 3\u{2011}2 3\u{2011}3", "e1 e2 e3")
+  expect shown(numbers) == numbers
+}
