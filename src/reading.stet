@@ -89,6 +89,9 @@ pub spec fn has_digit_at(line: [Char], at: Int) -> Bool {
   0 <= at < line.size and unicode.is_digit(line[at])
 }
 
+// These include the Arabic point and comma. An em dash parts things, as in "Report 2026—7".
 spec fn has_joiner_at(line: [Char], at: Int) -> Bool {
-  0 <= at < line.size and line[at] is '.' | ',' | '-' | '‐' | '–'
+  0 <= at < line.size
+    and (line[at] is '.' | ',' | '\u{66b}' | '\u{66c}'
+      or line[at] is '-' | '\u{2010}'..='\u{2013}' | '\u{2212}' | '\u{fe63}' | '\u{ff0d}')
 }

@@ -1,6 +1,6 @@
 // Prints each way of numbering pages in each way of setting the number.
 import runninghead { Label }
-import ./helpers { removed, stripped }
+import ./helpers { removed, roman, stripped }
 
 const sections: List<Text> = ["", "3-", "A-", "C-", "A", "ES-", "5.2-", "10.12.3-"]
 const settings: List<Text> = ["#", "- # -", "-#-", "[#]", "— # —", "#.", "Page #", "PAGE #"]
@@ -21,4 +21,45 @@ test "a number that's alone on its line beats a heading's, however it's set" {
   document =
     stripped(List.filled_by(3, at => "Question {at + 5}|*|{setting.replace("#", labels[at])}"))
   expect document.stretches.map(each => each.label) == labels.map(label => Label.printed(label))
+}
+
+const dashes: List<Text> = [
+  "-",
+  "\u{2010}",
+  "\u{2011}",
+  "\u{2012}",
+  "\u{2013}",
+  "\u{2212}",
+  "\u{fe63}",
+  "\u{ff0d}",
+]
+
+fn check_read_back(labels: [Text], setting: Str) {
+  feet = labels.map(label => setting.replace("#", label))
+  document = stripped(feet.map(foot => "*|{foot}"))
+  expect document.stretches.map(each => each.label) == labels.map(label => Label.printed(label))
+  expect removed(document) == feet
+}
+
+test "a label is reported as it's printed, with any section and any dash" {
+  others: List<Text> = ["3", "12", "5.2", "A", "P", "S", "APP", "2A", "4B", "A1", "A.2"]
+  name = each(others + roman + roman.map(numeral => numeral.upper_ascii()))
+  dash = each(dashes)
+  check_read_back([8, 9, 10].map(page => "{name}{dash}{page}"), each("#", "Ports #"))
+}
+
+test "so is one with a point, unless its letter is short for page" {
+  letters = "ABCDEFGHIJKLMNOQRTUVWXYZ".char_list().map(c => "{c}")
+  name = each(letters + roman.map(numeral => numeral.upper_ascii()))
+  check_read_back([8, 9, 10].map(page => "{name}.{page}"), each("#", "Ports #"))
+}
+
+test "a word or a year before the number isn't its section" {
+  check_read_back(["8", "9", "10"], each("P.#", "p.#", "S.#", "NO.#", "Ports-#", "Report 2026—#"))
+}
+
+test "no dash, point or comma lets a part of a number be a label" {
+  mark = each(dashes + [".", ",", "\u{66b}", "\u{66c}"])
+  document = stripped([8, 9, 10].map(page => "*|{page}{mark}5"))
+  expect document.stretches.all(each => each.label is :unknown)
 }
