@@ -27,7 +27,7 @@
 - If several numbers advance, the label is one that stands alone or beside the word "page", and then the one that holds over more pages, is nearer the edge, or is at an end of its line. A number of six digits or more is taken for a serial stamp, and comes last.
 - A number after words such as "continued on page" or "brought forward from page" is never a label. Only English words are known.
 - A number isn't whole if a point, a comma or a dash joins it to more digits that aren't its section. So the 3 of "3-1" is no label, and nor is any part of "1,000".
-- A section is made of numbers and words of up to three capitals, and has at most 16 characters with its marks.
-- A lone capital before a number is part of the label, as in "A12". Other letters that touch it aren't, as in "ACME000123".
+- A section is made of numbers, which may be Roman, and words of up to three capitals or digits. It has at most 16 characters with its marks, and no spaces or em dashes. Before a point, its letters have to be a capital Roman number or one capital, but not the P or S that means "page".
+- A lone capital or an e before a number is part of the label, as in "A12". Other letters that touch it aren't, as in "ACME000123".
 - A label is inferred only from nearby pages, and never after the last numbered page. A gap isn't filled if one of its pages shows the number of another. Pages aren't counted back to page 1 if one in the gap seems to show another page number. A number of 1000 or more there is taken for a year.
 - A label has its misread digits mended, so "l7" is reported as 17. Lines are never changed or joined, even at a hyphen.

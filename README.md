@@ -42,7 +42,7 @@ demo/main.stet is a whole program to start from. It reads text whose pages end i
 | `document.pages[n].removed` | Its removed lines, which also have an `edge`, `:top` or `:bottom`. |
 | `document.pages[n].rebuild()` | The page exactly as you passed it in. |
 
-Positions count from 0, and offsets count bytes. Page numbers may be like 17, 007, xiv, A-3, A12 or 5.2-14, in any script's digits.
+Positions count from 0, and offsets count bytes. Page numbers may be like 17, 007, xiv, A-3, A.3, A12, VIII-3 or 5.2-14, in any script's digits.
 
 | Label | Shown as | Meaning |
 |-|-|-|
@@ -74,7 +74,7 @@ Proved, for any pages and any options:
 
 Checked on every call, with a proof that nothing gets past the check:
 - A line is removed only if its pattern is in an edge zone of at least `min_pages` nearby pages. Otherwise it's kept.
-- A label is `:printed` only if its number stands whole in an edge zone of its page, and at least `min_pages` nearby pages show that number, whole, and advanced by their distance from it. A number isn't whole if a point, a comma or a dash joins it to digits that aren't its section.
+- A label is `:printed` only if its number stands whole in an edge zone of its page, and at least `min_pages` nearby pages show that number, whole, and advanced by their distance from it. A number isn't whole if a point, a comma, a hyphen or a short dash joins it to digits that aren't its section.
 
 Both counts include the page itself. Two lines share a pattern if they're within the errors that `max_errors` allows, where a wrong number counts as one. An advancing number is a pattern too, if it's alone on its line but for punctuation, or at one end of it beside any title.
 

@@ -80,14 +80,23 @@ inline fn run_end(line: [Char], start: Size, passes: pure fn(Char) -> Bool) -> S
   start + (line[start..].find_where(c => not passes(c)) else line.size - start)
 }
 
-// Whether a word and what follows it could begin a label such as 3-12, 3.12 or ES-4.
+// Whether a word and what follows it could begin a label such as 3-12, A.12, VIII-4 or 2A-4.
 fn names_section(word: [Char], gap: [Char]) -> Bool {
   [mark] = gap else return false
   if not (is_dash(mark) or mark == '.') { return false }
   if word.is_empty() or word.size > max_prefix_size { return false }
   if mend_section(word).all(c => unicode.is_digit(c)) { return true }
-  is_dash(mark) and word.size <= 3 and word.all(c => unicode.is_upper(c))
+  is_roman = word.all(c => unicode.is_letter(c)) and Numeral.parse(word) is not none
+  is_capitals = word.all(c => unicode.is_upper(c) or unicode.is_digit(c))
+  if is_dash(mark) { return is_roman or (is_capitals and word.size <= 3) }
+
+  // A point also ends an abbreviation, such as the P or the German S that stands for "page".
+  is_capitals and (is_roman or (word is [letter] and letter is not 'P' | 'S'))
 }
+
+// Whether a lone letter that touches a number is its section, as in a newspaper's "A12" or a
+// journal's "e12".
+fn is_section_letter(c: Char) -> Bool { unicode.is_upper(c) or c == 'e' }
 
 fn Pattern.add_word(edit self, line: [Char], section: Size, start: Size, end: Size) {
   proved require section <= start <= end <= line.size and @has_read(line, start)
@@ -106,8 +115,7 @@ fn Pattern.add_word(edit self, line: [Char], section: Size, start: Size, end: Si
   }
 }
 
-// A number may be joined to letters, as in "ACME000123" or "第12页". A lone capital before it
-// is its section, as in a newspaper's "A12".
+// A number may be joined to letters, as in "ACME000123" or "第12页".
 fn Pattern.add_letters_and_digits(edit self, line: [Char], word_start: Size, word_end: Size) {
   proved require word_start <= word_end <= line.size and @has_read(line, word_start)
   proved require reading.stands_apart(line, word_start, word_end)
@@ -123,7 +131,7 @@ fn Pattern.add_letters_and_digits(edit self, line: [Char], word_start: Size, wor
 
     if unicode.is_digit(line[at]) {
       end = run_end(line[..word_end], at, c => unicode.is_digit(c))
-      section = if at == word_start + 1 and unicode.is_upper(line[word_start]) {
+      section = if at == word_start + 1 and is_section_letter(line[word_start]) {
         word_start
       } else {
         at
@@ -163,12 +171,16 @@ fn read_number(line: [Char], section: Size, start: Size, end: Size) -> Number? {
   Number { numeral, is_whole, role: Role.of(line[..section], line[section..end], line[end..]) }
 }
 
-// Whether a mark and the digit beyond it carry a number on, as in 12.50, 1,000 or 3-1.
+// Whether a mark and the digit beyond it carry a number on, as in 12.50, 1,000 or 3-1. Arabic
+// has a point and a comma of its own.
 fn is_joined(digit: Char, mark: Char) -> Bool {
-  (is_dash(mark) or mark is '.' | ',') and unicode.is_digit(digit)
+  (is_dash(mark) or mark is '.' | ',' | '\u{66b}' | '\u{66c}') and unicode.is_digit(digit)
 }
 
-fn is_dash(c: Char) -> Bool { c is '-' | '‐' | '–' }
+// These are the hyphens, the short dashes and the minus sign. An em dash parts things.
+fn is_dash(c: Char) -> Bool {
+  c is '-' | '\u{2010}'..='\u{2013}' | '\u{2212}' | '\u{fe63}' | '\u{ff0d}'
+}
 
 fn Pattern.add_number(edit self, number: Number) {
   @symbols.push(:number(Frozen.of(number.numeral)))
