@@ -128,3 +128,8 @@ test "a label doesn't lose its section" {
     each("VIII-1 VIII-2 VIII-3", "A.1 A.2 A.3", "3\u{2011}1 3\u{2011}2 3\u{2011}3", "e1 e2 e3")
   expect shown(numbers) == numbers
 }
+
+test "a supplement's letter isn't read as a digit" {
+  numbers = each("s1 s2 s3", "I1 I2 I3", "S8 S9 S10 S11")
+  expect shown(numbers) == numbers
+}
