@@ -63,3 +63,18 @@ test "no dash, point or comma lets a part of a number be a label" {
   document = stripped([8, 9, 10].map(page => "*|{page}{mark}5"))
   expect document.stretches.all(each => each.label is :unknown)
 }
+
+test "any capital, or a journal's small letter, may stand before every page's number" {
+  (letter, first) = (each("ABCDEFGHIJKLMNOPQRSTUVWXYZeis".char_list()), each(1, 8, 98))
+  check_read_back(List.filled_by(4, at => "{letter}{first + at}"), each("#", "Ports #"))
+}
+
+test "a first digit that's misread on page after page doesn't become a section" {
+  (letter, tens) = each(("I", 1), ("i", 1), ("l", 1), ("S", 5), ("s", 5), ("B", 8))
+  clean = each(0..6)
+  document =
+    stripped(List.filled_by(6, at => if at == clean { "*|{tens}{at}" } else { "*|{letter}{at}" }))
+  for at, stretch in document.stretches {
+    expect "{stretch.label}" == if letter is "S" | "B" { "?" } else { "{tens}{at}" }
+  }
+}
