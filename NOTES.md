@@ -4,7 +4,6 @@
 - The spec gives no numbers. Until the owner says otherwise, an edge zone is 3 lines that aren't blank, "nearby" is within 8 pages, and "enough" is 3 pages, counting the line's own. A caller can change each. So by default, a document of one or two pages comes back whole.
 - Should content that behaves like a header stay? "Question 1", "Question 2" and so on at the top of successive pages meet the spec's rule, so they're removed, and give the labels if nothing better does. So is a heading that reads like the header and stands in its place. The headings of successive one-page chapters go the same way, and a nearby "Chapter 1" on a page with no number can then pass for a misnumbered header.
 - Should a page that shows no number get a label? It does where one follows from its neighbors, and the label says that it's inferred. It can be wrong if the gap has a plate or a missing page, and no number in the gap shows that.
-- Is "S1" or "B1" a page of a supplement, or a misread 51 or 81? Either guess could give a wrong citation, so it's never a printed label. Among 50 and 52 it's inferred to be 51.
 
 ## Rules that must always hold
 1. I can rebuild every page exactly from its kept and removed lines.
@@ -28,6 +27,7 @@
 - A number after words such as "continued on page" or "brought forward from page" is never a label. Only English words are known.
 - A number isn't whole if a point, a comma or a dash joins it to more digits that aren't its section. So the 3 of "3-1" is no label, and nor is any part of "1,000".
 - A section is made of numbers, which may be Roman, and words of up to three capitals or digits. It has at most 16 characters with its marks, and no spaces or em dashes. Before a point, its letters have to be a capital Roman number or one capital, but not the P or S that means "page".
-- A lone capital or an e before a number is part of the label, as in "A12". Other letters that touch it aren't, as in "ACME000123".
+- A lone capital, e, i or s before a number is part of the label, as in "A12". Other letters that touch it aren't, as in "ACME000123".
+- Where that letter could be a misread digit, as in "S1" or "I1", it's part of the label only if `min_pages` nearby pages have it, and none has the digit. Otherwise it's read as the digit, but an S or a B then gives no printed label. So among 50 and 52, "S1" is inferred to be 51.
 - A label is inferred only from nearby pages, and never after the last numbered page. A gap isn't filled if one of its pages shows the number of another. Pages aren't counted back to page 1 if one in the gap seems to show another page number. A number of 1000 or more there is taken for a year.
 - A label has its misread digits mended, so "l7" is reported as 17. Lines are never changed or joined, even at a hyphen.

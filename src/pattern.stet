@@ -12,7 +12,11 @@ pub type Symbol =
   | number(Frozen<Numeral>)
 
 // Only a whole number can be a label. The 12 of "12.50" may advance, but no page is called that.
-pub data Number { numeral: Numeral, is_whole: Bool, role: Role }
+// If its first digit is a guess, as when "S7" is read as 57, `lettered` is the other reading.
+pub data Number { numeral: Numeral, is_whole: Bool, role: Role, lettered: Numeral? }
+
+// How to read the first letter of a word such as "S7" or "I7".
+pub type Initial = digit | section
 
 // Whether this is the page number that belongs `distance` pages after `earlier`.
 pub fn Number.follows(self, earlier: Numeral, distance: Int) -> Bool {
@@ -31,10 +35,10 @@ pub type Pattern {
 // This is room for a section such as "10.12.3-". A longer chain is a serial number or the like.
 const max_prefix_size = 16
 
-pub fn Pattern.of(line: Str) -> Pattern {
+pub fn Pattern.of(line: Str, initial: Initial = :digit) -> Pattern {
   claim result.is_of(line)
 
-  read_line(line.char_list())
+  read_line(line.char_list(), initial)
 }
 
 pub spec fn Pattern.is_of(self, line: Str) -> Bool {
@@ -48,7 +52,7 @@ spec fn Pattern.has_read(self, line: [Char], end: Int) -> Bool {
   }
 }
 
-fn read_line(line: [Char]) -> Pattern {
+fn read_line(line: [Char], initial: Initial) -> Pattern {
   claim result.has_read(line, line.size)
 
   // `section` is where the prefix of the word at `start` begins.
@@ -63,7 +67,7 @@ fn read_line(line: [Char]) -> Pattern {
 
     end = run_end(line, start, c => is_in_word(c))
     next = run_end(line, end, c => not is_in_word(c))
-    pattern.add_word(line, section, start, end)
+    pattern.add_word(line, section, start, end, initial)
     pattern.add_punctuation(line, end, next)
     if not names_section(line[start..end], line[end..next]) or next - section > max_prefix_size {
       section = next
@@ -96,16 +100,24 @@ fn names_section(word: [Char], gap: [Char]) -> Bool {
 
 // Whether a lone letter that touches a number is its section, as in a newspaper's "A12" or a
 // journal's "e12".
-fn is_section_letter(c: Char) -> Bool { unicode.is_upper(c) or c == 'e' }
+fn is_section_letter(c: Char) -> Bool { unicode.is_upper(c) or c is 'e' | 'i' | 's' }
 
-fn Pattern.add_word(edit self, line: [Char], section: Size, start: Size, end: Size) {
+fn Pattern.add_word(
+  edit self,
+  line: [Char],
+  section: Size,
+  start: Size,
+  end: Size,
+  initial: Initial,
+) {
   proved require section <= start <= end <= line.size and @has_read(line, start)
   proved require reading.stands_apart(line, start, end) and not has_digit_at(line, section - 1)
   proved require every at in start..end { has_word_char_at(line, at) }
   claim @has_read(line, end)
 
   word = line[start..end]
-  if read_number(line, section, start, end) is some(number) {
+  if read_number(line, section, start, end) is some(number)
+      and (initial is :digit or number.lettered is none) {
     @add_number(number)
   } else if word is [c] and unicode.is_upper(c) {
     @symbols.push(:exact(c))
@@ -168,7 +180,17 @@ fn read_number(line: [Char], section: Size, start: Size, end: Size) -> Number? {
 
   // "S1" may be a misread 51, but it's as likely to be the first page of a supplement.
   is_whole = not is_part and line[start] is not 'S' | 'B'
-  Number { numeral, is_whole, role: Role.of(line[..section], line[section..end], line[end..]) }
+  Number {
+    numeral,
+    is_whole,
+    role: Role.of(line[..section], line[section..end], line[end..]),
+    lettered: as_lettered(line[start..end]),
+  }
+}
+
+fn as_lettered(word: [Char]) -> Numeral? {
+  if not is_section_letter(try word.first()) { return none }
+  if word[1..].all(c => unicode.is_digit(c)) { Numeral.parse(word[1..], word[..1]) } else { none }
 }
 
 // Whether a mark and the digit beyond it carry a number on, as in 12.50, 1,000 or 3-1. Arabic

@@ -1,7 +1,7 @@
 // Collects the lines in every page's edge zones, and looks for a line's copies on nearby pages.
 import ./likeness
 import ./options { Options }
-import ./pattern { Pattern }
+import ./pattern { Initial, Number, Pattern }
 import ./zone { Edge }
 
 // A line that's in both zones of a short page has an EdgeLine for each.
@@ -31,23 +31,69 @@ pub type Survey { pub readonly pages: List<List<EdgeLine>>, pub readonly options
 pub fn Survey.new(pages: [List<Text>], options: Options) -> Survey {
   claim result.options == options and result.is_of(pages)
 
+  // Only the pages around it can tell page S7 from a misread 57, so such a line is read again.
+  draft = read_pages(pages, options, Selection())
+  lettered = draft.select(line => draft.has_lettered_number(line))
+  if lettered.members.is_empty() { draft } else { read_pages(pages, options, lettered) }
+}
+
+// Only the first and the last are tried, or a long row of part numbers would take quadratic time.
+fn Survey.has_lettered_number(self, line: EdgeLine) -> Bool {
+  require line.page < @pages.size
+
+  doubtful = line.pattern.numbers.filter(number => number.lettered is not none)
+  (doubtful.first() is some(first) and @is_lettered(line.page, first))
+    or (doubtful.last() is some(last) and @is_lettered(line.page, last))
+}
+
+// Whether a number advances behind the same letter, and no nearby page has a digit in its place.
+fn Survey.is_lettered(self, page: Size, number: Number) -> Bool {
+  require page < @pages.size
+
+  own = number.lettered else return false
+  with_letter = @neighbors_with(
+    page,
+    line => line.pattern.numbers.any(
+      other => other.lettered is some(next) and own.advances_to(next, line.page - page)
+    ),
+  )
+  with_digit = @neighbors_with(
+    page,
+    line => line.pattern.numbers.any(
+      other => other.lettered is none and other.follows(number.numeral, line.page - page)
+    ),
+  )
+  @is_enough(with_letter.size) and with_digit.is_empty()
+}
+
+fn read_pages(pages: [List<Text>], options: Options, lettered: Selection) -> Survey {
+  claim result.options == options and result.is_of(pages)
+
   var surveyed = List<List<EdgeLine>>()
   for page in 0..pages.size {
     surveyed.push(
-      edge_lines(pages, page, :top, options) + edge_lines(pages, page, :bottom, options)
+      edge_lines(pages, page, :top, options, lettered)
+        + edge_lines(pages, page, :bottom, options, lettered)
     )
   }
 
   Survey { pages: surveyed, options }
 }
 
-fn edge_lines(pages: [List<Text>], page: Size, edge: Edge, options: Options) -> List<EdgeLine> {
+fn edge_lines(
+  pages: [List<Text>],
+  page: Size,
+  edge: Edge,
+  options: Options,
+  lettered: Selection,
+) -> List<EdgeLine> {
   claim every line in result { line.page == page and line.is_from(pages, options) }
 
   lines = pages[page]
   var found = List<EdgeLine>(), depth: Size = 0
   for index in zone.zone(lines, edge, options) {
-    line = EdgeLine { page, index, edge, depth, pattern: Pattern.of(lines[index]) }
+    initial: Initial = if lettered.members.has((page, index, edge)) { :section } else { :digit }
+    line = EdgeLine { page, index, edge, depth, pattern: Pattern.of(lines[index], initial) }
     if line.pattern.has_words() { depth += 1 }
     found.push(line)
   }
@@ -95,6 +141,8 @@ pub fn Survey.are_copies(self, a: EdgeLine, b: EdgeLine) -> Bool {
 // Some of a survey's edge lines.
 pub type Selection { members: Set<(Size, Size, Edge)> }
 
+pub fn Selection.new() -> Selection { Selection { members: Set() } }
+
 pub fn Selection.add(edit self, line: EdgeLine) { @members.add((line.page, line.index, line.edge)) }
 
 pub fn Selection.has(self, line: EdgeLine) -> Bool {
@@ -102,7 +150,7 @@ pub fn Selection.has(self, line: EdgeLine) -> Bool {
 }
 
 pub fn Survey.select(self, passes: pure fn(EdgeLine) -> Bool) -> Selection {
-  var selection = Selection { members: Set() }
+  var selection = Selection()
   for lines in @pages {
     for line in lines {
       if passes(line) { selection.add(line) }

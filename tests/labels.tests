@@ -79,7 +79,7 @@ test "a part of a number doesn't vouch for a label" { expect shown("3 4.5 5") ==
 
 test "a section's letter is neither dropped nor taken for a digit" {
   expect shown("A1 A2 _ A4") == "A1 A2 [A3] A4"
-  expect shown(each("S1 S2 S3", "B1 B2 B3")) == "? ? ?"
+  expect shown("S1 S2 S3") == "S1 S2 S3" and shown("B1 B2 B3") == "B1 B2 B3"
   expect shown("49 50 S1 52") == "49 50 [51] 52"
 }
 
