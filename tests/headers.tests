@@ -115,3 +115,8 @@ test "a listing's punctuation stays when two kinds fill one place between them" 
     "*|*/"
   })))
 }
+
+test "a short page's header is removed from the top" {
+  document = stripped(["Report|tides|1", "Report|cargo|2", "Report|pilots|3"])
+  expect document.pages[0].removed.map(line => (line.index, line.edge)) == [(0, :top), (2, :bottom)]
+}
