@@ -1,5 +1,5 @@
 import runninghead { Options }
-import ./helpers { is_untouched, pages_of, removed, stripped }
+import ./helpers { is_untouched, pages_of, prose, removed, stripped }
 
 test "a title and a page number are removed" {
   document = stripped(["Report|*|Page 1", "Report|*|Page 2", "Report|*|Page 3"])
@@ -119,4 +119,19 @@ test "a listing's punctuation stays when two kinds fill one place between them" 
 test "a short page's header is removed from the top" {
   document = stripped(["Report|tides|1", "Report|cargo|2", "Report|pilots|3"])
   expect document.pages[0].removed.map(line => (line.index, line.edge)) == [(0, :top), (2, :bottom)]
+}
+
+test "lines above the body are removed from the top, and lines below it from the bottom" {
+  heads: List<Text> = ["Annual Report", "Strong Tides", "Second draft"]
+  feet: List<Text> = ["Confidential", "Harbor Board", "Do not copy"]
+  (above, rows, below, zone) = (each(0..=3), each(1..=4), each(0..=3), each(3, 9))
+  gap: List<Text> = if each(false, true) { [""] } else { [] }
+  pages = List.filled_by(5, at => {
+    heads[..above] + gap + List.filled_by(rows, row => prose(at * 4 + row)) + gap + feet[..below]
+  })
+
+  for page in runninghead.strip(pages, Options { top_lines: zone, bottom_lines: zone }).pages {
+    expect page.removed.count(line => line.text != "") == above + below
+    expect page.removed.all(line => (line.edge is :top) == (line.index < above + gap.size))
+  }
 }
