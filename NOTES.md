@@ -23,6 +23,7 @@
 - A header whose page number is misread is removed, but a bare number that's out of sequence stays.
 - A header of ten characters or more that's pushed out of place on one page is removed, unless it's the first of its kind or the page already has one.
 - Blank lines between the edge and the body are removed if that margin has a removed line, and enough nearby pages have a blank line in a zone. So a paragraph break at the end of a page can be lost. Other blank lines stay.
+- A line that's in both zones of a short page is removed from the edge on its side of the body, or the nearer one if there's no body.
 - If several numbers advance, the label is one that stands alone or beside the word "page", and then the one that holds over more pages, is nearer the edge, or is at an end of its line. A number of six digits or more is taken for a serial stamp, and comes last.
 - A number after words such as "continued on page" or "brought forward from page" is never a label. Only English words are known.
 - A number isn't whole if a point, a comma or a dash joins it to more digits that aren't its section. So the 3 of "3-1" is no label, and nor is any part of "1,000".

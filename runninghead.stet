@@ -7,6 +7,7 @@ import ./src/document
 import ./src/folio
 import ./src/label
 import ./src/options as settings
+import ./src/overlap
 import ./src/padding
 import ./src/page
 import ./src/removal
@@ -60,5 +61,5 @@ fn propose(edges: Survey, folios: [folio.Folio?]) -> Selection {
 
   var proposed = stragglers.include(edges, folios, regular)
   padding.add(edges, edit proposed)
-  proposed
+  overlap.settle(edges, proposed)
 }
