@@ -80,3 +80,8 @@ test "an opening page's number may have dashes, a section or the word Page" {
 
   expect removed(document)[2] == foot
 }
+
+test "a cover's year isn't taken for a misread page number" {
+  later = [2, 3, 4].map(page => "Annual Report {page}|*")
+  expect removed(stripped(["Annual Report 2026|*"] + later))[0] == ""
+}
