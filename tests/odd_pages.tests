@@ -85,3 +85,18 @@ test "a cover's year isn't taken for a misread page number" {
   later = [2, 3, 4].map(page => "Annual Report {page}|*")
   expect removed(stripped(["Annual Report 2026|*"] + later))[0] == ""
 }
+
+test "a year stays wherever the headers have their number, but a misread number doesn't" {
+  form = each("Annual Report #|*", "# Annual Report|*", "*|Harbor Board, #", "Plan for 2030 to #|*")
+  (first, odd, is_kept) = each(
+    (1, "2026", true),
+    (41, "1887", true),
+    (301, "2026", true),
+    (41, "18", false),
+    (1201, "1281", false),
+  )
+  place = each(0..5)
+  sketches =
+    List.filled_by(5, at => form.replace("#", if at == place { odd } else { "{first + at}" }))
+  expect removed(stripped(sketches))[place].is_empty() == is_kept
+}
