@@ -23,6 +23,11 @@ pub fn Number.follows(self, earlier: Numeral, distance: Int) -> Bool {
   @is_whole and @role is not :pointer and earlier.advances_to(@numeral, distance)
 }
 
+// Among small page numbers, one this large is probably a title page's year.
+const first_year = 1000
+
+pub fn Number.may_be_year(self) -> Bool { @numeral.value >= first_year }
+
 // Spaces are left out, and a run of one punctuation mark counts once, because both stretch to fill
 // a line. So a blank line has no symbols.
 pub type Pattern {

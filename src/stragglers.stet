@@ -14,7 +14,7 @@ pub fn include(survey: Survey, folios: [Folio?], found: Selection) -> Selection 
   )
 }
 
-// Such as "Annual Report 18" between pages 12 and 14.
+// Such as "Annual Report 18" between pages 12 and 14, but not "Annual Report 2026".
 pub fn has_misread_folio(survey: Survey, folios: [Folio?], line: EdgeLine) -> Bool {
   require line.page < survey.pages.size and folios.size == survey.pages.size
 
@@ -22,6 +22,7 @@ pub fn has_misread_folio(survey: Survey, folios: [Folio?], line: EdgeLine) -> Bo
   survey.is_enough(survey.neighbors(line.page).count(page => {
     other = folios[page] else return false
     line.is_level_with(other.line)
+      and years_in(line) <= years_in(other.line)
       and likeness.matches_if_misnumbered(
         line.pattern,
         other.line.pattern,
@@ -30,6 +31,8 @@ pub fn has_misread_folio(survey: Survey, folios: [Folio?], line: EdgeLine) -> Bo
       )
   }))
 }
+
+fn years_in(line: EdgeLine) -> Int { line.pattern.numbers.count(number => number.may_be_year()) }
 
 // Such as a header that a stamp has pushed down a line. A chapter's heading can look the same, but
 // it either comes before all of the chapter's headers or shares its page with one.

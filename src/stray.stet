@@ -11,9 +11,6 @@ pub data Stray { line: read EdgeLine, is_likely: Bool }
 
 pub type Strays { pub readonly pages: List<List<Stray>> }
 
-// A number this large near page 1 is probably a title page's year.
-const first_year = 1000
-
 pub fn Strays.new(survey: Survey, folios: [Folio?]) -> Strays {
   require folios.size == survey.pages.size
   claim result.pages.size == survey.pages.size
@@ -58,9 +55,7 @@ pub fn Strays.has_other_sequence(self, start: Size, next_page: Size, next: Numer
 
   @dissenters(start, next_page, next).any(
     each => each.is_likely
-      and each.line.pattern.numbers.any(
-        number => number.is_whole and number.numeral.value < first_year
-      )
+      and each.line.pattern.numbers.any(number => number.is_whole and not number.may_be_year())
   )
 }
 
