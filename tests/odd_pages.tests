@@ -100,3 +100,8 @@ test "a year stays wherever the headers have their number, but a misread number 
     List.filled_by(5, at => form.replace("#", if at == place { odd } else { "{first + at}" }))
   expect removed(stripped(sketches))[place].is_empty() == is_kept
 }
+
+test "a body line that begins with the number of a page that has no header stays" {
+  line = "5 ships were lost in the storm that year, and the"
+  expect removed(stripped(["Ports 3|*", "Ports 4|*", "{line}|*", "Ports 6|*"]))[2] == ""
+}
