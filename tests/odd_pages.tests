@@ -105,3 +105,29 @@ test "a body line that begins with the number of a page that has no header stays
   line = "5 ships were lost in the storm that year, and the"
   expect removed(stripped(["Ports 3|*", "Ports 4|*", "{line}|*", "Ports 6|*"]))[2] == ""
 }
+
+test "within a chapter, no page that lacks its header loses a body line with its number" {
+  (left, right) = each(("Ports #", "Ports #"), ("# Ports", "# Ports"), ("# Ports", "Tides #"))
+  line = each(
+    "# ships were lost in the storm that year, and the",
+    "the tonnage of the port is shown in Figure #",
+    "# Methods and Materials",
+  )
+  (layout, bare) = (each("@|*", "*|@"), each(2..6))
+  tops = List.filled_by(8, at => {
+    form = if at == bare { line } else if at % 2 == 0 { left } else { right }
+    form.replace("#", "{at + 2}")
+  })
+
+  document = stripped(tops.map(top => layout.replace("@", top)))
+  for at, gone in removed(document) {
+    expect gone == if at == bare { "" } else { tops[at] }
+  }
+
+  expect document.stretches[bare].label == :inferred("{bare + 2}")
+}
+
+test "a header that's too garbled to match is still known by its number" {
+  headers: List<Text> = ["Ports 2", "Ports 3", "Fcrls 4", "Ports 5", "Ports 6"]
+  expect removed(stripped(headers.map(header => "{header}|*"))) == headers
+}
