@@ -19,7 +19,7 @@
 - Other numbers in a line have to stay the same or advance. A different total, or a different lone capital as in "Appendix B", makes it a different line.
 - Numbers advance by one for each page that's passed in, so scans of two-page spreads have to be split first.
 - A recurring line that doesn't hold the page number is removed if 60% of the nearby pages have a recurring line in that place, or if it's on an unbroken run of `min_pages` successive or alternate pages. The run has to be two pages longer for a line of under ten characters or one that isn't at the very edge. A line of punctuation has to be on 60% of them itself.
-- A header whose title is on too few pages is still removed if it begins or ends with the number that its neighbors predict, unless the page has a lone number at its very edge that a nearby page continues. The predicted number alone at either edge is removed too, as in "- 7 -" or "Page A-7". On page 1, only a lone number at the foot is.
+- A header whose title is on too few pages is still removed if it begins or ends with the number that its neighbors predict, unless the page has a lone number at its very edge that a nearby page continues. The number has to be at the same end as in a header two pages away, if there is one. Between two such headers that read the same, the line's length has to be within a half of theirs. The predicted number alone at either edge is removed too, as in "- 7 -" or "Page A-7". On page 1, only a lone number at the foot is.
 - A header whose page number is misread is removed, but a bare number that's out of sequence stays. So does a line with a year, meaning 1000 or more, in place of a smaller page number.
 - A header of ten characters or more that's pushed out of place on one page is removed, unless it's the first of its kind or the page already has one.
 - Blank lines between the edge and the body are removed if that margin has a removed line, and enough nearby pages have a blank line in a zone. So a paragraph break at the end of a page can be lost. Other blank lines stay.

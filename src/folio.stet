@@ -8,6 +8,10 @@ pub data Folio { line: EdgeLine, position: Size } where position < line.pattern.
 
 pub fn Folio.number(self) -> read Numeral { @line.pattern.numbers[@position].numeral }
 
+fn Folio.ends_line(self) -> Bool {
+  @position == @line.pattern.numbers.size - 1 and @line.pattern.symbols.last() is some(:number(_))
+}
+
 // `support` counts the nearby pages on which the number has advanced.
 data Candidate { line: read EdgeLine, position: Size, support: Int, is_outer: Bool }
   where position < line.pattern.numbers.size
@@ -97,7 +101,9 @@ fn odd_folio(survey: Survey, regular: [Folio?], at: Size) -> Folio? {
       odd = Folio { line, position }
       support =
         survey.neighbors(at).count(page => regular[page] is some(usual) and continues(odd, usual))
-      if survey.is_enough(support) { found.push(odd) }
+      if survey.is_enough(support) and (line.is_lone_number() or fits_in(survey, regular, odd)) {
+        found.push(odd)
+      }
     }
   }
 
@@ -139,4 +145,26 @@ fn has_new_title(odd: Folio, usual: Folio) -> Bool {
     and odd.line.pattern.has_letters
     and usual.line.pattern.has_letters
     and odd.number().value != 1
+}
+
+// A body line may begin or end with its page's number by chance. A header has the number at the
+// same end as those two pages away, which are on the same side of the book. If those have one
+// title, the chapter hasn't changed, so it has to be about as long as they are.
+fn fits_in(survey: Survey, regular: [Folio?], odd: Folio) -> Bool {
+  var same_side = List<Folio>()
+  for page in [odd.line.page - 2, odd.line.page + 2] {
+    if regular.get(page) is some(some(usual)) and continues(odd, usual) { same_side.push(usual) }
+  }
+
+  if same_side is [before, after]
+      and survey.are_copies(before.line, after.line)
+      and not is_about_as_long(odd.line, before.line) {
+    return false
+  }
+
+  same_side.is_empty() or same_side.any(usual => usual.ends_line() == odd.ends_line())
+}
+
+fn is_about_as_long(line: EdgeLine, usual: EdgeLine) -> Bool {
+  (line.pattern.symbols.size - usual.pattern.symbols.size).abs() <= usual.pattern.symbols.size / 2
 }
