@@ -135,3 +135,8 @@ test "lines above the body are removed from the top, and lines below it from the
     expect page.removed.all(line => (line.edge is :top) == (line.index < above + gap.size))
   }
 }
+
+test "a scanning error that makes a word look like a number doesn't hide a header" {
+  headers = List<Text>.filled(3, "What is a Port") + ["What 1s a Port"]
+  expect removed(stripped(headers.map(header => "{header}|*"))) == headers
+}
