@@ -140,3 +140,36 @@ test "a scanning error that makes a word look like a number doesn't hide a heade
   headers = List<Text>.filled(3, "What is a Port") + ["What 1s a Port"]
   expect removed(stripped(headers.map(header => "{header}|*"))) == headers
 }
+
+// Returns every way to swap one character for one that looks like it, or to put a space before it.
+fn misreadings(line: Str) -> List<Text> {
+  var found = List<Text>()
+  for at in 0..line.size {
+    found.push("{line[..at]} {line[at..]}")
+    for family in ["0Oo", "1lIi|", "5Ss", "8B"].filter(each => each.has(line[at])) {
+      for c in family.chars { found.push("{line[..at]}{c}{line[at + 1..]}") }
+    }
+  }
+
+  found
+}
+
+test "no lookalike and no stray space hides a header" {
+  header = each(
+    "What is a Port, if so",
+    "Ports of Europe, Volume I",
+    "Book II | Technical Appendix",
+    "B O A R D  O F  P I L O T S",
+    "Annual Report 2015",
+    "Oil and Soil Review",
+  )
+  headers: List<Text> = [header, header, each(misreadings(header)), header]
+  pages = List<List<Text>>.filled_by(4, at => [headers[at], prose(at)])
+  expect removed(runninghead.strip(pages)) == headers
+}
+
+test "a line whose number or letter really differs isn't a misread header" {
+  (header, other) = each(("I", "II"), ("II", "III"), ("A", "B"), ("15", "18"), ("", "II"))
+  sketches = [header, header, header, other].map(mark => "The History of Ports {mark}|*")
+  expect removed(stripped(sketches))[3] == ""
+}
