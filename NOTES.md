@@ -16,6 +16,7 @@
 
 ## Other rules
 - Spacing and the length of a run of one punctuation mark don't matter when lines are compared. A letter in the wrong case is a scanning error.
+- A misreading that makes or unmakes a number or a lone capital is forgiven only if the line differs in nothing but spaces and lookalikes of digits, or holds the page number. So "What 1s a Port" is removed, and "Ports m Winter" stays.
 - Other numbers in a line have to stay the same or advance. A different total, or a different lone capital as in "Appendix B", makes it a different line.
 - Numbers advance by one for each page that's passed in, so scans of two-page spreads have to be split first.
 - A recurring line that doesn't hold the page number is removed if 60% of the nearby pages have a recurring line in that place, or if it's on an unbroken run of `min_pages` successive or alternate pages. The run has to be two pages longer for a line of under ten characters or one that isn't at the very edge. A line of punctuation has to be on 60% of them itself.

@@ -36,6 +36,27 @@ pub fn shares_pattern(a: Pattern, b: Pattern, distance: Int, max_errors: Size) -
   false
 }
 
+// Compares lines by their characters, since a lookalike or a space can change how a word is read.
+pub fn looks_alike(a: [Char], b: [Char], max_errors: Size) -> Bool {
+  claim result == resemblance.looks_the_same(a, b, max_errors)
+
+  if a.size != b.size { return false }
+  var swapped = 0
+  for at, c in a {
+    invariant swapped == resemblance.differences(a, b, at)
+
+    if c == b[at] { continue }
+    if seen_as(c) is none or seen_as(c) != seen_as(b[at]) { return false }
+    swapped += 1
+  }
+
+  swapped <= min(max_errors, a.size / symbols_per_error)
+}
+
+fn seen_as(c: Char) -> Int? {
+  if c is '0'..='9' { Int(c) - Int('0') } else { digit_like(c) }
+}
+
 fn has_successor(line: Pattern, number: Numeral, distance: Int) -> Bool {
   line.symbols.any(symbol => symbol is :number(other) and number.advances_to(other, distance))
 }

@@ -4,7 +4,7 @@ import ./likeness
 import ./options { Options }
 import ./page { Page }
 import ./pattern { Pattern }
-import ./resemblance
+import ./resemblance { ink_of }
 import ./survey { EdgeLine, Selection, Survey }
 import ./zone { Edge, is_in_zone, is_near_edge }
 
@@ -40,11 +40,12 @@ spec fn recurs_on(
 }
 
 spec fn share_a_pattern(line: Str, other: Str, distance: Int, options: Options) -> Bool {
-  any a: Pattern, b: Pattern {
-    a.is_of(line)
-      and b.is_of(other)
-      and resemblance.recurs_as(a.symbols, b.symbols, distance, options.max_errors)
-  }
+  resemblance.looks_the_same(ink_of(line), ink_of(other), options.max_errors)
+    or any a: Pattern, b: Pattern {
+      a.is_of(line)
+        and b.is_of(other)
+        and resemblance.recurs_as(a.symbols, b.symbols, distance, options.max_errors)
+    }
 }
 
 pub fn remove(pages: [List<Text>], at: Size, survey: Survey, proposed: Selection) -> Page {
@@ -79,7 +80,7 @@ fn recurs(pages: [List<Text>], survey: Survey, line: EdgeLine) -> Bool {
       other.pattern,
       other.page - line.page,
       survey.options.max_errors,
-    ),
+    ) or likeness.looks_alike(line.ink, other.ink, survey.options.max_errors),
   )
   survey.is_enough(sharing.size)
 }

@@ -24,6 +24,24 @@ spec fn has_advanced(a: Symbol, b: Symbol, distance: Int) -> Bool {
   a is :number(earlier) and b is :number(later) and earlier.leads_to(later, distance)
 }
 
+// Lines look the same if they differ just in their spaces, and in a few characters that are taken
+// for the same digit, such as the i of "is" and the 1 of "1s".
+pub spec fn looks_the_same(a: [Char], b: [Char], max_errors: Int) -> Bool {
+  a.size == b.size
+    and (every at in 0..a.size { shape_of(a[at]) == shape_of(b[at]) })
+    and differences(a, b, a.size) <= min(max_errors, a.size / 5)
+}
+
+pub spec fn ink_of(line: Str) -> [Char] { line.chars.remaining().filter(c => not c.is_space()) }
+
+spec fn shape_of(c: Char) -> Int {
+  if misread_digit(c) is some(digit) { Int('0') + digit } else { Int(c) }
+}
+
+pub spec fn differences(a: [Char], b: [Char], end: Int) -> Int {
+  range_list(0, end).count(at => a.get(at) != b.get(at))
+}
+
 // Lines read the same if they differ by at most one error for every five symbols of the shorter.
 pub spec fn reads_the_same(
   a: [Symbol],

@@ -10,6 +10,7 @@ pub fn include(survey: Survey, folios: [Folio?], found: Selection) -> Selection 
   survey.select(
     line => found.has(line)
       or has_misread_folio(survey, folios, line)
+      or has_lookalikes(survey, found, line)
       or is_displaced(survey, found, line)
   )
 }
@@ -33,6 +34,19 @@ pub fn has_misread_folio(survey: Survey, folios: [Folio?], line: EdgeLine) -> Bo
 }
 
 fn years_in(line: EdgeLine) -> Int { line.pattern.numbers.count(number => number.may_be_year()) }
+
+// Such as "What 1s a Port", whose pattern has a 15 in place of a word.
+fn has_lookalikes(survey: Survey, found: Selection, line: EdgeLine) -> Bool {
+  if not line.pattern.has_letters { return false }
+  alike = survey.neighbors_with(
+    line.page,
+    other => line.is_level_with(other)
+      and likeness.looks_alike(line.ink, other.ink, survey.options.max_errors)
+      and found.has(other)
+      and not survey.are_copies(line, other),
+  )
+  survey.is_enough(alike.size)
+}
 
 // Such as a header that a stamp has pushed down a line. A chapter's heading can look the same, but
 // it either comes before all of the chapter's headers or shares its page with one.

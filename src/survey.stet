@@ -2,6 +2,7 @@
 import ./likeness
 import ./options { Options }
 import ./pattern { Initial, Number, Pattern }
+import ./resemblance
 import ./zone { Edge }
 
 // A line that's in both zones of a short page has an EdgeLine for each.
@@ -12,6 +13,7 @@ pub data EdgeLine {
   // How many lines with words lie between it and the edge. So a speck doesn't shift a header.
   depth: Size,
   pattern: Pattern,
+  ink: List<Char>,  // The line without its spaces.
 }
 
 pub fn EdgeLine.is_level_with(self, other: EdgeLine) -> Bool {
@@ -93,7 +95,8 @@ fn edge_lines(
   var found = List<EdgeLine>(), depth: Size = 0
   for index in zone.zone(lines, edge, options) {
     initial: Initial = if lettered.members.has((page, index, edge)) { :section } else { :digit }
-    line = EdgeLine { page, index, edge, depth, pattern: Pattern.of(lines[index], initial) }
+    ink = lines[index].char_list().filter(c => not c.is_space())
+    line = EdgeLine { page, index, edge, depth, pattern: Pattern.of(lines[index], initial), ink }
     if line.pattern.has_words() { depth += 1 }
     found.push(line)
   }
@@ -171,4 +174,5 @@ pub spec fn EdgeLine.is_from(self, pages: [List<Text>], options: Options) -> Boo
   @page < pages.size
     and zone.is_in_zone(pages[@page], @index, @edge, options)
     and @pattern.is_of(pages[@page][@index])
+    and @ink == resemblance.ink_of(pages[@page][@index])
 }
