@@ -173,3 +173,15 @@ test "a line whose number or letter really differs isn't a misread header" {
   sketches = [header, header, header, other].map(mark => "The History of Ports {mark}|*")
   expect removed(stripped(sketches))[3] == ""
 }
+
+// Returns what's removed from a chapter whose title is under the book's, and on no other pages.
+fn removed_from_chapter(titles: [Text]) -> List<Text> {
+  gap = List<Text>.filled(4, "Ports|*")
+  pages = removed(stripped(gap + titles.map(title => "Ports|{title}|*") + gap))
+  pages[gap.size..gap.size + titles.size].map(lines => copy lines.trim_prefix("Ports|"))
+}
+
+test "two misread headers in a short chapter needn't match each other" {
+  titles = ["Ful", "Foul", "Foul", "F0ul", "Foul"].map(word => "{word} Weather")
+  expect removed_from_chapter(titles) == titles
+}
