@@ -185,3 +185,11 @@ test "two misread headers in a short chapter needn't match each other" {
   titles = ["Ful", "Foul", "Foul", "F0ul", "Foul"].map(word => "{word} Weather")
   expect removed_from_chapter(titles) == titles
 }
+
+test "a run holds wherever its misread headers fall, if each is close to a clean one" {
+  misread: List<Text> = ["Ful Weather", "F0ul Weather", "Fou1 Weather", "Foul Wcathcr"]
+  var titles = List<Text>.filled(5, "Foul Weather")
+  titles[each(0..5)] = each(misread)
+  titles[each(0..5)] = each(misread)
+  expect removed_from_chapter(titles) == titles
+}
