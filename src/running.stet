@@ -13,6 +13,8 @@ const short_line_symbols = 10
 const doubtful_extra_pages = 2
 
 pub fn find(survey: Survey) -> Selection {
+  claim never panics
+
   recurring = survey.select(
     line => not line.pattern.is_blank() and survey.is_enough(pages_with_copy(survey, line).size)
   )
@@ -48,14 +50,35 @@ fn is_in_reserved_place(survey: Survey, line: EdgeLine, recurring: Selection) ->
   is_most(survey, line.page, filled)
 }
 
-// Whether the line is on every page for a while, or on every left or every right page.
+// Whether the line is on every page for a while, or on every left or every right page. Two misread
+// copies may not match each other, so the run may be measured from any copy that's close by.
 fn is_in_unbroken_run(survey: Survey, line: EdgeLine) -> Bool {
   is_doubtful = is_short(line) or line.depth > 0
   needed = survey.options.min_pages + if is_doubtful { doubtful_extra_pages } else { 0 }
+  if has_run_through(survey, line, line.page, needed) { return true }
+  for page in survey.neighbors(line.page) {
+    if (page - line.page).abs() >= 2 * needed { continue }
+    for other in survey.pages[page] {
+      if line.is_level_with(other)
+          and survey.are_copies(line, other)
+          and has_run_through(survey, other, line.page, needed) {
+        return true
+      }
+    }
+  }
+
+  false
+}
+
+// Whether the line's copies make a run of `needed` pages that includes `page`.
+fn has_run_through(survey: Survey, line: EdgeLine, page: Size, needed: Int) -> Bool {
   copies = pages_with_copy(survey, line)
-  [1, 2].any(
-    step => run_length(copies, line.page, -step) + 1 + run_length(copies, line.page, step) >= needed
-  )
+  offset = page - line.page
+  [1, 2].any(step => {
+    before = run_length(copies, line.page, -step)
+    after = run_length(copies, line.page, step)
+    before + 1 + after >= needed and offset % step == 0 and -before <= offset / step <= after
+  })
 }
 
 pub fn is_short(line: EdgeLine) -> Bool { line.pattern.symbols.size < short_line_symbols }
