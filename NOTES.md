@@ -2,8 +2,11 @@
 
 ## Open questions
 - The spec gives no numbers. Until the owner says otherwise, an edge zone is 3 lines that aren't blank, "nearby" is within 8 pages, and "enough" is 3 pages, counting the line's own. A caller can change each. So by default, a document of one or two pages comes back whole.
-- Should content that behaves like a header stay? "Question 1", "Question 2" and so on at the top of successive pages meet the spec's rule, so they're removed, and give the labels if nothing better does. So is a heading that reads like the header and stands in its place. The headings of successive one-page chapters go the same way, and a nearby "Chapter 1" on a page with no number can then pass for a misnumbered header.
-- Should a page that shows no number get a label? It does where one follows from its neighbors, and the label says that it's inferred. It can be wrong if the gap has a plate or a missing page, and no number in the gap shows that.
+- Should content that behaves like a header stay? "Question 1", "Question 2" and so on at the top of successive pages meet the spec's rule, so they're removed, and give the labels if nothing better does. So is a heading that reads like the header and stands in its place. The headings of successive one-page chapters go the same way, and a nearby "Chapter 1" on a page with no number can then pass for a misnumbered header. The alternative is to keep such lines on pages that have a better number, which would also keep real headers such as "Sheet 4".
+- Should a page that shows no number get a label? It does where one follows from its neighbors, and the label says that it's inferred. It can be wrong if the gap has a plate or a missing page, and no number in the gap shows that. The alternative is to label only what's printed.
+- Is an advancing number a "pattern", whatever title stands beside it? It's taken for one, so that short chapters lose their headers. The cost is that "Chapter 3" at the top of a page 3 with no header or number can be removed.
+- Should left and right headers count together? They don't, so four pages headed "2 Ports", "Tides 3", "4 Ports" and "Tides 5" come back whole unless `min_pages` is 2. Counting the numbers alone would also remove numbered footnotes.
+- Is "A - 3" or "3—1" a section and its page, or a title and a page? A space or an em dash is taken to part them, so the labels are 3 and 1. Otherwise "Report 2026 - 7" would be page 2026-7.
 
 ## Rules that must always hold
 1. I can rebuild every page exactly from its kept and removed lines.
@@ -25,11 +28,11 @@
 - A header of ten characters or more that's pushed out of place on one page is removed, unless it's the first of its kind or the page already has one.
 - Blank lines between the edge and the body are removed if that margin has a removed line, and enough nearby pages have a blank line in a zone. So a paragraph break at the end of a page can be lost. Other blank lines stay.
 - A line that's in both zones of a short page is removed from the edge on its side of the body, or the nearer one if there's no body.
-- If several numbers advance, the label is one that stands alone or beside the word "page", and then the one that holds over more pages, is nearer the edge, or is at an end of its line. A number of six digits or more is taken for a serial stamp, and comes last.
+- If several numbers advance, the label is one that stands alone or beside the word "page", and then the one that holds over more pages, is nearer the edge, is on a shorter line, or is at an end of it. A number of six digits or more, or a date such as 2026-01-05, is taken for a stamp, and comes last.
 - A number after words such as "continued on page" or "brought forward from page" is never a label. Only English words are known.
-- A number isn't whole if a point, a comma or a dash joins it to more digits that aren't its section. So the 3 of "3-1" is no label, and nor is any part of "1,000".
+- A number isn't whole if a point, a comma, a hyphen or a short dash joins it to more digits that aren't its section. So the 3 of "3-1" is no label, and nor is any part of "1,000".
 - A section is made of numbers, which may be Roman, and words of up to three capitals or digits. It has at most 16 characters with its marks, and no spaces or em dashes. Before a point, its letters have to be a capital Roman number or one capital, but not the P or S that means "page".
 - A lone capital, e, i or s before a number is part of the label, as in "A12". Other letters that touch it aren't, as in "ACME000123".
-- Where that letter could be a misread digit, as in "S1" or "I1", it's part of the label only if `min_pages` nearby pages have it, and none has the digit. Otherwise it's read as the digit, but an S or a B then gives no printed label. So among 50 and 52, "S1" is inferred to be 51.
+- Where that letter could be a misread digit, as in "S1" or "I1", it's part of the label only if `min_pages` nearby pages have it, and none has the digit. Otherwise it's read as the digit, but an S or a B then gives no printed label. So among 50 and 52, "S1" is inferred to be 51, and a supplement that follows page 50, or has a 54 for its S4, can go unlabeled.
 - A label is inferred only from nearby pages, and never after the last numbered page. A gap isn't filled if one of its pages shows the number of another. Pages aren't counted back to page 1 if one in the gap seems to show another page number. A number of 1000 or more there is taken for a year.
 - A label has its misread digits mended, so "l7" is reported as 17. Lines are never changed or joined, even at a hyphen.

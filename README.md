@@ -57,9 +57,9 @@ Pass any of these, as in `runninghead.strip(pages, runninghead.Options { min_pag
 | Option | Default | Meaning |
 |-|-|-|
 | `top_lines`, `bottom_lines` | 3 | How many lines each edge zone holds, not counting blank ones. 0 leaves that edge alone. |
-| `nearby_pages` | 8 | How many pages on each side of a page are compared with it. |
+| `nearby_pages` | 8 | How many pages on each side of a page are compared with it. The time taken grows with this. |
 | `min_pages` | 3 | How many pages a pattern has to be on, counting its own. Use 2, the least, for a very short document. |
-| `max_errors` | 2 | How many characters may differ between two copies of a line. A line gets at most one for every five characters. |
+| `max_errors` | 2 | How many characters may differ between two copies of a line. A line gets at most one for every five characters. Numbers and lone capitals have stricter rules, in NOTES.md. |
 
 The package sees only text. Content that stands in the same place on page after page, such as a form's headings or a repeated slide title, is taken for a header. Make the zones smaller to keep it.
 
@@ -79,13 +79,14 @@ Checked on every call, with a proof that nothing gets past the check:
 Both counts include the page itself. Two lines share a pattern if they're within the errors that `max_errors` allows, where a wrong number counts as one, or if they differ just in their spaces and that many lookalikes, such as 1 for l. An advancing number is a pattern too, if it's alone on its line but for punctuation, or at one end of it beside any title.
 
 These claims don't take the code's word for what a line says, or for which lines are alike. They have their own definitions, in src/reading.stet, src/resemblance.stet and src/numeral.stet, and the code is proved to meet them:
-- Reading a line drops only spaces and repeated punctuation, never splits a run of digits, and gives each number the value that's spelled there.
+- Reading a line drops only spaces and repeated punctuation, never splits a run of digits, and gives each number the value that's spelled there, where a letter may stand for the digit that it looks like.
 - The comparison of two lines gives exactly the answer of a plain edit distance.
 
 The proofs stop there, and these are only tested:
 - That real headers and page numbers are found, and that body lines which recur by chance are kept. A `strip` that removed and labeled nothing would meet every claim.
-- Which words are taken for numbers, which letters before a number are its section, and how a Roman label is written out. What counts as a letter, a digit or a space is left to Stet's Unicode tables.
+- Which words are taken for numbers, which letters before a number are its section or a misread digit, and how a Roman label is written out. What counts as a letter, a digit or a space is left to Stet's Unicode tables.
 - Which number becomes the label when several advance, and that a stray number in a gap stops a label from being inferred.
+- Which edge a line is reported at when it's in both zones of a short page, and that `removed` is in the page's order.
 - That a label is the one that the printer meant. It can't always be: a plate after an unnumbered page 1 is taken for page 1, and "Chapter 4", "Chapter 5" and "Chapter 6" on successive pages pass for page numbers.
 
 The tests use written cases, drawn pages that are held to every rule under any options, and generated books whose right answer is known. Those have short chapters with headings, Roman and section numbers, misread titles and numbers, misleading body lines, and blank, missing and inserted pages. With a mishap in every chapter, over 90% of their pages get the right label, and fewer than 1 in 2,000 a wrong one.
