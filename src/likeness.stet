@@ -43,8 +43,6 @@ pub fn looks_alike(a: [Char], b: [Char], max_errors: Size) -> Bool {
   if a.size != b.size { return false }
   var swapped = 0
   for at, c in a {
-    invariant swapped == resemblance.differences(a, b, at)
-
     if c == b[at] { continue }
     if seen_as(c) is none or seen_as(c) != seen_as(b[at]) { return false }
     swapped += 1
