@@ -133,3 +133,7 @@ test "a supplement's letter isn't read as a digit" {
   numbers = each("s1 s2 s3", "I1 I2 I3", "S8 S9 S10 S11")
   expect shown(numbers) == numbers
 }
+
+test "a page whose only header says 2 isn't counted back to 1" {
+  expect labels(["*", "2 Ports|*", "*", "*|3", "*|4", "*|5"])[1] is :unknown
+}
