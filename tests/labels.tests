@@ -137,3 +137,22 @@ test "a supplement's letter isn't read as a digit" {
 test "a page whose only header says 2 isn't counted back to 1" {
   expect labels(["*", "2 Ports|*", "*", "*|3", "*|4", "*|5"])[1] is :unknown
 }
+
+test "no page is counted back over its only header, wherever a plate or a lost page falls" {
+  (header, start) = (each("# Ports|*", "Tides #|*"), each("_ 2 _ _", "_ _ 3 _", "_ _ _ 4"))
+  var gap: List<Text> = start.words().map(word => copy word)
+  if each(true, false) { gap.insert(each(0..=4), "_") } else { _ = gap.remove(each(0..4)) }
+  found = labels(
+    gap.map(number => if number == "_" { "*" } else { header.replace("#", number) })
+      + ["*|5", "*|6", "*|7"]
+  )
+  for at, number in gap {
+    if number != "_" and found[at] is :inferred(text) { expect text == number }
+  }
+}
+
+test "nor is the last page of a preface, if page 1 is lost" {
+  last = each("iv Ports|*", "Preface iv|*")
+  expect labels(["*|i", "*|ii", "*|iii", last, "*|2", "*|3", "*|4"])[3] is :unknown
+  expect labels(["*|i", "*|ii", "*|iii", last, "*", "*|2", "*|3", "*|4"])[4] == :inferred("1")
+}
