@@ -34,5 +34,5 @@
 - A section is made of numbers, which may be Roman, and words of up to three capitals or digits. It has at most 16 characters with its marks, and no spaces or em dashes. Before a point, its letters have to be a capital Roman number or one capital, but not the P or S that means "page".
 - A lone capital, e, i or s before a number is part of the label, as in "A12". Other letters that touch it aren't, as in "ACME000123".
 - Where that letter could be a misread digit, as in "S1" or "I1", it's part of the label only if `min_pages` nearby pages have it, and none has the digit. Otherwise it's read as the digit, but an S or a B then gives no printed label. So among 50 and 52, "S1" is inferred to be 51, and a supplement that follows page 50, or has a 54 for its S4, can go unlabeled.
-- A label is inferred only from nearby pages, and never after the last numbered page. A gap isn't filled if one of its pages shows the number of another. Pages aren't counted back to page 1 if one in the gap seems to show another page number. A number of 1000 or more there is taken for a year.
+- A label is inferred only from nearby pages, and never after the last numbered page. A gap isn't filled if one of its pages shows the number of another. Pages aren't counted back to page 1 if one in the gap seems to show another page number, or if one of them carries on the sequence before the gap. A number of 1000 or more there is taken for a year.
 - A label has its misread digits mended, so "l7" is reported as 17. Lines are never changed or joined, even at a hyphen.

@@ -141,6 +141,7 @@ fn infer(printed: [Numeral?], strays: Strays, at: Size, options: Options) -> Num
   end = min(at + options.nearby_pages + 1, printed.size)
   next_page = at + try printed[at..end].find_where(number => number is not none)
   next = try printed[next_page]
+  page_one = next_page - next.value + 1
   if printed[gap_start..at].find_last_where(number => number is not none) is some(offset) {
     last_page = gap_start + offset
     last = try printed[last_page]
@@ -149,12 +150,15 @@ fn infer(printed: [Numeral?], strays: Strays, at: Size, options: Options) -> Num
       return last.advanced(at - last_page)
     }
 
+    if not (last_page < page_one <= at) { return none }
+    if strays.carries_on(last, last_page, page_one, next_page) { return none }
     gap_start = last_page + 1
   }
 
   // A sequence may also begin in the gap, since a title page is counted but has no number.
-  page_one = next_page - next.value + 1
-  if page_one < gap_start or strays.has_other_sequence(gap_start, next_page, next) { return none }
+  if not (gap_start <= page_one <= at) { return none }
+  if strays.has_other_sequence(gap_start, next_page, next) { return none }
+  if strays.has_shifted(page_one, next_page, next) { return none }
   next.advanced(at - next_page)
 }
 

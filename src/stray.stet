@@ -35,8 +35,8 @@ fn Stray.shows(self, known: Numeral, distance: Int) -> Bool {
   @line.pattern.numbers.any(number => number.follows(known, distance))
 }
 
-// Whether a page between these two has another's number in place of its own. That happens when a
-// plate is inserted and a page is missing, so that the two ends still agree.
+// Whether a page between these two has another's number in place of its own. That shows a plate or
+// a missing page, even if there's one of each and the two ends still agree.
 pub fn Strays.has_shifted(self, last_page: Size, next_page: Size, next: Numeral) -> Bool {
   require last_page <= next_page <= @pages.size
 
@@ -47,6 +47,13 @@ pub fn Strays.has_shifted(self, last_page: Size, next_page: Size, next: Numeral)
   }
 
   false
+}
+
+// Whether a page in `start..end` goes on with the sequence that has `last` on `last_page`.
+pub fn Strays.carries_on(self, last: Numeral, last_page: Size, start: Size, end: Size) -> Bool {
+  require start <= end <= @pages.size
+
+  @pages[start..end].any(strays => strays.any(each => each.shows(last, each.line.page - last_page)))
 }
 
 // Whether a page from `start` on is likely to have a number that doesn't lead to `next`.
