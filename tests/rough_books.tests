@@ -205,6 +205,15 @@ fn check_body(layout: Layout, sheets: [Sheet], at: Size, document: Document) {
   }
 }
 
+// Whether page `last` is mislabeled by such a heading, and page `at` carries that on.
+fn counts_on_from_heading(sheets: [Sheet], last: Size, at: Size, labels: [Label]) -> Bool {
+  chapter = sheets[last].chapter + 1
+  has_advancing_heading(sheets, last)
+    and sheets[last].label != "{chapter}"
+    and labels[last] == :printed("{chapter}")
+    and labels[at] == :inferred("{chapter + at - last}")
+}
+
 // A label may be wrong only if it comes from such a heading, or if the numbers have a break that
 // no page in the gap shows.
 fn check_label(sheets: [Sheet], at: Size, labels: [Label]) {
@@ -215,6 +224,7 @@ fn check_label(sheets: [Sheet], at: Size, labels: [Label]) {
     expect source == "{sheets[next].chapter + 1}" and has_advancing_heading(sheets, next)
   } else {
     last = labels[..at].find_last_where(label => label is :printed(_)) else -1
+    if last >= 0 and counts_on_from_heading(sheets, last, at, labels) { return }
     gap = sheets[max(last + 1, at - 8)..next]
     expect sheets[at].run != sheets[next].run
     expect not gap.any(sheet => sheet.run == sheets[at].run and sheet.shows_label)
