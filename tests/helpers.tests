@@ -45,3 +45,8 @@ pub fn removed(document: Document) -> List<Text> {
 pub fn is_untouched(document: Document) -> Bool {
   document.pages.all(page => page.removed.is_empty())
 }
+
+// Returns the labels as they're shown, joined by spaces.
+pub fn cited(document: Document) -> Text {
+  document.stretches.map(each => "{each.label}").join(" ")
+}
