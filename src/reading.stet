@@ -53,10 +53,14 @@ pub spec fn can_hold_number(line: [Char], section: Int, start: Int, end: Int) ->
     and (stands_apart(line, start, end) or is_digit_run(line, start, end))
 }
 
+// Whether a line has the number whole, and not as the number of a heading or a caption.
 pub spec fn shows_whole(line: [Char], number: Numeral) -> Bool {
   any section in 0..line.size {
     any start in section..line.size {
-      any end in start..=line.size { is_whole_at(number, line, section, start, end) }
+      any end in start..=line.size {
+        is_whole_at(number, line, section, start, end)
+          and not is_heading_number_at(line, section, start, end)
+      }
     }
   }
 }
@@ -67,6 +71,31 @@ pub spec fn is_whole_at(number: Numeral, line: [Char], section: Int, start: Int,
     and not (has_digit_at(line, section - 2) and has_joiner_at(line, section - 1))
     and not (has_joiner_at(line, end) and has_digit_at(line, end + 1))
     and line.get(start) is not some('S' | 'B')
+}
+
+// Whether the number comes straight after a Chapter, Question, Figure or Table that begins its
+// line. The 3 and the 3-7 of "Chapter 3-7" don't count, since together they're a page number.
+pub spec fn is_heading_number_at(line: [Char], section: Int, start: Int, end: Int) -> Bool {
+  if not (0 <= section <= line.size) { return false }
+  before = line[..section]
+  has_section = section < start or (has_joiner_at(line, end) and has_digit_at(line, end + 1))
+  is_only_word(before, ['q', 'u', 'e', 's', 't', 'i', 'o', 'n'])
+    or is_only_word(before, ['f', 'i', 'g', 'u', 'r', 'e'])
+    or is_only_word(before, ['t', 'a', 'b', 'l', 'e'])
+    or (is_only_word(before, ['c', 'h', 'a', 'p', 't', 'e', 'r']) and not has_section)
+}
+
+// Whether a text is this word, in any case, with nothing but spaces and punctuation around it.
+pub spec fn is_only_word(text: [Char], word: [Char]) -> Bool {
+  any start in 0..=text.size - word.size {
+    every at, c in text {
+      if start <= at < start + word.size {
+        c.lower_ascii() == word[at - start]
+      } else {
+        not is_word_char(c)
+      }
+    }
+  }
 }
 
 pub spec fn stands_apart(line: [Char], start: Int, end: Int) -> Bool {

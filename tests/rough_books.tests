@@ -167,68 +167,28 @@ fn label_for(numbering: Numbering, chapter: Int, number: Int) -> Text {
   }
 }
 
-// "Chapter 4" meets the spec's rule for a page number if two nearby pages carry it on, with their
-// own headings or page numbers. NOTES.md has this as an open question.
-fn has_advancing_heading(sheets: [Sheet], at: Size) -> Bool {
-  var agreeing = 0
-  for page in max(at - 8, 0)..min(at + 9, sheets.size) {
-    other = sheets[page]
-    expected = sheets[at].chapter + 1 + page - at
-    if (other.opens_chapter and other.chapter + 1 == expected)
-        or (other.shows_label and other.label == "{expected}") {
-      agreeing += 1
-    }
-  }
-
-  sheets[at].opens_chapter and agreeing >= 3
-}
-
-// Near two such headings, another passes for a misnumbered header if its page has no number.
-fn heading_passes_for_header(sheets: [Sheet], at: Size, label: Label) -> Bool {
-  var advancing = 0
-  for page in max(at - 8, 0)..min(at + 9, sheets.size) {
-    if has_advancing_heading(sheets, page) { advancing += 1 }
-  }
-
-  has_advancing_heading(sheets, at)
-    or (sheets[at].opens_chapter and advancing >= 2 and label is not :printed(_))
-}
-
-// A body line may be lost only if it behaves just as a header does.
+// A body line may be lost only if it's the chapter's title, and stands where the headers have it.
 fn check_body(layout: Layout, sheets: [Sheet], at: Size, document: Document) {
   sheet = sheets[at]
   for row, text in sheet.body {
     index = sheet.head.size + row
     expect document.pages[at].kept.any(line => line.index == index)
-      or (row == 0 and heading_passes_for_header(sheets, at, document.stretches[at].label))
       or (layout is :two_line_header and index == 1 and text == title_of(sheet.chapter))
   }
 }
 
-// Whether page `last` is mislabeled by such a heading, and page `at` carries that on.
-fn counts_on_from_heading(sheets: [Sheet], last: Size, at: Size, labels: [Label]) -> Bool {
-  chapter = sheets[last].chapter + 1
-  has_advancing_heading(sheets, last)
-    and sheets[last].label != "{chapter}"
-    and labels[last] == :printed("{chapter}")
-    and labels[at] == :inferred("{chapter + at - last}")
-}
-
-// A label may be wrong only if it comes from such a heading, or if the numbers have a break that
-// no page in the gap shows.
+// A label may be wrong only if it's inferred, and the numbers have a break that no page in the gap
+// shows.
 fn check_label(sheets: [Sheet], at: Size, labels: [Label]) {
   :printed(text) | :inferred(text) = labels[at] else return
   if sheets[at].label == text { return }
+  expect labels[at] is :inferred(_)
+
   next = at + (labels[at..].find_where(label => label is :printed(_)) else panic("none follows"))
-  if labels[next] is :printed(source) and sheets[next].label != source {
-    expect source == "{sheets[next].chapter + 1}" and has_advancing_heading(sheets, next)
-  } else {
-    last = labels[..at].find_last_where(label => label is :printed(_)) else -1
-    if last >= 0 and counts_on_from_heading(sheets, last, at, labels) { return }
-    gap = sheets[max(last + 1, at - 8)..next]
-    expect sheets[at].run != sheets[next].run
-    expect not gap.any(sheet => sheet.run == sheets[at].run and sheet.shows_label)
-  }
+  last = labels[..at].find_last_where(label => label is :printed(_)) else -1
+  gap = sheets[max(last + 1, at - 8)..next]
+  expect sheets[at].run != sheets[next].run
+  expect not gap.any(sheet => sheet.run == sheets[at].run and sheet.shows_label)
 }
 
 // Whether a page is one of five in a row with readable headers, in one chapter and one run.
@@ -285,6 +245,16 @@ test "a mishap in a long chapter costs no page its label or its body" {
       expect document.pages[at].kept.map(line => line.text) == sheet.body
     }
   }
+}
+
+test "one-page chapters are neither lost nor cited, even if no page shows its number" {
+  // With two blank pages, this leaves just "Chapter 1", "Chapter 4" and "Chapter 5".
+  between: Mishap = each(:blank, :cropped)
+  mishaps: List<Mishap> = [:cropped, between, between, :cropped, :cropped]
+  chapters = mishaps.map(mishap => Chapter { length: 1, mishap, place: 1 })
+  document =
+    check(Book { layout: each(Layout.all), numbering: each(Numbering.all), chapters, seed: 1 })
+  expect document.stretches.all(each => each.label is :unknown)
 }
 
 fn draw_book(seed: u16) -> Book {
