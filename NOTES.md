@@ -2,9 +2,8 @@
 
 ## Open questions
 - The spec gives no numbers. Until the owner says otherwise, an edge zone is 3 lines that aren't blank, "nearby" is within 8 pages, and "enough" is 3 pages, counting the line's own. A caller can change each. So by default, a document of one or two pages comes back whole.
-- Should content that behaves like a header stay? "Question 1", "Question 2" and so on at the top of successive pages meet the spec's rule, so they're removed, and give the labels if nothing better does. So is a heading that reads like the header and stands in its place. The headings of successive one-page chapters go the same way, and a nearby "Chapter 1" on a page with no number can then pass for a misnumbered header. The alternative is to keep such lines on pages that have a better number, which would also keep real headers such as "Sheet 4".
 - Should a page that shows no number get a label? It does where one follows from its neighbors, and the label says that it's inferred. It can be wrong if the gap has a plate or a missing page, and no number in the gap shows that. The alternative is to label only what's printed.
-- Is an advancing number a "pattern", whatever title stands beside it? It's taken for one, so that short chapters lose their headers. The cost is that "Chapter 3" at the top of a page 3 with no header or number can be removed.
+- Is an advancing number a "pattern", whatever title stands beside it? It's taken for one, so that short chapters lose their headers. The cost is that "Part 3" at the top of a page 3 with no header or number can be removed.
 - Should left and right headers count together? They don't, so four pages headed "2 Ports", "Tides 3", "4 Ports" and "Tides 5" come back whole unless `min_pages` is 2. Counting the numbers alone would also remove numbered footnotes.
 - Is "A - 3" or "3—1" a section and its page, or a title and a page? A space or an em dash is taken to part them, so the labels are 3 and 1. Otherwise "Report 2026 - 7" would be page 2026-7.
 
@@ -16,11 +15,14 @@
 5. An inferred label always leads to the next printed number. It also leads back to the last one, or to a page 1 in the same gap.
 6. The body text has every kept line, in order, and each part of it is credited to the page that it came from.
 7. No pages and no options make `strip` panic, or run forever.
+8. No label is read from a heading's or a caption's number.
 
 ## Other rules
 - Spacing and the length of a run of one punctuation mark don't matter when lines are compared. A letter in the wrong case is a scanning error.
 - A misreading that makes or unmakes a number or a lone capital is forgiven only if the line differs in nothing but spaces and lookalikes of digits, or holds the page number. So "What 1s a Port" is removed, and "Ports m Winter" stays.
 - Other numbers in a line have to stay the same or advance. A different total, or a different lone capital as in "Appendix B", makes it a different line.
+- A line that begins with the word Chapter, Question, Figure or Table, in any case, and then a number, is a heading or a caption. Spaces and punctuation around the word don't matter. That number, with its section, is never a label, never advances and doesn't stop a label from being inferred, and lines that differ in it are different lines. But after Chapter, a number with a section, as in "Chapter 3-7", is a page number.
+- A heading is still removed if it repeats with the same number, as any header does, or if it also holds the page number, as in "Chapter 4   45". A letter after its number is ordinary text, so "Figure 3a", "Figure 3b" and "Figure 3c" can pass for one line.
 - Numbers advance by one for each page that's passed in, so scans of two-page spreads have to be split first.
 - A recurring line that doesn't hold the page number is removed if 60% of the nearby pages have a recurring line in that place, or if it's on an unbroken run of `min_pages` successive or alternate pages. The run has to be two pages longer for a line of under ten characters or one that isn't at the very edge. A line of punctuation has to be on 60% of them itself.
 - A header whose title is on too few pages is still removed if it begins or ends with the number that its neighbors predict, unless the page has a lone number at its very edge that a nearby page continues. The number has to be at the same end as in a header two pages away, if there is one. Between two such headers that read the same, the line's length has to be within a half of theirs. The predicted number alone at either edge is removed too, as in "- 7 -" or "Page A-7". On page 1, only a lone number at the foot is.

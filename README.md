@@ -63,6 +63,8 @@ Pass any of these, as in `runninghead.strip(pages, runninghead.Options { min_pag
 
 The package sees only text. Content that stands in the same place on page after page, such as a form's headings or a repeated slide title, is taken for a header. Make the zones smaller to keep it.
 
+A line that begins with Chapter, Question, Figure or Table and then a number is a heading or a caption. Its number is never a label, and the line stays unless it repeats with the same number or also holds the page number. ("Chapter 3-7" is a page number.) Only these four English words are known, so "Invoice 1001" can still be taken for a header.
+
 ## What's proved, and what's tested
 
 Proved, for any pages and any options:
@@ -74,9 +76,9 @@ Proved, for any pages and any options:
 
 Checked on every call, with a proof that nothing gets past the check:
 - A line is removed only if its pattern is in an edge zone of at least `min_pages` nearby pages. Otherwise it's kept.
-- A label is `:printed` only if its number stands whole in an edge zone of its page, and at least `min_pages` nearby pages show that number, whole, and advanced by their distance from it. A number isn't whole if a point, a comma, a hyphen or a short dash joins it to digits that aren't its section.
+- A label is `:printed` only if its number stands whole in an edge zone of its page, and at least `min_pages` nearby pages show that number, whole, and advanced by their distance from it. A number isn't whole if a point, a comma, a hyphen or a short dash joins it to digits that aren't its section. A heading's or a caption's number counts on none of those pages, so no label is read from one.
 
-Both counts include the page itself. Two lines share a pattern if they're within the errors that `max_errors` allows, where a wrong number counts as one, or if they differ just in their spaces and that many lookalikes, such as 1 for l. An advancing number is a pattern too, if it's alone on its line but for punctuation, or at one end of it beside any title.
+Both counts include the page itself. Two lines share a pattern if they're within the errors that `max_errors` allows, where a wrong number counts as one, or if they differ just in their spaces and that many lookalikes, such as 1 for l. An advancing number is a pattern too, if it's alone on its line but for punctuation, or at one end of it beside any title, or in two headings that read the same after their own numbers. A heading's own number never advances, and a different one isn't a scanning error.
 
 These claims don't take the code's word for what a line says, or for which lines are alike. They have their own definitions, in src/reading.stet, src/resemblance.stet and src/numeral.stet, and the code is proved to meet them:
 - Reading a line drops only spaces and repeated punctuation, never splits a run of digits, and gives each number the value that's spelled there, where a letter may stand for the digit that it looks like.
@@ -87,6 +89,6 @@ The proofs stop there, and these are only tested:
 - Which words are taken for numbers, which letters before a number are its section or a misread digit, and how a Roman label is written out. What counts as a letter, a digit or a space is left to Stet's Unicode tables.
 - Which number becomes the label when several advance, and that a stray number in a gap stops a label from being inferred.
 - Which edge a line is reported at when it's in both zones of a short page, and that `removed` is in the page's order.
-- That a label is the one that the printer meant. It can't always be: a plate after an unnumbered page 1 is taken for page 1, and "Chapter 4", "Chapter 5" and "Chapter 6" on successive pages pass for page numbers.
+- That a label is the one that the printer meant. It can't always be: a plate after an unnumbered page 1 is taken for page 1, and "Part 4", "Part 5" and "Part 6" on successive pages pass for page numbers.
 
 The tests use written cases, drawn pages that are held to every rule under any options, and generated books whose right answer is known. Those have short chapters with headings, Roman and section numbers, misread titles and numbers, misleading body lines, and blank, missing and inserted pages. With a mishap in every chapter, over 90% of their pages get the right label, and fewer than 1 in 2,000 a wrong one.

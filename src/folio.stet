@@ -48,13 +48,21 @@ fn best_folio(survey: Survey, lines: [EdgeLine]) -> Folio? {
   Folio { line: best.line, position: best.position }
 }
 
+// Whether a line has the folio's number too, and not by chance, since it advances there as well.
+pub fn Folio.is_repeated_in(self, survey: Survey, line: EdgeLine) -> Bool {
+  advancing_numbers(survey, line)
+    .any(each => each.line.pattern.numbers[each.position].follows(@number(), 0))
+}
+
 fn advancing_numbers(survey: Survey, line: EdgeLine) -> List<Candidate> {
   numbers = line.pattern.numbers
   if numbers.is_empty() { return [] }
+  is_heading = line.pattern.is_heading()
   var support = List.filled(numbers.size, 0)
   for page in survey.neighbors(line.page) {
     twin = survey.pages[page].first_where(
-      other => survey.are_copies(line, other) and other.pattern.numbers != numbers
+      other => (survey.are_copies(line, other) and other.pattern.numbers != numbers)
+        or (is_heading and survey.are_copies_after_heading(line, other))
     ) else continue
     for position in 0..numbers.size {
       if has_advanced(numbers, position, twin.pattern.numbers, page - line.page) {
@@ -91,7 +99,7 @@ fn has_advanced(numbers: [Number], position: Size, others: [Number], distance: I
 fn odd_folio(survey: Survey, regular: [Folio?], at: Size) -> Folio? {
   require at < survey.pages.size and regular.size == survey.pages.size
 
-  // If the page has a number of its own at the very edge, "Chapter 2" is a heading.
+  // If the page has a number of its own at the very edge, "Part 2" is a heading.
   has_own_number =
     survey.pages[at].any(line => line.is_lone_number() and is_carried_on(survey, line))
   var found = List<Folio>()
@@ -139,7 +147,7 @@ fn stands_alone(odd: Folio) -> Bool {
 }
 
 // A short chapter's title may be in only one header. But page 1 often has no header, and begins
-// with "Chapter 1" or ends with footnote 1.
+// with "Part 1" or ends with footnote 1.
 fn has_new_title(odd: Folio, usual: Folio) -> Bool {
   odd.line.is_level_with(usual.line)
     and odd.line.pattern.has_letters

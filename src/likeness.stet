@@ -11,18 +11,44 @@ const symbols_per_error = 5
 pub fn matches(a: Pattern, b: Pattern, distance: Int, max_errors: Size) -> Bool {
   claim result == resemblance.reads_the_same(a.symbols, b.symbols, distance, max_errors, false)
 
-  is_within(a.symbols, b.symbols, allowance(a, b, max_errors), distance, forgives_numbers: false)
+  is_within(
+    a.symbols,
+    b.symbols,
+    allowance(a.symbols, b.symbols, max_errors),
+    distance,
+    forgives_numbers: false,
+  )
 }
 
 // Like `matches`, but a wrong number counts as one scanning error.
 pub fn matches_if_misnumbered(a: Pattern, b: Pattern, distance: Int, max_errors: Size) -> Bool {
   claim result == resemblance.reads_the_same(a.symbols, b.symbols, distance, max_errors, true)
 
-  is_within(a.symbols, b.symbols, allowance(a, b, max_errors), distance, forgives_numbers: true)
+  is_within(
+    a.symbols,
+    b.symbols,
+    allowance(a.symbols, b.symbols, max_errors),
+    distance,
+    forgives_numbers: true,
+  )
 }
 
-// The widest sense in which one line's pattern recurs in another. They either read the same, or
-// a number at one end of the first has advanced in the second, whatever title stands beside it.
+// Whether two headings go on in the same way, with a number that has advanced, as in "Chapter 3,
+// page 44" and "Chapter 4, page 45". Their own numbers aren't compared.
+pub fn matches_after_heading(a: Pattern, b: Pattern, distance: Int, max_errors: Size) -> Bool {
+  claim result == resemblance.advances_after_heading(a.symbols, b.symbols, distance, max_errors)
+
+  i = a.symbols.find_last_where(symbol => symbol is :heading(_)) else return false
+  j = b.symbols.find_last_where(symbol => symbol is :heading(_)) else return false
+  rest_of_a = a.symbols[i + 1..]
+  rest_of_b = b.symbols[j + 1..]
+  limit = allowance(rest_of_a, rest_of_b, max_errors)
+  is_within(rest_of_a, rest_of_b, limit, distance, forgives_numbers: false)
+    and not is_within(rest_of_a, rest_of_b, limit, 0, forgives_numbers: false)
+}
+
+// The widest sense in which one line's pattern recurs in another. They either read the same, or a
+// number has advanced at one end of the first, whatever title stands beside it, or after a heading.
 pub fn shares_pattern(a: Pattern, b: Pattern, distance: Int, max_errors: Size) -> Bool {
   claim result == resemblance.recurs_as(a.symbols, b.symbols, distance, max_errors)
 
@@ -33,7 +59,7 @@ pub fn shares_pattern(a: Pattern, b: Pattern, distance: Int, max_errors: Size) -
     }
   }
 
-  false
+  matches_after_heading(a, b, distance, max_errors)
 }
 
 // Compares lines by their characters, since a lookalike or a space can change how a word is read.
@@ -59,8 +85,8 @@ fn has_successor(line: Pattern, number: Numeral, distance: Int) -> Bool {
   line.symbols.any(symbol => symbol is :number(other) and number.advances_to(other, distance))
 }
 
-fn allowance(a: Pattern, b: Pattern, max_errors: Size) -> Size {
-  min(max_errors, min(a.symbols.size, b.symbols.size) / symbols_per_error)
+fn allowance(a: [Symbol], b: [Symbol], max_errors: Size) -> Size {
+  min(max_errors, min(a.size, b.size) / symbols_per_error)
 }
 
 // Returns how many errors it takes to read one symbol as another, or none if the difference is one
@@ -70,13 +96,24 @@ fn change_cost(a: Symbol, b: Symbol, distance: Int) -> Int? {
     (:text(x), :text(y)) => if x == y { 0 } else { 1 }
     (:text(x) | :exact(x), :text(y) | :exact(y)) => if x == y { 0 } else { none }
     (:number(x), :number(y)) => number_cost(x, y, distance)
-    (:number(number), :text(c)) | (:text(c), :number(number)) => letter_cost(c, number)
-    (:number(_), :exact(_)) | (:exact(_), :number(_)) => none
+    (:number(x) | :heading(x), :number(y) | :heading(y)) => heading_cost(x, y)
+    (:number(number) | :heading(number), :text(c)) => letter_cost(c, number)
+    (:text(c), :number(number) | :heading(number)) => letter_cost(c, number)
+    (:exact(_), _) | (_, :exact(_)) => none
   }
 }
 
 fn number_cost(a: Numeral, b: Numeral, distance: Int) -> Int? {
   if a.value == b.value or a.advances_to(b, distance) { 0 } else { none }
+}
+
+// The other number may be a plain one, if the heading's word was misread on that page.
+fn heading_cost(a: Numeral, b: Numeral) -> Int? {
+  if a.value == b.value and a.prefix == b.prefix { 0 } else { none }
+}
+
+fn is_wrong_number(a: Symbol, b: Symbol) -> Bool {
+  (a is :number(_) or b is :number(_)) and a is not :heading(_) and b is not :heading(_)
 }
 
 // A letter turns into a number if it's misread, as in "Rep0rt", or split off, as in "Annua l".
@@ -124,7 +161,7 @@ fn is_within(a: [Symbol], b: [Symbol], limit: Size, distance: Int, forgives_numb
       invariant every k in first..=j { best <= errors(a, b, i + 1, k, costs) }
       invariant every k in j + 1..=b.size { row[k] == errors(a, b, i, k, costs) }
 
-      is_forgiven = forgives_numbers and (symbol is :number(_) or b[j] is :number(_))
+      is_forgiven = forgives_numbers and is_wrong_number(symbol, b[j])
       changed =
         diagonal + (change_cost(symbol, b[j], distance) else if is_forgiven { 1 } else { too_many })
       prove changed == diagonal + resemblance.to_change(a[i], b[j], costs)

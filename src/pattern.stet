@@ -1,5 +1,6 @@
 // Reduces a line to what stays the same when it's printed again on another page.
 import unicode
+import ./heading
 import ./numeral { Numeral, mend_section }
 import ./reading { has_digit_at, has_word_char_at }
 import ./role { Role, is_in_word }
@@ -10,6 +11,8 @@ pub type Symbol =
   // A character that tells one thing from another, such as the B of "Appendix B".
   | exact(Char)
   | number(Frozen<Numeral>)
+  // The 3 of "Question 3". It isn't among a pattern's numbers, so it can't be taken for a page's.
+  | heading(Frozen<Numeral>)
 
 // Only a whole number can be a label. The 12 of "12.50" may advance, but no page is called that.
 // If its first digit is a guess, as when "S7" is read as 57, `lettered` is the other reading.
@@ -123,7 +126,7 @@ fn Pattern.add_word(
   word = line[start..end]
   if read_number(line, section, start, end) is some(number)
       and (initial is :digit or number.lettered is none) {
-    @add_number(number)
+    @add_number(number, is_heading_number(line, section, start, end))
   } else if word is [c] and unicode.is_upper(c) {
     @symbols.push(:exact(c))
     @has_letters = true
@@ -155,7 +158,7 @@ fn Pattern.add_letters_and_digits(edit self, line: [Char], word_start: Size, wor
       }
 
       match read_number(line, section, at, end) {
-        some(number) => @add_number(number)
+        some(number) => @add_number(number, is_heading_number(line, section, at, end))
         none => @add_exact(line, at, end)
       }
 
@@ -209,9 +212,23 @@ fn is_dash(c: Char) -> Bool {
   c is '-' | '\u{2010}'..='\u{2013}' | '\u{2212}' | '\u{fe63}' | '\u{ff0d}'
 }
 
-fn Pattern.add_number(edit self, number: Number) {
-  @symbols.push(:number(Frozen.of(number.numeral)))
-  @numbers.push(number)
+// "Chapter 3-7" is how some manuals number their pages, so there the section makes it no heading.
+fn is_heading_number(line: [Char], section: Size, start: Size, end: Size) -> Bool {
+  proved require section <= start <= end <= line.size
+  claim result == reading.is_heading_number_at(line, section, start, end)
+
+  kind = heading.kind_after(line[..section]) else return false
+  has_section = section < start or (line[end..] is [mark, digit, ..] and is_joined(digit, mark))
+  not (kind is :chapter and has_section)
+}
+
+fn Pattern.add_number(edit self, number: Number, is_heading: Bool) {
+  if is_heading {
+    @symbols.push(:heading(Frozen.of(number.numeral)))
+  } else {
+    @symbols.push(:number(Frozen.of(number.numeral)))
+    @numbers.push(number)
+  }
 }
 
 fn Pattern.add_exact(edit self, line: [Char], start: Size, end: Size) {
@@ -237,6 +254,8 @@ fn Pattern.add_punctuation(edit self, line: [Char], start: Size, end: Size) {
 }
 
 pub fn Pattern.is_blank(self) -> Bool { @symbols.is_empty() }
+
+pub fn Pattern.is_heading(self) -> Bool { @symbols.any(symbol => symbol is :heading(_)) }
 
 // This is false for a blank line, a ruled line or a speck of dirt.
 pub fn Pattern.has_words(self) -> Bool { @has_letters or not @numbers.is_empty() }

@@ -31,7 +31,10 @@ pub spec fn stands_for(symbol: Symbol, line: [Char], start: Int, end: Int) -> Bo
       and line[start] == c
       and not unicode.is_digit(c)
       and not (unicode.is_letter(c) and unicode.is_upper(c) and stands_apart(line, start, end))
-    :number(number) => any section in 0..=start { is_number_at(number, line, section, start, end) }
+    :number(number) | :heading(number) => any section in 0..=start {
+      is_number_at(number, line, section, start, end)
+        and (symbol is :heading(_)) == is_heading_number_at(line, section, start, end)
+    }
   }
 }
 

@@ -6,9 +6,25 @@ import ./reading { is_word_char }
 
 // Whether `a` recurs as `b`, which is `distance` pages after it.
 pub spec fn recurs_as(a: [Symbol], b: [Symbol], distance: Int, max_errors: Int) -> Bool {
-  reads_the_same(a, b, distance, max_errors, true) or any at in 0..a.size {
-    is_outer_number(a, at) and any other in b { has_advanced(a[at], other, distance) }
-  }
+  reads_the_same(a, b, distance, max_errors, true)
+    or (any at in 0..a.size {
+      is_outer_number(a, at) and any other in b { has_advanced(a[at], other, distance) }
+    })
+    or advances_after_heading(a, b, distance, max_errors)
+}
+
+// Whether both lines are headings, and what follows their numbers reads the same only because a
+// number in it has advanced.
+pub spec fn advances_after_heading(
+  a: [Symbol],
+  b: [Symbol],
+  distance: Int,
+  max_errors: Int,
+) -> Bool {
+  i = a.find_last_where(symbol => symbol is :heading(_)) else return false
+  j = b.find_last_where(symbol => symbol is :heading(_)) else return false
+  reads_the_same(a[i + 1..], b[j + 1..], distance, max_errors, false)
+    and not reads_the_same(a[i + 1..], b[j + 1..], 0, max_errors, false)
 }
 
 // Whether a symbol is a number that, along with its section, begins the line, ends it, or has
@@ -97,8 +113,12 @@ pub spec fn to_change(a: Symbol, b: Symbol, costs: Costs) -> Int {
     (:text(x) | :exact(x), :text(y) | :exact(y)) if x == y => 0
     (:text(_), :text(_)) => 1
     (:number(x), :number(y)) if stays_or_advances(x, y, costs.distance) => 0
-    (:number(x), :text(c)) | (:text(c), :number(x)) if x.is_spelled_by_letter(c) => 0
-    (:number(x), :text(c)) | (:text(c), :number(x)) if is_misread_as(x, c) => 1
+    (:number(x) | :heading(x), :number(y) | :heading(y)) if is_same_number(x, y) => 0
+    (:number(x) | :heading(x), :text(c)) if x.is_spelled_by_letter(c) => 0
+    (:text(c), :number(x) | :heading(x)) if x.is_spelled_by_letter(c) => 0
+    (:number(x) | :heading(x), :text(c)) if is_misread_as(x, c) => 1
+    (:text(c), :number(x) | :heading(x)) if is_misread_as(x, c) => 1
+    (:heading(_), _) | (_, :heading(_)) => costs.too_many
     (:number(_), _) | (_, :number(_)) => wrong_number
     else => costs.too_many
   }
@@ -106,6 +126,10 @@ pub spec fn to_change(a: Symbol, b: Symbol, costs: Costs) -> Int {
 
 spec fn stays_or_advances(a: Numeral, b: Numeral, distance: Int) -> Bool {
   a.value == b.value or a.leads_to(b, distance)
+}
+
+spec fn is_same_number(a: Numeral, b: Numeral) -> Bool {
+  a.value == b.value and a.prefix == b.prefix
 }
 
 spec fn is_misread_as(number: Numeral, c: Char) -> Bool {

@@ -10,6 +10,7 @@ pub fn include(survey: Survey, folios: [Folio?], found: Selection) -> Selection 
   survey.select(
     line => found.has(line)
       or has_misread_folio(survey, folios, line)
+      or is_heading_with_folio(survey, folios, line)
       or has_lookalikes(survey, found, line)
       or is_displaced(survey, found, line)
   )
@@ -34,6 +35,16 @@ pub fn has_misread_folio(survey: Survey, folios: [Folio?], line: EdgeLine) -> Bo
 }
 
 fn years_in(line: EdgeLine) -> Int { line.pattern.numbers.count(number => number.may_be_year()) }
+
+// Such as "Chapter 4   45" between chapters 3 and 5, on a page that has 45 at its foot too.
+fn is_heading_with_folio(survey: Survey, folios: [Folio?], line: EdgeLine) -> Bool {
+  require line.page < folios.size
+
+  not line.pattern.numbers.is_empty()
+    and line.pattern.is_heading()
+    and folios[line.page] is some(own)
+    and own.is_repeated_in(survey, line)
+}
 
 // Such as "What 1s a Port", whose pattern has a 15 in place of a word.
 fn has_lookalikes(survey: Survey, found: Selection, line: EdgeLine) -> Bool {

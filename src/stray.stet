@@ -6,7 +6,7 @@ import ./stragglers
 import ./survey { EdgeLine, Survey }
 
 // A line that may hold its page's number. It's likely to if it's worded like a page number or a
-// nearby header. Otherwise it may be a heading, such as "Chapter 3".
+// nearby header. Otherwise it may be a heading, such as "Part 3".
 pub data Stray { line: read EdgeLine, is_likely: Bool }
 
 pub type Strays { pub readonly pages: List<List<Stray>> }

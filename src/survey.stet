@@ -141,6 +141,12 @@ pub fn Survey.are_copies(self, a: EdgeLine, b: EdgeLine) -> Bool {
   a.edge == b.edge and likeness.matches(a.pattern, b.pattern, b.page - a.page, @options.max_errors)
 }
 
+// Whether two headings at the same edge go on in the same way, with a number that has advanced.
+pub fn Survey.are_copies_after_heading(self, a: EdgeLine, b: EdgeLine) -> Bool {
+  a.edge == b.edge
+    and likeness.matches_after_heading(a.pattern, b.pattern, b.page - a.page, @options.max_errors)
+}
+
 // Some of a survey's edge lines.
 pub type Selection { members: Set<(Size, Size, Edge)> }
 

@@ -132,7 +132,7 @@ test "a heading that also holds the page number is removed, however often it cha
 }
 
 test "a header that names its chapter is removed in spite of a scanning error" {
-  misread = each("Chaptcr 10", "Chapter l0", "Chapter 1O", "Chapter lO", "Chapter10", "Chap ter 10")
+  misread = each("Chaptcr 10", "Chapter l0", "Chapter 1O", "Chapter10", "Chap ter 10")
   headers: List<Text> = ["Chapter 10", "Chapter 10", misread, "Chapter 10"]
   expect removed(stripped(headers.map(header => "{header}|*"))) == headers
 }

@@ -92,7 +92,7 @@ test "pages aren't counted back over one that shows another number" {
 }
 
 test "a year or a chapter's number doesn't stop the count" {
-  first = each("*|2026", "1|*", "Chapter 7|*", "Annual Report|*")
+  first = each("*|2026", "1|*", "Chapter 7|*", "Part 7|*", "Annual Report|*")
   later = [2, 3, 4].map(number => "Annual Report {number}|*")
   expect labels([copy first] + later)[0] == :inferred("1")
 }
@@ -117,6 +117,7 @@ test "another number that advances isn't taken for the page's own" {
     "Log for March @, 2026   Page #|*",
     "*|ACME00050#   Page #",
     "Question @ goes on to the next page|*|Exam #",
+    "Exercise @ goes on to the next page|*|Exam #",
   )
 
   sketches = [1, 2, 3].map(page => form.replace("#", "{page}").replace("@", "{page + 1}"))

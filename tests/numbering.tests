@@ -10,16 +10,17 @@ test "an opening page's number is found at its foot, however it's set" {
   labels = List.filled_by(4, at => "{section}{first + at}")
   foot = setting.replace("#", labels[0])
   headers = labels[1..].map(label => "Ports {label}")
-  document = stripped(["Chapter {first}|*|{foot}"] + headers.map(header => "{header}|*"))
+  document =
+    stripped(["{each("Chapter", "Part")} {first}|*|{foot}"] + headers.map(header => "{header}|*"))
   expect removed(document) == [foot] + headers
   expect document.stretches.map(each => each.label) == labels.map(label => Label.printed(label))
 }
 
 test "a number that's alone on its line beats a heading's, however it's set" {
-  (section, setting) = (each(sections), each(settings))
+  (word, section, setting) = (each("Question", "Exercise"), each(sections), each(settings))
   labels = [1, 2, 3].map(page => "{section}{page}")
   document =
-    stripped(List.filled_by(3, at => "Question {at + 5}|*|{setting.replace("#", labels[at])}"))
+    stripped(List.filled_by(3, at => "{word} {at + 5}|*|{setting.replace("#", labels[at])}"))
   expect document.stretches.map(each => each.label) == labels.map(label => Label.printed(label))
 }
 

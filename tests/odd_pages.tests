@@ -33,13 +33,15 @@ test "a short chapter's header is known by its page number" {
 }
 
 test "a chapter's first page may have its number at the foot" {
-  document = stripped(["Ports 1|*", "Ports 2|*", "Chapter 3|*|3", "Ports 4|*"])
+  opening = each("Chapter 3|*|3", "Part 3|*|3")
+  document = stripped(["Ports 1|*", "Ports 2|*", opening, "Ports 4|*"])
   expect removed(document)[2] == "3"
   expect document.stretches[2].label == :printed("3")
 }
 
 test "chapter 1 and footnote 1 stay on page 1" {
-  first = each("Chapter 1|*", "1 Introduction|*", "1|Introduction|*", "*|1 See the survey.")
+  first =
+    each("Chapter 1|*", "Part 1|*", "1 Introduction|*", "1|Introduction|*", "*|1 See the survey.")
   expect removed(stripped([first, "Ports 2|*", "Ports 3|*", "Ports 4|*"]))[0] == ""
   expect removed(stripped([first, "*|Ports 2", "*|Ports 3", "*|Ports 4"]))[0] == ""
 }
@@ -53,7 +55,8 @@ test "a heading whose section has the page's number stays" {
 }
 
 test "a heading isn't taken for a header on a page that has its own number" {
-  document = stripped(["Chapter 2|*|1", "Ports 2|*", "Ports 4|*", "Ports 5|*", "Ports 6|*"])
+  first = each("Chapter 2|*|1", "Part 2|*|1")
+  document = stripped([first, "Ports 2|*", "Ports 4|*", "Ports 5|*", "Ports 6|*"])
   expect removed(document)[0] == "" and document.stretches[0].label is :unknown
 }
 

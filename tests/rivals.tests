@@ -2,7 +2,7 @@
 import ./helpers { stripped }
 
 type Style = bare | dashed | named | named_after | out_of | titled | mirrored
-type Rival = stamp | bare_stamp | date_stamp | next_page | last_page | date | question
+type Rival = stamp | bare_stamp | date_stamp | next_page | last_page | date | question | exercise
 type Place = other_edge | outer_line | inner_line | before | after
 
 fn folio(style: Style, page: Int) -> Text {
@@ -26,6 +26,7 @@ fn rival_line(rival: Rival, page: Int) -> Text {
     :last_page => "(BROUGHT FORWARD FROM PAGE {page - 1})"
     :date => "Day {page + 3}, 2026"
     :question => "Question {page + 2} fills the page below"
+    :exercise => "Exercise {page + 2} fills the page below"
   }
 }
 
@@ -45,7 +46,7 @@ test "a page's own number beats a rival, wherever the two stand" {
   // Nothing tells a date or a question's number from a page number that's just beside a title.
   is_plain =
     style is :titled | :mirrored or (place is :before | :after and style is :dashed | :named_after)
-  if is_plain and rival is :date | :question { return }
+  if is_plain and rival is :date | :question | :exercise { return }
 
   numbers = List.filled_by(10, at => 7 + at)
   document =

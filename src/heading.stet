@@ -1,0 +1,30 @@
+// Knows the number of a heading or a caption, such as "Question 3", which says nothing about pages.
+import ./reading
+import ./role { is_in_word }
+
+pub type Kind = chapter | other
+
+// Says what kind of heading a number begins, if `before` is all that comes before it on its line.
+pub fn kind_after(before: [Char]) -> Kind? {
+  if is_just(before, ['c', 'h', 'a', 'p', 't', 'e', 'r']) { return :chapter }
+  if is_just(before, ['q', 'u', 'e', 's', 't', 'i', 'o', 'n'])
+      or is_just(before, ['f', 'i', 'g', 'u', 'r', 'e'])
+      or is_just(before, ['t', 'a', 'b', 'l', 'e']) {
+    return :other
+  }
+
+  none
+}
+
+fn is_just(text: [Char], word: [Char]) -> Bool {
+  proved require word.size > 0 and every c in word { c is 'a'..='z' }
+  claim result == reading.is_only_word(text, word)
+
+  start = text.find_where(c => is_in_word(c)) else return false
+  if word.size > text.size - start { return false }
+  for at, c in word {
+    if text[start + at].lower_ascii() != c { return false }
+  }
+
+  not text[start + word.size..].any(c => is_in_word(c))
+}
