@@ -5,7 +5,6 @@
 - Should a page that shows no number get a label? It does where one follows from its neighbors, and the label says that it's inferred. It can be wrong if the gap has a plate or a missing page, and no number in the gap shows that. The alternative is to label only what's printed.
 - Is an advancing number a "pattern", whatever title stands beside it? It's taken for one, so that short chapters lose their headers. The cost is that "Part 3" at the top of a page 3 with no header or number can be removed.
 - Should left and right headers count together? They don't, so four pages headed "2 Ports", "Tides 3", "4 Ports" and "Tides 5" come back whole unless `min_pages` is 2. Counting the numbers alone would also remove numbered footnotes.
-- Is "A - 3" or "3—1" a section and its page, or a title and a page? A space or an em dash is taken to part them, so the labels are 3 and 1. Otherwise "Report 2026 - 7" would be page 2026-7.
 
 ## Rules that must always hold
 1. I can rebuild every page exactly from its kept and removed lines.
@@ -34,6 +33,7 @@
 - A number after words such as "continued on page" or "brought forward from page" is never a label. Only English words are known.
 - A number isn't whole if a point, a comma, a hyphen or a short dash joins it to more digits that aren't its section. So the 3 of "3-1" is no label, and nor is any part of "1,000".
 - A section is made of numbers, which may be Roman, and words of up to three capitals or digits. It has at most 16 characters with its marks, and no spaces or em dashes. Before a point, its letters have to be a capital Roman number or one capital, but not the P or S that means "page".
+- A line that holds only one capital, a spaced hyphen or short dash, and a number, as in "A - 3", is read as "A-3" is, and labeled A-3. A space on one side of the dash is enough. Any other spaced dash, and any em dash, parts a title from a number, so "Report 2026 - 7" is page 7.
 - A lone capital, e, i or s before a number is part of the label, as in "A12". Other letters that touch it aren't, as in "ACME000123".
 - Where that letter could be a misread digit, as in "S1" or "I1", it's part of the label only if `min_pages` nearby pages have it, and none has the digit. Otherwise it's read as the digit, but an S or a B then gives no printed label. So among 50 and 52, "S1" is inferred to be 51, and a supplement that follows page 50, or has a 54 for its S4, can go unlabeled.
 - A label is inferred only from nearby pages, and never after the last numbered page. A gap isn't filled if one of its pages shows the number of another. Pages aren't counted back to page 1 if one in the gap seems to show another page number, or if one of them carries on the sequence before the gap. A number of 1000 or more there is taken for a year.

@@ -42,7 +42,7 @@ demo/main.stet is a whole program to start from. It reads text whose pages end i
 | `document.pages[n].removed` | Its removed lines, which also have an `edge`, `:top` or `:bottom`. |
 | `document.pages[n].rebuild()` | The page exactly as you passed it in. |
 
-Positions count from 0, and offsets count bytes. Page numbers may be like 17, 007, xiv, A-3, A.3, A12, VIII-3 or 5.2-14, in any script's digits.
+Positions count from 0, and offsets count bytes. Page numbers may be like 17, 007, xiv, A-3, A.3, A12, VIII-3 or 5.2-14, in any script's digits. A line that is just "A - 3" is page A-3.
 
 | Label | Shown as | Meaning |
 |-|-|-|

@@ -90,8 +90,9 @@ spec fn agrees(
 ) -> Bool {
   0 <= other < pages.size and any row in 0..pages[other].size {
     is_near_edge(pages[other], row, options) and any shown: Numeral {
-      number.leads_to(shown, other - at)
-        and reading.shows_whole(pages[other][row].chars.remaining(), shown)
+      number.leads_to(shown, other - at) and any chars: List<Char> {
+        reading.is_tidied_from(chars, pages[other][row]) and reading.shows_whole(chars, shown)
+      }
     }
   }
 }

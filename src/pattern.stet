@@ -46,18 +46,38 @@ const max_prefix_size = 16
 pub fn Pattern.of(line: Str, initial: Initial = :digit) -> Pattern {
   claim result.is_of(line)
 
-  read_line(line.char_list(), initial)
+  read_line(close_up(line.char_list()), initial)
 }
 
 pub spec fn Pattern.is_of(self, line: Str) -> Bool {
-  chars = line.chars.remaining()
-  @has_read(chars, chars.size)
+  any chars: List<Char> {
+    reading.is_tidied_from(chars, line) and @has_read(chars, chars.size)
+  }
 }
 
 spec fn Pattern.has_read(self, line: [Char], end: Int) -> Bool {
   reading.accounts_for(@symbols, line, end) and every number in @numbers {
     if number.is_whole { reading.shows_whole(line, number.numeral) }
   }
+}
+
+// Returns "A-3" for a line that is just "A - 3". Any other spaced dash parts a title from a number.
+fn close_up(take line: List<Char>) -> List<Char> {
+  claim reading.is_closed_up_from(result, old line)
+
+  capital = run_end(line, 0, c => c.is_space())
+  if capital == line.size or not unicode.is_upper(line[capital]) { return line }
+  dash = run_end(line, capital + 1, c => c.is_space())
+  if dash == line.size or not is_dash(line[dash]) { return line }
+  start = run_end(line, dash + 1, c => c.is_space())
+  end = run_end(line, start, c => not c.is_space())
+  if line[end..].any(c => not c.is_space()) or Numeral.parse(line[start..end]) is none {
+    return line
+  }
+
+  var closed: List<Char> = [line[capital], line[dash]]
+  closed.extend(line[start..])
+  closed
 }
 
 fn read_line(line: [Char], initial: Initial) -> Pattern {

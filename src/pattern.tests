@@ -15,7 +15,8 @@ test "a number keeps its section" {
   expect numbers_in("ES-4") == ["ES-4"]
   expect numbers_in("ПР-4") == ["ПР-4"]
   expect numbers_in("5.2-14") == ["5", "5.2", "5.2-14"]
-  expect numbers_in(each("p.12", "P.12", "PAGE-12", "A - 12")) == ["12"]
+  expect numbers_in(each("p.12", "P.12", "PAGE-12", "AB - 12")) == ["12"]
+  expect numbers_in("A - 12") == ["A-12"]
 }
 
 test "a part of a longer number isn't whole" {

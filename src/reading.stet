@@ -4,6 +4,25 @@ import unicode
 import ./numeral { Numeral }
 import ./pattern { Symbol }
 
+// Whether a line may be read as these characters.
+pub spec fn is_tidied_from(chars: [Char], line: Str) -> Bool {
+  is_closed_up_from(chars, line.chars.remaining())
+}
+
+// A line either stays as it is, or loses the spaces around a capital and a mark that begin it.
+pub spec fn is_closed_up_from(closed: [Char], line: [Char]) -> Bool {
+  closed == line or any start in 0..=line.size {
+    any mark in 0..start {
+      any capital in 0..mark {
+        unicode.is_upper(line[capital])
+          and has_joiner_at(line, mark)
+          and (every at in 0..start { at == capital or at == mark or line[at].is_space() })
+          and closed == [line[capital], line[mark]] + line[start..]
+      }
+    }
+  }
+}
+
 // Whether the symbols stand for `line[..end]` in order, leaving out just the filler.
 pub spec fn accounts_for(symbols: [Symbol], line: [Char], end: Int) -> Bool {
   decreases max(end, 0)

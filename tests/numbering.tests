@@ -1,6 +1,6 @@
 // Prints each way of numbering pages in each way of setting the number.
 import runninghead { Label }
-import ./helpers { removed, roman, stripped }
+import ./helpers { cited, removed, roman, stripped }
 
 const sections: List<Text> = ["", "3-", "A-", "C-", "A", "ES-", "5.2-", "10.12.3-"]
 const settings: List<Text> = ["#", "- # -", "-#-", "[#]", "— # —", "#.", "Page #", "PAGE #"]
@@ -49,7 +49,38 @@ test "a label is reported as it's printed, with any section and any dash" {
   check_read_back([8, 9, 10].map(page => "{name}{dash}{page}"), each("#", "Ports #"))
 }
 
-test "so is one with a point, unless its letter is short for page" {
+test "a line of one capital, a spaced dash and a number is read without its spaces" {
+  (capital, dash) = (each("A", "C", "I", "P", "S", "Б"), each(dashes))
+  form = each("@ ~ #", "  @   ~\u{a0}# ", "@~ #", "@ ~#")
+  feet =
+    [1, 2, 3, 4].map(page => form.replace("@", capital).replace("~", dash).replace("#", "{page}"))
+  document = stripped(feet.map(foot => "*|{foot}"))
+  expect removed(document) == feet
+  expect cited(document) == [1, 2, 3, 4].map(page => "{capital}{dash}{page}").join(" ")
+}
+
+test "such a line is in sequence with those that have no spaces" {
+  expect cited(stripped(["*|A-1", "*|A - 2", "*|A-3"])) == "A-1 A-2 A-3"
+}
+
+test "any other spaced dash, and any em dash, parts a number from what is beside it" {
+  check_read_back(["3", "4", "5", "6"], "# - 12")
+  check_read_back(
+    ["7", "8", "9", "10"],
+    each(
+      "Report 2026 - #",
+      "A — #",
+      "A—#",
+      "AB - #",
+      "a - #",
+      "Annex A - #",
+      "A - # Ports",
+      "- A - # -",
+    ),
+  )
+}
+
+test "a section may end in a point, unless its letter is short for page" {
   letters = "ABCDEFGHIJKLMNOQRTUVWXYZ".char_list().map(c => "{c}")
   name = each(letters + roman.map(numeral => numeral.upper_ascii()))
   check_read_back([8, 9, 10].map(page => "{name}.{page}"), each("#", "Ports #"))
