@@ -15,6 +15,7 @@ type Mishap =
   | plate    // A page that isn't counted is inserted before it.
   | cropped  // Its header and footer are cut off.
   | smudged  // A digit of its number is read as a letter.
+  | blurred  // So is every 0 and 1 in it.
   | misnumbered
   | quotes_title
   | ends_in_total
@@ -88,6 +89,7 @@ fn as_scanned(label: Str, mishap: Mishap?, chapter: Int) -> Text {
   match mishap {
     some(:smudged) if label.size == 2 and label[0] == '1' => "l{label[1..]}"
     some(:smudged) => label.replace("0", "O")
+    some(:blurred) => label.replace("0", "O").replace("1", "l")
     some(:misnumbered) => "{500 + chapter * 40}"
     else => label
   }
@@ -101,7 +103,7 @@ fn Sheet.suffer(edit self, mishap: Mishap, title: Str, number: Int) {
     :quotes_title => @body.insert(1, title)
     :ends_in_total => @body.push("{520 + @chapter * 40}")
     :cites_own_number => @body.push("{prose(-1 - @chapter)} in Figure {number}")
-    :missing | :plate | :smudged => {}
+    :missing | :plate | :smudged | :blurred => {}
   }
 }
 
