@@ -25,16 +25,19 @@
 - Numbers advance by one for each page that's passed in, so scans of two-page spreads have to be split first.
 - A recurring line that doesn't hold the page number is removed if 60% of the nearby pages have a recurring line in that place, or if it's on an unbroken run of `min_pages` successive or alternate pages. The run has to be two pages longer for a line of under ten characters or one that isn't at the very edge. A line of punctuation has to be on 60% of them itself.
 - A header whose title is on too few pages is still removed if it begins or ends with the number that its neighbors predict, unless the page has a lone number at its very edge that a nearby page continues. The number has to be at the same end as in a header two pages away, if there is one. Between two such headers that read the same, the line's length has to be within a half of theirs. The predicted number alone at either edge is removed too, as in "- 7 -" or "Page A-7". On page 1, only a lone number at the foot is.
+- Lookalikes are O and o for 0, l, I, i and | for 1, S and s for 5, and B for 8. Where they spell the very number that nearby pages predict, and stand where those pages have theirs, the line is read as if it had that number. So "Page lO", "l-4" and "vll" are removed, and labeled 10, 1-4 and vii. With the page itself, `min_pages` pages have to agree, and the others have to be readable on their own.
+- To stand there, the line has to be as far from the edge as theirs, and either read like them or have the number at the same end. The same end isn't enough for one letter, a Roman number, "is" or "so", which keeps "Annex B" on page 8.
+- A number that a nearby page continues as it stands isn't mended, as in "i ii 3 4", unless that turns its section into digits. A lone i is read as 1 only if the next page is 2.
 - A header whose page number is misread is removed, but a bare number that's out of sequence stays. So does a line with a year, meaning 1000 or more, in place of a smaller page number.
 - A header of ten characters or more that's pushed out of place on one page is removed, unless it's the first of its kind or the page already has one.
 - Blank lines between the edge and the body are removed if that margin has a removed line, and enough nearby pages have a blank line in a zone. So a paragraph break at the end of a page can be lost. Other blank lines stay.
 - A line that's in both zones of a short page is removed from the edge on its side of the body, or the nearer one if there's no body.
 - If several numbers advance, the label is one that stands alone or beside the word "page", and then the one that holds over more pages, is nearer the edge, is on a shorter line, or is at an end of it. A number of six digits or more, or a date such as 2026-01-05, is taken for a stamp, and comes last.
 - A number after words such as "continued on page" or "brought forward from page" is never a label. Only English words are known.
-- A number isn't whole if a point, a comma, a hyphen or a short dash joins it to more digits that aren't its section. So the 3 of "3-1" is no label, and nor is any part of "1,000".
+- A number isn't whole if a point, a comma, a hyphen or a short dash joins it to more digits that aren't its section. So the 3 of "3-1" is no label, and nor is any part of "1,000". The digits after it may be misread as l, I or O, as in "3-l".
 - A section is made of numbers, which may be Roman, and words of up to three capitals or digits. It has at most 16 characters with its marks, and no spaces or em dashes. Before a point, its letters have to be a capital Roman number or one capital, but not the P or S that means "page".
 - A line that holds only one capital, a spaced hyphen or short dash, and a number, as in "A - 3", is read as "A-3" is, and labeled A-3. A space on one side of the dash is enough. Any other spaced dash, and any em dash, parts a title from a number, so "Report 2026 - 7" is page 7.
 - A lone capital, e, i or s before a number is part of the label, as in "A12". Other letters that touch it aren't, as in "ACME000123".
-- Where that letter could be a misread digit, as in "S1" or "I1", it's part of the label only if `min_pages` nearby pages have it, and none has the digit. Otherwise it's read as the digit, but an S or a B then gives no printed label. So among 50 and 52, "S1" is inferred to be 51, and a supplement that follows page 50, or has a 54 for its S4, can go unlabeled.
+- Where that letter could be a misread digit, as in "S1" or "I1", it's part of the label only if `min_pages` nearby pages have it, and none has the digit. Otherwise it's read as the digit, but an S or a B then gives a label only if nearby pages predict it. So "S1" is inferred to be 51 among 49, 50 and 52, and is reported as printed where it can't be inferred. A supplement that follows page 50 can be labeled from 51 on, and one that has a 54 for its S4 can go unlabeled.
 - A label is inferred only from nearby pages, and never after the last numbered page. A gap isn't filled if one of its pages shows the number of another. Pages aren't counted back to page 1 if one in the gap seems to show another page number, or if one of them carries on the sequence before the gap. A number of 1000 or more there is taken for a year.
 - A label has its misread digits mended, so "l7" is reported as 17. Lines are never changed or joined, even at a hyphen.

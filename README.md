@@ -46,7 +46,7 @@ Positions count from 0, and offsets count bytes. Page numbers may be like 17, 00
 
 | Label | Shown as | Meaning |
 |-|-|-|
-| `:printed("17")` | 17 | The number was read on the page. |
+| `:printed("17")` | 17 | The number was read on the page, perhaps from lookalikes such as "l7". |
 | `:inferred("17")` | [17] | It's missing or misread, but follows from the pages around it. |
 | `:unknown` | ? | Neither, as on a cover or an inserted plate. |
 
@@ -81,12 +81,13 @@ Checked on every call, with a proof that nothing gets past the check:
 Both counts include the page itself. Two lines share a pattern if they're within the errors that `max_errors` allows, where a wrong number counts as one, or if they differ just in their spaces and that many lookalikes, such as 1 for l. An advancing number is a pattern too, if it's alone on its line but for punctuation, or at one end of it beside any title, or in two headings that read the same after their own numbers. A heading's own number never advances, and a different one isn't a scanning error.
 
 These claims don't take the code's word for what a line says, or for which lines are alike. They have their own definitions, in src/reading.stet, src/resemblance.stet and src/numeral.stet, and the code is proved to meet them:
-- Reading a line drops only spaces and repeated punctuation, never splits a run of digits, and gives each number the value that's spelled there, where a letter may stand for the digit that it looks like.
+- Reading a line drops only spaces and repeated punctuation, never splits a run of digits, and gives each number the value that's spelled there, where a letter may stand for the digit that it looks like. Before that, "A - 3" may be closed up, and one word may have lookalikes swapped, as in "lO" for 10. The rules above apply to a line as it's read, and a swap can't turn a heading into another line.
 - The comparison of two lines gives exactly the answer of a plain edit distance.
 
 The proofs stop there, and these are only tested:
 - That real headers and page numbers are found, and that body lines which recur by chance are kept. A `strip` that removed and labeled nothing would meet every claim.
 - Which words are taken for numbers, which letters before a number are its section or a misread digit, and how a Roman label is written out. What counts as a letter, a digit or a space is left to Stet's Unicode tables.
+- That lookalikes are swapped only where they spell the number that nearby pages predict, and stand where those pages have theirs.
 - Which number becomes the label when several advance, and that a stray number in a gap stops a label from being inferred.
 - Which edge a line is reported at when it's in both zones of a short page, and that `removed` is in the page's order.
 - That a label is the one that the printer meant. It can't always be: a plate after an unnumbered page 1 is taken for page 1, and "Part 4", "Part 5" and "Part 6" on successive pages pass for page numbers.

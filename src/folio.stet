@@ -84,7 +84,7 @@ fn advancing_numbers(survey: Survey, line: EdgeLine) -> List<Candidate> {
 
 // Only the number in the same position counts, so that "2024 2025 2026" above every page's table
 // doesn't seem to advance. That's counted from either end, since a misread letter can add a number.
-fn has_advanced(numbers: [Number], position: Size, others: [Number], distance: Int) -> Bool {
+pub fn has_advanced(numbers: [Number], position: Size, others: [Number], distance: Int) -> Bool {
   require position < numbers.size
 
   number = numbers[position]

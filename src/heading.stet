@@ -16,6 +16,21 @@ pub fn kind_after(before: [Char]) -> Kind? {
   none
 }
 
+// Whether a line begins with a heading's word, and `at` comes before the place for its number.
+pub fn is_in_lead(line: [Char], at: Size) -> Bool {
+  claim if not result {
+    every end in at + 1..=line.size { not reading.is_heading_word(line[..end]) }
+  }
+
+  // Leading punctuation is passed just once, or a long rule would take quadratic time.
+  first = line.find_where(c => is_in_word(c)) else return false
+  for last in max(at, first)..line.size {
+    if kind_after(line[first..=last]) is not none { return true }
+  }
+
+  false
+}
+
 fn is_just(text: [Char], word: [Char]) -> Bool {
   proved require word.size > 0 and every c in word { c is 'a'..='z' }
   claim result == reading.is_only_word(text, word)

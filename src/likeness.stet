@@ -77,7 +77,7 @@ pub fn looks_alike(a: [Char], b: [Char], max_errors: Size) -> Bool {
   swapped <= min(max_errors, a.size / symbols_per_error)
 }
 
-fn seen_as(c: Char) -> Int? {
+pub fn seen_as(c: Char) -> Int? {
   if c is '0'..='9' { Int(c) - Int('0') } else { digit_like(c) }
 }
 

@@ -1,6 +1,8 @@
 // Reduces a line to what stays the same when it's printed again on another page.
 import unicode
 import ./heading
+import ./likeness { seen_as }
+import ./mend { Mend }
 import ./numeral { Numeral, mend_section }
 import ./reading { has_digit_at, has_word_char_at }
 import ./role { Role, is_in_word }
@@ -43,10 +45,17 @@ pub type Pattern {
 // This is room for a section such as "10.12.3-". A longer chain is a serial number or the like.
 const max_prefix_size = 16
 
-pub fn Pattern.of(line: Str, initial: Initial = :digit) -> Pattern {
+pub fn Pattern.of(line: Str, initial: Initial = :digit, mend: Mend? = none) -> Pattern {
   claim result.is_of(line)
 
-  read_line(close_up(line.char_list()), initial)
+  chars = close_up(line.char_list())
+  found = mend else return read_line(chars, initial)
+
+  // The number's own spelling says whether it begins with a section, as "S10" does.
+  read_line(
+    found.apply(chars),
+    if as_lettered(found.spelling) is none { initial } else { :section },
+  )
 }
 
 pub spec fn Pattern.is_of(self, line: Str) -> Bool {
@@ -62,7 +71,7 @@ spec fn Pattern.has_read(self, line: [Char], end: Int) -> Bool {
 }
 
 // Returns "A-3" for a line that is just "A - 3". Any other spaced dash parts a title from a number.
-fn close_up(take line: List<Char>) -> List<Char> {
+pub fn close_up(take line: List<Char>) -> List<Char> {
   claim reading.is_closed_up_from(result, old line)
 
   capital = run_end(line, 0, c => c.is_space())
@@ -71,10 +80,9 @@ fn close_up(take line: List<Char>) -> List<Char> {
   if dash == line.size or not is_dash(line[dash]) { return line }
   start = run_end(line, dash + 1, c => c.is_space())
   end = run_end(line, start, c => not c.is_space())
-  if line[end..].any(c => not c.is_space()) or Numeral.parse(line[start..end]) is none {
-    return line
-  }
-
+  word = line[start..end]
+  may_be_number = Numeral.parse(word) is not none or word.all(c => seen_as(c) is not none)
+  if not may_be_number or line[end..].any(c => not c.is_space()) { return line }
   var closed: List<Char> = [line[capital], line[dash]]
   closed.extend(line[start..])
   closed
@@ -205,6 +213,9 @@ fn read_number(line: [Char], section: Size, start: Size, end: Size) -> Number? {
   numeral = try Numeral.parse(line[start..end], line[section..start])
   is_part = (line[..section] is [.., digit, mark] and is_joined(digit, mark))
     or (line[end..] is [mark, digit, ..] and is_joined(digit, mark))
+    or (line[end..] is [mark, ..]
+      and is_joiner(mark)
+      and begins_with_misread_digits(line[end + 1..]))
 
   // "S1" may be a misread 51, but it's as likely to be the first page of a supplement.
   is_whole = not is_part and line[start] is not 'S' | 'B'
@@ -223,8 +234,16 @@ fn as_lettered(word: [Char]) -> Numeral? {
 
 // Whether a mark and the digit beyond it carry a number on, as in 12.50, 1,000 or 3-1. Arabic
 // has a point and a comma of its own.
-fn is_joined(digit: Char, mark: Char) -> Bool {
-  (is_dash(mark) or mark is '.' | ',' | '\u{66b}' | '\u{66c}') and unicode.is_digit(digit)
+fn is_joined(digit: Char, mark: Char) -> Bool { is_joiner(mark) and unicode.is_digit(digit) }
+
+fn is_joiner(c: Char) -> Bool { is_dash(c) or c is '.' | ',' | '\u{66b}' | '\u{66c}' }
+
+// Such as the l of "2-l". Other lookalikes are left out, since they spell words such as "Oil".
+fn begins_with_misread_digits(text: [Char]) -> Bool {
+  claim result == reading.begins_with_misread_digits(text)
+
+  end = run_end(text, 0, c => c is 'l' | 'I' | 'O' | '0'..='9')
+  end > 0 and not (text.get(end) is some(next) and is_in_word(next))
 }
 
 // These are the hyphens, the short dashes and the minus sign. An em dash parts things.
@@ -274,6 +293,23 @@ fn Pattern.add_punctuation(edit self, line: [Char], start: Size, end: Size) {
 }
 
 pub fn Pattern.is_blank(self) -> Bool { @symbols.is_empty() }
+
+// Whether the line has the page number that belongs `distance` pages after `earlier`.
+pub fn Pattern.shows(self, earlier: Numeral, distance: Int) -> Bool {
+  @numbers.any(number => number.follows(earlier, distance))
+}
+
+pub fn Pattern.begins_with(self, number: Numeral) -> Bool {
+  @symbols.first_items(number.prefix.size + 1).any(symbol => is_symbol_for(symbol, number))
+}
+
+pub fn Pattern.ends_with(self, number: Numeral) -> Bool {
+  @symbols.last() is some(last) and is_symbol_for(last, number)
+}
+
+fn is_symbol_for(symbol: Symbol, number: Numeral) -> Bool {
+  symbol is :number(own) and number.advances_to(own, 0)
+}
 
 pub fn Pattern.is_heading(self) -> Bool { @symbols.any(symbol => symbol is :heading(_)) }
 

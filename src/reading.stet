@@ -3,10 +3,31 @@
 import unicode
 import ./numeral { Numeral }
 import ./pattern { Symbol }
+import ./resemblance { shape_of }
 
 // Whether a line may be read as these characters.
 pub spec fn is_tidied_from(chars: [Char], line: Str) -> Bool {
-  is_closed_up_from(chars, line.chars.remaining())
+  any closed: List<Char> {
+    is_closed_up_from(closed, line.chars.remaining()) and is_mended_from(chars, closed)
+  }
+}
+
+// A line either stays as it is, or has lookalikes swapped in one word. If it's a heading, nothing
+// before the heading's number changes, so it's still one.
+pub spec fn is_mended_from(mended: [Char], line: [Char]) -> Bool {
+  mended == line or any start in 0..=line.size {
+    any word: List<Char> {
+      is_lookalike_at(line, start, word)
+        and (every end in start + 1..=line.size { not is_heading_word(line[..end]) })
+        and mended == line[..start] + word + line[start + word.size..]
+    }
+  }
+}
+
+pub spec fn is_lookalike_at(line: [Char], start: Int, word: [Char]) -> Bool {
+  0 <= start <= line.size - word.size and every at, c in word {
+    not c.is_space() and shape_of(c) == shape_of(line[start + at])
+  }
 }
 
 // A line either stays as it is, or loses the spaces around a capital and a mark that begin it.
@@ -92,7 +113,15 @@ pub spec fn is_whole_at(number: Numeral, line: [Char], section: Int, start: Int,
   is_number_at(number, line, section, start, end)
     and not (has_digit_at(line, section - 2) and has_joiner_at(line, section - 1))
     and not (has_joiner_at(line, end) and has_digit_at(line, end + 1))
+    and not (has_joiner_at(line, end) and begins_with_misread_digits(line[end + 1..]))
     and line.get(start) is not some('S' | 'B')
+}
+
+pub spec fn begins_with_misread_digits(text: [Char]) -> Bool {
+  any end in 1..=text.size {
+    not has_word_char_at(text, end)
+      and every at in 0..end { text[at] is 'l' | 'I' | 'O' | '0'..='9' }
+  }
 }
 
 // Whether the number comes straight after a Chapter, Question, Figure or Table that begins its
@@ -101,10 +130,15 @@ pub spec fn is_heading_number_at(line: [Char], section: Int, start: Int, end: In
   if not (0 <= section <= line.size) { return false }
   before = line[..section]
   has_section = section < start or (has_joiner_at(line, end) and has_digit_at(line, end + 1))
-  is_only_word(before, ['q', 'u', 'e', 's', 't', 'i', 'o', 'n'])
-    or is_only_word(before, ['f', 'i', 'g', 'u', 'r', 'e'])
-    or is_only_word(before, ['t', 'a', 'b', 'l', 'e'])
-    or (is_only_word(before, ['c', 'h', 'a', 'p', 't', 'e', 'r']) and not has_section)
+  is_heading_word(before)
+    and not (has_section and is_only_word(before, ['c', 'h', 'a', 'p', 't', 'e', 'r']))
+}
+
+pub spec fn is_heading_word(text: [Char]) -> Bool {
+  is_only_word(text, ['c', 'h', 'a', 'p', 't', 'e', 'r'])
+    or is_only_word(text, ['q', 'u', 'e', 's', 't', 'i', 'o', 'n'])
+    or is_only_word(text, ['f', 'i', 'g', 'u', 'r', 'e'])
+    or is_only_word(text, ['t', 'a', 'b', 'l', 'e'])
 }
 
 // Whether a text is this word, in any case, with nothing but spaces and punctuation around it.

@@ -50,7 +50,7 @@ pub spec fn looks_the_same(a: [Char], b: [Char], max_errors: Int) -> Bool {
 
 pub spec fn ink_of(line: Str) -> [Char] { line.chars.remaining().filter(c => not c.is_space()) }
 
-spec fn shape_of(c: Char) -> Int {
+pub spec fn shape_of(c: Char) -> Int {
   if misread_digit(c) is some(digit) { Int('0') + digit } else { Int(c) }
 }
 

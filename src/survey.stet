@@ -1,5 +1,7 @@
 // Collects the lines in every page's edge zones, and looks for a line's copies on nearby pages.
 import ./likeness
+import ./mend { Mend }
+import ./misread
 import ./options { Options }
 import ./pattern { Initial, Number, Pattern }
 import ./resemblance
@@ -31,12 +33,29 @@ pub type Survey { pub readonly pages: List<List<EdgeLine>>, pub readonly options
   }
 
 pub fn Survey.new(pages: [List<Text>], options: Options) -> Survey {
+  claim never panics
   claim result.options == options and result.is_of(pages)
 
   // Only the pages around it can tell page S7 from a misread 57, so such a line is read again.
   draft = read_pages(pages, options, Selection())
   lettered = draft.select(line => draft.has_lettered_number(line))
-  if lettered.members.is_empty() { draft } else { read_pages(pages, options, lettered) }
+  var survey = if lettered.members.is_empty() {
+    draft
+  } else {
+    read_pages(pages, options, lettered)
+  }
+
+  // So is a page whose number only they can make out.
+  mends = misread.find(pages, survey)
+  for page in 0..pages.size {
+    invariant survey.options == options and survey.is_of(pages)
+
+    if survey.pages[page].any(line => mends.has((page, line.index))) {
+      survey.pages[page] = read_page(pages, page, options, lettered, mends)
+    }
+  }
+
+  survey
 }
 
 // Only the first and the last are tried, or a long row of part numbers would take quadratic time.
@@ -73,13 +92,24 @@ fn read_pages(pages: [List<Text>], options: Options, lettered: Selection) -> Sur
 
   var surveyed = List<List<EdgeLine>>()
   for page in 0..pages.size {
-    surveyed.push(
-      edge_lines(pages, page, :top, options, lettered)
-        + edge_lines(pages, page, :bottom, options, lettered)
-    )
+    surveyed.push(read_page(pages, page, options, lettered, Map()))
   }
 
   Survey { pages: surveyed, options }
+}
+
+fn read_page(
+  pages: [List<Text>],
+  page: Size,
+  options: Options,
+  lettered: Selection,
+  mends: Map<(Size, Size), Mend>,
+) -> List<EdgeLine> {
+  require page < pages.size
+  claim every line in result { line.page == page and line.is_from(pages, options) }
+
+  edge_lines(pages, page, :top, options, lettered, mends)
+    + edge_lines(pages, page, :bottom, options, lettered, mends)
 }
 
 fn edge_lines(
@@ -88,7 +118,9 @@ fn edge_lines(
   edge: Edge,
   options: Options,
   lettered: Selection,
+  mends: Map<(Size, Size), Mend>,
 ) -> List<EdgeLine> {
+  require page < pages.size
   claim every line in result { line.page == page and line.is_from(pages, options) }
 
   lines = pages[page]
@@ -96,7 +128,8 @@ fn edge_lines(
   for index in zone.zone(lines, edge, options) {
     initial: Initial = if lettered.members.has((page, index, edge)) { :section } else { :digit }
     ink = lines[index].char_list().filter(c => not c.is_space())
-    line = EdgeLine { page, index, edge, depth, pattern: Pattern.of(lines[index], initial), ink }
+    pattern = Pattern.of(lines[index], initial, mends.get((page, index)))
+    line = EdgeLine { page, index, edge, depth, pattern, ink }
     if line.pattern.has_words() { depth += 1 }
     found.push(line)
   }

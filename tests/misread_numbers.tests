@@ -147,6 +147,22 @@ test "Roman numbers and sections that advance as they stand aren't mended" {
   expect cited(stripped(numbers.words().map(foot => "*|{foot}"))) == numbers
 }
 
+test "a small i is page 1 only if page 2 comes next" {
+  (feet, labels) = each(("i 2 3 4", "1 2 3 4"), ("i 1 2 3 5 6 7", "? 1 2 3 5 6 7"))
+  expect cited(stripped(feet.words().map(foot => "*|{foot}"))) == labels
+}
+
+test "an S is mended at either end of a sequence, and inferred within it" {
+  (feet, labels) = each(("49 50 S1", "49 50 51"), ("49 50 S1 52", "49 50 [51] 52"))
+  expect cited(stripped(feet.words().map(foot => "*|{foot}"))) == labels
+}
+
+test "a section isn't taken for the page number, if the rest is misread" {
+  feet = each("l-l 2-l 3-l", "2-l 3-l 4-l", "2.I 3.I 4.I", "2-l2 3-l2 4-l2")
+  expect cited(stripped(feet.words().map(foot => "*|{foot}"))) == "? ? ?"
+  expect cited(stripped(["2-Oil|*", "3-Oil|*", "4-Oil|*"])) == "2 3 4"
+}
+
 test "a number is mended only if enough nearby pages predict it" {
   pages = pages_of(["*|8", "*|9", "*|lO"])
   expect cited(runninghead.strip(pages, Options { min_pages: 4 })) == "? ? ?"

@@ -34,6 +34,7 @@ data Sheet {
   foot: List<Text> = [],
   label: Text? = none,
   shows_label: Bool = false,
+  is_blurred: Bool = false,  // Its number can only be read if other pages predict it.
   opens_chapter: Bool = false,
   chapter: Int,
   run: Int,  // This changes where the numbers start again or skip a page, and after a plate.
@@ -99,11 +100,12 @@ fn Sheet.suffer(edit self, mishap: Mishap, title: Str, number: Int) {
   match mishap {
     :blank => self = Sheet { label: @label, chapter: @chapter, run: @run }
     :cropped => self = Sheet { ..self, head: [], foot: [], shows_label: false }
+    :blurred => @is_blurred = true
     :misnumbered => @shows_label = false
     :quotes_title => @body.insert(1, title)
     :ends_in_total => @body.push("{520 + @chapter * 40}")
     :cites_own_number => @body.push("{prose(-1 - @chapter)} in Figure {number}")
-    :missing | :plate | :smudged | :blurred => {}
+    :missing | :plate | :smudged => {}
   }
 }
 
@@ -184,13 +186,18 @@ fn check_body(layout: Layout, sheets: [Sheet], at: Size, document: Document) {
 fn check_label(sheets: [Sheet], at: Size, labels: [Label]) {
   :printed(text) | :inferred(text) = labels[at] else return
   if sheets[at].label == text { return }
+
+  // If the pages between them are lost, nothing tells the i before page 2 from a misread 1.
+  if sheets[at].label == "i" and text == "1" and sheets.get(at + 1)?.label == "2" { return }
   expect labels[at] is :inferred(_)
 
   next = at + (labels[at..].find_where(label => label is :printed(_)) else panic("none follows"))
   last = labels[..at].find_last_where(label => label is :printed(_)) else -1
   gap = sheets[max(last + 1, at - 8)..next]
   expect sheets[at].run != sheets[next].run
-  expect not gap.any(sheet => sheet.run == sheets[at].run and sheet.shows_label)
+  expect not gap.any(
+    sheet => sheet.run == sheets[at].run and sheet.shows_label and not sheet.is_blurred
+  )
 }
 
 // Whether a page is one of five in a row with readable headers, in one chapter and one run.
