@@ -193,3 +193,20 @@ test "a run holds wherever its misread headers fall, if each is close to a clean
   titles[each(0..5)] = each(misread)
   expect removed_from_chapter(titles) == titles
 }
+
+// Returns what's removed from the top of eight numbered pages, of which the fourth has `odd` there.
+fn removed_with(header: Str, odd: Str) -> List<Text> {
+  sketches = List.filled_by(8, at => "{if at == 3 { odd } else { header }}|*|{at + 1}")
+  stripped(sketches).pages
+    .map(page => if page.kept[0].index == 0 { "" } else { page.removed[0].text })
+}
+
+test "a word that's misread as a small Roman number doesn't hide a header" {
+  found = removed_with("Ports in Winter", "Ports m Winter")
+  expect found.count(line => line == "Ports in Winter") == 7 and found[3] == "Ports m Winter"
+}
+
+test "two different Roman numbers make different lines" {
+  found = removed_with("Ports, Part II", "Ports, Part III")
+  expect found.count(line => line == "Ports, Part II") == 7 and found[3] == ""
+}
