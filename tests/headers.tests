@@ -210,3 +210,43 @@ test "two different Roman numbers make different lines" {
   found = removed_with("Ports, Part II", "Ports, Part III")
   expect found.count(line => line == "Ports, Part II") == 7 and found[3] == ""
 }
+
+// The twin of each Roman word is as far from the printed one, but is no number.
+test "a word that spells a small Roman number counts as any other scanning error" {
+  form = each("Ports # Winter", "# the Ports", "Ports go #", "Go # it", "Ports # Winter, vol. ii")
+  printed = each("in", "a", "of", "six", "my", "with")
+  (roman, twin) =
+    each(("m", "q"), ("ix", "iq"), ("mix", "qix"), ("cl", "qq"), ("d", "q"), ("viii", "qiii"))
+  (header, max_errors) = (form.replace("#", printed), each(0..=3))
+  (size, place) = each((3, 1), (8, 0), (8, 3))
+  counts = [roman, twin].map(word => {
+    sketches =
+      List.filled_by(size, at => "{if at == place { form.replace("#", word) } else { header }}|*")
+    runninghead.strip(pages_of(sketches), Options { max_errors }).pages
+      .map(page => page.removed.size)
+  })
+
+  expect counts[0] == counts[1]
+}
+
+test "so do two such words, one beside a Roman page number, and one that the header has by right" {
+  headers = each(
+    "What is a Port,What ix c Port,What is a Port",
+    "Ports in Winter vi,Ports m Winter vii,Ports in Winter viii",
+    "Storia di Roma,Storia dt Roma,Storia di Roma",
+  )
+  expect removed(stripped(headers.split(',').map(header => "{header}|*"))).join(",") == headers
+}
+
+test "a small Roman number still differs from another number, and from none" {
+  (first, second) = (each("", "i", "ii", "x", "xx", "3", "IX"), each("x", "xx", "xxx", "lx"))
+  (usual, odd) = each((first, second), (second, first))
+  found = removed_with("Ports {usual} of the World", "Ports {odd} of the World")
+  expect found[3].is_empty() == (usual != odd)
+}
+
+test "a heading stays if the headers only add a Roman page number to it" {
+  headers = ["v", "vi", "vii", "viii", "ix", "x", "xi"].map(page => "Introduction {page}")
+  expect removed(stripped(["Introduction|*|iv"] + headers.map(header => "{header}|*")))
+    == ["iv"] + headers
+}
