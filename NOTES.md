@@ -18,7 +18,8 @@
 
 ## Other rules
 - Spacing and the length of a run of one punctuation mark don't matter when lines are compared. A letter in the wrong case is a scanning error.
-- A misreading that makes or unmakes a number or a lone capital is forgiven only if the line differs in nothing but spaces and lookalikes of digits, or holds the page number. So "What 1s a Port" is removed, and "Ports m Winter" stays.
+- A word of small letters that spells a Roman number counts as its letters, if the other line has letters in its place and no number that this one lacks. So "Ports m Winter" is "Ports in Winter" with two errors, but "Part ii" is neither "Part iii" nor "Part". A heading's number is never taken for a word, so "Table d Contents" stays.
+- Any other misreading that makes or unmakes a number or a lone capital is forgiven only if the line differs in nothing but spaces and lookalikes of digits, or holds the page number. So "What 1s a Port" is removed.
 - Other numbers in a line have to stay the same or advance. A different total, or a different lone capital as in "Appendix B", makes it a different line.
 - A line that begins with the word Chapter, Question, Figure or Table, in any case, and then a number, is a heading or a caption. Spaces and punctuation around the word don't matter. That number, with its section, is never a label, never advances and doesn't stop a label from being inferred, and lines that differ in it are different lines. But after Chapter, a number with a section, as in "Chapter 3-7", is a page number.
 - A heading is still removed if it repeats with the same number, as any header does, or if it also holds the page number, as in "Chapter 4   45". A letter after its number is ordinary text, so "Figure 3a", "Figure 3b" and "Figure 3c" can pass for one line.

@@ -78,7 +78,7 @@ Checked on every call, with a proof that nothing gets past the check:
 - A line is removed only if its pattern is in an edge zone of at least `min_pages` nearby pages. Otherwise it's kept.
 - A label is `:printed` only if its number stands whole in an edge zone of its page, and at least `min_pages` nearby pages show that number, whole, and advanced by their distance from it. A number isn't whole if a point, a comma, a hyphen or a short dash joins it to digits that aren't its section. A heading's or a caption's number counts on none of those pages, so no label is read from one.
 
-Both counts include the page itself. Two lines share a pattern if they're within the errors that `max_errors` allows, where a wrong number counts as one, or if they differ just in their spaces and that many lookalikes, such as 1 for l. An advancing number is a pattern too, if it's alone on its line but for punctuation, or at one end of it beside any title, or in two headings that read the same after their own numbers. A heading's own number never advances, and a different one isn't a scanning error.
+Both counts include the page itself. Two lines share a pattern if they're within the errors that `max_errors` allows, where a wrong number counts as one and a small Roman number may count as its letters, or if they differ just in their spaces and that many lookalikes, such as 1 for l. An advancing number is a pattern too, if it's alone on its line but for punctuation, or at one end of it beside any title, or in two headings that read the same after their own numbers. A heading's own number never advances, and a different one isn't a scanning error.
 
 These claims don't take the code's word for what a line says, or for which lines are alike. They have their own definitions, in src/reading.stet, src/resemblance.stet and src/numeral.stet, and the code is proved to meet them:
 - Reading a line drops only spaces and repeated punctuation, never splits a run of digits, and gives each number the value that's spelled there, where a letter may stand for the digit that it looks like. Before that, "A - 3" may be closed up, and one word may have lookalikes swapped, as in "lO" for 10. The rules above apply to a line as it's read, and a swap can't turn a heading into another line.

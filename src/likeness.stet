@@ -11,13 +11,13 @@ const symbols_per_error = 5
 pub fn matches(a: Pattern, b: Pattern, distance: Int, max_errors: Size) -> Bool {
   claim result == resemblance.reads_the_same(a.symbols, b.symbols, distance, max_errors, false)
 
-  is_within(
-    a.symbols,
-    b.symbols,
-    allowance(a.symbols, b.symbols, max_errors),
-    distance,
-    forgives_numbers: false,
-  )
+  read_the_same(a.symbols, b.symbols, distance, max_errors)
+}
+
+pub fn read_the_same(a: [Symbol], b: [Symbol], distance: Int, max_errors: Size) -> Bool {
+  claim result == resemblance.reads_the_same(a, b, distance, max_errors, false)
+
+  is_within(a, b, allowance(a, b, max_errors), distance, forgives_numbers: false)
 }
 
 // Like `matches`, but a wrong number counts as one scanning error.
@@ -40,11 +40,8 @@ pub fn matches_after_heading(a: Pattern, b: Pattern, distance: Int, max_errors: 
 
   i = a.symbols.find_last_where(symbol => symbol is :heading(_)) else return false
   j = b.symbols.find_last_where(symbol => symbol is :heading(_)) else return false
-  rest_of_a = a.symbols[i + 1..]
-  rest_of_b = b.symbols[j + 1..]
-  limit = allowance(rest_of_a, rest_of_b, max_errors)
-  is_within(rest_of_a, rest_of_b, limit, distance, forgives_numbers: false)
-    and not is_within(rest_of_a, rest_of_b, limit, 0, forgives_numbers: false)
+  read_the_same(a.symbols[i + 1..], b.symbols[j + 1..], distance, max_errors)
+    and not read_the_same(a.symbols[i + 1..], b.symbols[j + 1..], 0, max_errors)
 }
 
 // The widest sense in which one line's pattern recurs in another. They either read the same, or a

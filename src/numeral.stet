@@ -191,6 +191,7 @@ table roman_worth(c: Char) -> Int? {
 fn roman(value: Size) -> Text {
   var text = "", rest = Int(value)
   for (letters, worth) in roman_digits {
+    if rest < worth { continue }
     text.add(letters.repeat(rest / worth))
     rest %= worth
   }
@@ -239,6 +240,24 @@ pub fn Numeral.is_letter(self, c: Char) -> Bool {
 
   system: System = if c is 'a'..='z' { :lower_roman } else { :upper_roman }
   @system == system and @prefix.is_empty() and roman_worth(c.lower_ascii()) == @value
+}
+
+// Whether the number may really be a word, such as "di", "mix", or the "m" that was printed "in".
+pub fn Numeral.is_small_roman(self) -> Bool { @system is :lower_roman and @prefix.is_empty() }
+
+pub spec fn Numeral.is_spelled_by_word(self, word: [Char]) -> Bool {
+  @system is :lower_roman and @is_spelled_by(word, [])
+}
+
+// Returns the letters of a small Roman number.
+pub fn Numeral.as_word(self) -> List<Char>? {
+  claim if result is some(word) { @is_spelled_by_word(word) }
+
+  if not @is_small_roman() { return none }
+
+  // How a Roman number is written out isn't proved, so it's read back.
+  word = roman(@value).char_list()
+  if parse_roman(word, []) == self { word } else { none }
 }
 
 // Whether `other` is the number that belongs `distance` pages after this one.

@@ -1,5 +1,6 @@
 // The one place where lines are removed. Other modules only propose lines, and this one holds each
 // to the rule, so no change to their guesswork can remove a line that the rule protects.
+import ./lettering
 import ./likeness
 import ./options { Options }
 import ./page { Page }
@@ -44,7 +45,10 @@ spec fn share_a_pattern(line: Str, other: Str, distance: Int, options: Options) 
     or any a: Pattern, b: Pattern {
       a.is_of(line)
         and b.is_of(other)
-        and resemblance.recurs_as(a.symbols, b.symbols, distance, options.max_errors)
+        and (resemblance.recurs_as(a.symbols, b.symbols, distance, options.max_errors)
+          or resemblance.reads_the_same_in_letters(
+            a.symbols, b.symbols, distance, options.max_errors,
+          ))
     }
 }
 
@@ -73,14 +77,17 @@ fn recurs(pages: [List<Text>], survey: Survey, line: EdgeLine) -> Bool {
     is_removable(pages, line.page, line.index, line.edge, survey.options)
   }
 
+  max_errors = survey.options.max_errors
   sharing = survey.neighbors_with(
     line.page,
     other => likeness.shares_pattern(
       line.pattern,
       other.pattern,
       other.page - line.page,
-      survey.options.max_errors,
-    ) or likeness.looks_alike(line.ink, other.ink, survey.options.max_errors),
+      max_errors,
+    )
+      or likeness.looks_alike(line.ink, other.ink, max_errors)
+      or lettering.matches(line.pattern, other.pattern, other.page - line.page, max_errors),
   )
   survey.is_enough(sharing.size)
 }

@@ -40,6 +40,33 @@ spec fn has_advanced(a: Symbol, b: Symbol, distance: Int) -> Bool {
   a is :number(earlier) and b is :number(later) and earlier.leads_to(later, distance)
 }
 
+// Whether the lines read the same once some small Roman numbers in one are taken as letters.
+pub spec fn reads_the_same_in_letters(
+  a: [Symbol],
+  b: [Symbol],
+  distance: Int,
+  max_errors: Int,
+) -> Bool {
+  any words: List<Symbol> {
+    (is_spelled_out(words, a) and reads_the_same(words, b, distance, max_errors, false))
+      or (is_spelled_out(words, b) and reads_the_same(a, words, distance, max_errors, false))
+  }
+}
+
+pub spec fn is_spelled_out(words: [Symbol], line: [Symbol]) -> Bool {
+  last = line.last() else return words.is_empty()
+  any start in 0..words.size {
+    is_spelled_out(words[..start], line[..line.size - 1])
+      and (words[start..] == [last] or are_letters_of(words[start..], last))
+  }
+}
+
+pub spec fn are_letters_of(letters: [Symbol], symbol: Symbol) -> Bool {
+  symbol is :number(number) and any word: List<Char> {
+    number.is_spelled_by_word(word) and letters == word.map(c => Symbol.text(c))
+  }
+}
+
 // Lines look the same if they differ just in their spaces, and in a few characters that are taken
 // for the same digit, such as the i of "is" and the 1 of "1s".
 pub spec fn looks_the_same(a: [Char], b: [Char], max_errors: Int) -> Bool {

@@ -63,11 +63,11 @@ fn has_lookalikes(survey: Survey, found: Selection, line: EdgeLine) -> Bool {
 // it either comes before all of the chapter's headers or shares its page with one.
 fn is_displaced(survey: Survey, found: Selection, line: EdgeLine) -> Bool {
   if running.is_short(line) { return false }
-  if survey.pages[line.page].any(other => survey.are_copies(line, other) and found.has(other)) {
+  if survey.pages[line.page].any(other => found.has(other) and survey.are_copies(line, other)) {
     return false
   }
 
   copies =
-    survey.neighbors_with(line.page, other => survey.are_copies(line, other) and found.has(other))
+    survey.neighbors_with(line.page, other => found.has(other) and survey.are_copies(line, other))
   survey.is_enough(copies.size) and copies.any(page => page < line.page)
 }

@@ -1,4 +1,5 @@
 // Collects the lines in every page's edge zones, and looks for a line's copies on nearby pages.
+import ./lettering
 import ./likeness
 import ./mend { Mend }
 import ./misread
@@ -171,7 +172,10 @@ pub fn Survey.is_enough(self, neighbors: Int) -> Bool { neighbors >= @options.mi
 
 // Whether two lines at the same edge read the same, but for advancing numbers and scanning errors.
 pub fn Survey.are_copies(self, a: EdgeLine, b: EdgeLine) -> Bool {
-  a.edge == b.edge and likeness.matches(a.pattern, b.pattern, b.page - a.page, @options.max_errors)
+  distance = b.page - a.page
+  a.edge == b.edge
+    and (likeness.matches(a.pattern, b.pattern, distance, @options.max_errors)
+      or lettering.matches(a.pattern, b.pattern, distance, @options.max_errors))
 }
 
 // Whether two headings at the same edge go on in the same way, with a number that has advanced.

@@ -214,7 +214,7 @@ test "two different Roman numbers make different lines" {
 // The twin of each Roman word is as far from the printed one, but is no number.
 test "a word that spells a small Roman number counts as any other scanning error" {
   form = each("Ports # Winter", "# the Ports", "Ports go #", "Go # it", "Ports # Winter, vol. ii")
-  printed = each("in", "a", "of", "six", "my", "with")
+  printed = each("in", "a", "of", "fit", "by", "with")
   (roman, twin) =
     each(("m", "q"), ("ix", "iq"), ("mix", "qix"), ("cl", "qq"), ("d", "q"), ("viii", "qiii"))
   (header, max_errors) = (form.replace("#", printed), each(0..=3))
