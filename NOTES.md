@@ -1,10 +1,7 @@
 # Notes
 
 ## Open questions
-- The spec gives no numbers. Until the owner says otherwise, an edge zone is 3 lines that aren't blank, "nearby" is within 8 pages, and "enough" is 3 pages, counting the line's own. A caller can change each. So by default, a document of one or two pages comes back whole.
-- Should a page that shows no number get a label? It does where one follows from its neighbors, and the label says that it's inferred. It can be wrong if the gap has a plate or a missing page, and no number in the gap shows that. The alternative is to label only what's printed.
-- Is an advancing number a "pattern", whatever title stands beside it? It's taken for one, so that short chapters lose their headers. The cost is that "Part 3" at the top of a page 3 with no header or number can be removed.
-- Should left and right headers count together? They don't, so four pages headed "2 Ports", "Tides 3", "4 Ports" and "Tides 5" come back whole unless `min_pages` is 2. Counting the numbers alone would also remove numbered footnotes.
+None.
 
 ## Rules that must always hold
 1. I can rebuild every page exactly from its kept and removed lines.
@@ -17,6 +14,10 @@
 8. No label is read from a heading's or a caption's number.
 
 ## Other rules
+- By default, an edge zone is 3 lines that aren't blank, "nearby" is within 8 pages, and "enough" is 3 pages, counting the line's own. So a document of one or two pages comes back whole.
+- Left and right headers are counted apart. So four pages headed "2 Ports", "Tides 3", "4 Ports" and "Tides 5" come back whole unless `min_pages` is 2.
+- An advancing number is a pattern, whatever title stands beside it, unless it's a heading's or a caption's number. So short chapters lose their headers, and "Part 3" at the top of a page 3 with no header or number can be removed.
+- A page that shows no number gets an inferred label where one follows from its neighbors. It can be wrong if the gap has a plate or a missing page, and no number in the gap shows that.
 - Spacing and the length of a run of one punctuation mark don't matter when lines are compared. A letter in the wrong case is a scanning error.
 - A word of small letters that spells a Roman number counts as its letters, if the other line has letters in its place and no number that this one lacks. So "Ports m Winter" is "Ports in Winter" with two errors, but "Part ii" is neither "Part iii" nor "Part". A heading's number is never taken for a word, so "Table d Contents" stays.
 - Any other misreading that makes or unmakes a number or a lone capital is forgiven only if the line differs in nothing but spaces and lookalikes of digits, or holds the page number. So "What 1s a Port" is removed.

@@ -61,7 +61,7 @@ Pass any of these, as in `runninghead.strip(pages, runninghead.Options { min_pag
 | `min_pages` | 3 | How many pages a pattern has to be on, counting its own. Use 2, the least, for a very short document. |
 | `max_errors` | 2 | How many characters may differ between two copies of a line. A line gets at most one for every five characters. Numbers and lone capitals have stricter rules, in NOTES.md. |
 
-The package sees only text. Content that stands in the same place on page after page, such as a form's headings or a repeated slide title, is taken for a header. Make the zones smaller to keep it.
+The package sees only text. Content that stands in the same place on page after page, such as a form's headings or a repeated slide title, is taken for a header. Make the zones smaller to keep it. A body line such as "6 ships were lost." can be removed too, if it stands in the header's place on page 6.
 
 A line that begins with Chapter, Question, Figure or Table and then a number is a heading or a caption. Its number is never a label, and the line stays unless it repeats with the same number or also holds the page number. ("Chapter 3-7" is a page number.) Only these four English words are known, so "Invoice 1001" can still be taken for a header.
 

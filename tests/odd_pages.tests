@@ -134,3 +134,13 @@ test "a header that's too garbled to match is still known by its number" {
   headers: List<Text> = ["Ports 2", "Ports 3", "Fcrls 4", "Ports 5", "Ports 6"]
   expect removed(stripped(headers.map(header => "{header}|*"))) == headers
 }
+
+test "so a body line of a header's length is lost, if it has the page's number in the header's place" {
+  headers = List.filled_by(7, at => if at == 3 {
+    "6 ships were lost."
+  } else {
+    "{at + 3} Ports of the World"
+  })
+
+  expect removed(stripped(headers.map(header => "{header}|*"))) == headers
+}

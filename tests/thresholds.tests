@@ -71,3 +71,9 @@ test "a page that was scanned twice isn't taken for the one that it displaced" {
   twice = each(9, 11)
   expect labels([7, 8, 9, twice, 11, 12].map(number => "*|{number}")) == "7 8 9 ? 11 12"
 }
+
+test "left and right headers are counted apart" {
+  sketches: List<Text> = ["2 Ports|*", "Tides 3|*", "4 Ports|*", "Tides 5|*"]
+  expect is_untouched(stripped(sketches))
+  expect labels(sketches, Options { min_pages: 2 }) == "2 3 4 5"
+}
