@@ -77,17 +77,31 @@ fn recurs(pages: [List<Text>], survey: Survey, line: EdgeLine) -> Bool {
     is_removable(pages, line.page, line.index, line.edge, survey.options)
   }
 
-  max_errors = survey.options.max_errors
-  sharing = survey.neighbors_with(
-    line.page,
-    other => likeness.shares_pattern(
-      line.pattern,
-      other.pattern,
-      other.page - line.page,
-      max_errors,
-    )
-      or likeness.looks_alike(line.ink, other.ink, max_errors)
-      or lettering.matches(line.pattern, other.pattern, other.page - line.page, max_errors),
-  )
+  prove every page in 0..pages.size {
+    if survey.options.are_nearby(line.page, page)
+        and survey.pages[page].any(other => are_alike(line, other, survey.options)) {
+      recurs_on(pages, line.page, line.index, page, survey.options)
+    }
+  }
+
+  sharing = survey.neighbors_with(line.page, other => are_alike(line, other, survey.options))
   survey.is_enough(sharing.size)
+}
+
+fn are_alike(line: EdgeLine, other: EdgeLine, options: Options) -> Bool {
+  claim every pages: List<List<Text>> {
+    if result and line.is_from(pages, options) and other.is_from(pages, options) {
+      share_a_pattern(
+        pages[line.page][line.index],
+        pages[other.page][other.index],
+        other.page - line.page,
+        options,
+      )
+    }
+  }
+
+  distance = other.page - line.page
+  likeness.shares_pattern(line.pattern, other.pattern, distance, options.max_errors)
+    or likeness.looks_alike(line.ink, other.ink, options.max_errors)
+    or lettering.matches(line.pattern, other.pattern, distance, options.max_errors)
 }

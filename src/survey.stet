@@ -156,6 +156,18 @@ pub fn Survey.neighbors_with(self, page: Size, passes: pure fn(EdgeLine) -> Bool
     if other != page and @pages[other].any(line => passes(line)) { found.push(other) }
   }
 
+  // The pages after `end` aren't nearby, so they add nothing to the count.
+  spec rest = range_list(end, @pages.size)
+  prove range_list(0, @pages.size) == range_list(0, end) + rest
+  proof count_join(
+    range_list(0, end),
+    rest,
+    each => @options.are_nearby(page, each) and @pages[each].any(line => passes(line)),
+  )
+  proof count_range(
+    rest,
+    each => @options.are_nearby(page, each) and @pages[each].any(line => passes(line)),
+  )
   found
 }
 
