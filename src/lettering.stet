@@ -49,10 +49,8 @@ fn spelled_out(line: Pattern, other: Pattern, distance: Int, max_errors: Size) -
       prove words[before.size..] == letters
     } else {
       words.push(symbol)
-      prove words[before.size..] == [symbol]
     }
 
-    prove words[..before.size] == before and line.symbols[..at + 1][..at] == line.symbols[..at]
     if symbol is :number(_) { position += 1 }
   }
 

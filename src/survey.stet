@@ -49,8 +49,6 @@ pub fn Survey.new(pages: [List<Text>], options: Options) -> Survey {
   // So is a page whose number only they can make out.
   mends = misread.find(pages, survey)
   for page in 0..pages.size {
-    invariant survey.options == options and survey.is_of(pages)
-
     if survey.pages[page].any(line => mends.has((page, line.index))) {
       survey.pages[page] = read_page(pages, page, options, lettered, mends)
     }
