@@ -78,15 +78,16 @@ Checked on every call, with a proof that nothing gets past the check:
 - A line is removed only if its pattern is in an edge zone of at least `min_pages` nearby pages. Otherwise it's kept.
 - A label is `:printed` only if its number stands whole in an edge zone of its page, and at least `min_pages` nearby pages show that number, whole, and advanced by their distance from it. A number isn't whole if a point, a comma, a hyphen or a short dash joins it to digits that aren't its section. A heading's or a caption's number counts on none of those pages, so no label is read from one.
 
-Both counts include the page itself. Two lines share a pattern if they're within the errors that `max_errors` allows, where a wrong number counts as one and a small Roman number may count as its letters, or if they differ just in their spaces and that many lookalikes, such as 1 for l. An advancing number is a pattern too, if it's alone on its line but for punctuation, or at one end of it beside any title, or in two headings that read the same after their own numbers. A heading's own number never advances, and a different one isn't a scanning error.
+Both counts include the page itself. Two lines share a pattern if they're within the errors that `max_errors` allows, where a wrong number counts as one and a small Roman number may count as its letters, or if they differ just in their spaces and that many lookalikes, such as 1 for l. An advancing number is a pattern too, if it's alone on its line but for punctuation, or at one end of it beside any title, or in two headings that read the same after their own numbers. A heading's own number never advances, and a different one doesn't count as a wrong number.
 
 These claims don't take the code's word for what a line says, or for which lines are alike. They have their own definitions, in src/reading.stet, src/resemblance.stet and src/numeral.stet, and the code is proved to meet them:
-- Reading a line drops only spaces and repeated punctuation, never splits a run of digits, and gives each number the value that's spelled there, where a letter may stand for the digit that it looks like. Before that, "A - 3" may be closed up, and one word may have lookalikes swapped, as in "lO" for 10. The rules above apply to a line as it's read, and a swap can't turn a heading into another line.
+- Reading a line drops only spaces and repeated punctuation, never splits a run of digits, and gives each number the value that's spelled there, where a letter may stand for the digit that it looks like. Before that, "A - 3" may be closed up, and one word may have lookalikes swapped, as in "lO" for 10. The rules above apply to a line as it's read, and a swap never changes what comes before a heading's number.
 - The comparison of two lines gives exactly the answer of a plain edit distance.
 
 The proofs stop there, and these are only tested:
 - That real headers and page numbers are found, and that body lines which recur by chance are kept. A `strip` that removed and labeled nothing would meet every claim.
 - Which words are taken for numbers, which letters before a number are its section or a misread digit, and how a Roman label is written out. What counts as a letter, a digit or a space is left to Stet's Unicode tables.
+- That headings and captions stay in the body, and that a lettered section belongs to their number, so that the 1 of "Table A-1" is no label.
 - That lookalikes are swapped only where they spell the number that nearby pages predict, and stand where those pages have theirs.
 - Which number becomes the label when several advance, and that a stray number in a gap stops a label from being inferred.
 - Which edge a line is reported at when it's in both zones of a short page, and that `removed` is in the page's order.
