@@ -28,6 +28,19 @@ data Line { title: Text, number: Number? }
 
 fn Line.text(self) -> Text { "{@title} {@number?.text() else ""}" }
 
+// Where other pages predict it, an i may be read as a 1, or a 1 as an i.
+fn Line.readings(self) -> List<Line> {
+  twin = match @number?.text() else "" {
+    "1" => Number { series: :front, value: 1 }
+    "11" => Number { series: :front, value: 2 }
+    "i" => Number { series: :decimal, value: 1 }
+    "ii" => Number { series: :decimal, value: 11 }
+    else => return [self]
+  }
+
+  [self, Line { ..self, number: twin }]
+}
+
 // What lines are compared by: each letter, and the number as a whole.
 fn Line.tokens(self) -> List<Text> {
   var tokens = @title.char_list().filter(c => c != ' ').map(c => "{c}")
@@ -73,7 +86,9 @@ fn edge_lines(page: [Line], options: Options) -> List<Line> {
   texts = page.map(line => line.text())
   var lines = List<Line>()
   for index, line in page {
-    if Edge.all.any(edge => is_in_zone(texts, index, edge, options)) { lines.push(line) }
+    if Edge.all.any(edge => is_in_zone(texts, index, edge, options)) {
+      lines.append(line.readings())
+    }
   }
 
   lines
@@ -100,7 +115,8 @@ fn check_recurrence(pages: [List<Line>], document: Document, options: Options) {
         pages,
         at,
         options,
-        (other, distance) => share_a_pattern(page[gone.index], other, distance, options),
+        (other, distance) => page[gone.index].readings()
+          .any(own => share_a_pattern(own, other, distance, options)),
       )
     }
   }
@@ -110,7 +126,10 @@ fn check_recurrence(pages: [List<Line>], document: Document, options: Options) {
 fn check_printed(pages: [List<Line>], labels: [Label], options: Options) -> List<Number?> {
   List.filled_by(pages.size, at => {
     :printed(text) = labels[at] else return none
-    number = pages[at].filter_map(line => line.number).first_where(each => each.text() == text)
+    number = pages[at]
+        .flat_map(line => line.readings())
+        .filter_map(line => line.number)
+        .first_where(each => each.text() == text)
       else panic("page {at} doesn't show {text}")
     expect recurs(pages, at, options, (other, distance) => other.number == number.plus(distance))
     some(number)
@@ -188,6 +207,12 @@ fn check_rules(pages: [List<Line>], options: Options) -> Document {
 test "drawn pages keep every rule, with any options" (seed: u32, options: Options) {
   var rng = random.new(seed)
   _ = check_rules(draw_pages(edit rng), options)
+}
+
+test "so do pages with a 1 where the next page predicts an i" {
+  numbers = [Number { series: :decimal, value: 1 }, Number { series: :front, value: 2 }]
+  pages = numbers.map(number => List.filled(1, Line { title: "", number }))
+  expect check_rules(pages, Options { min_pages: 2 }).stretches[0].label == :printed("i")
 }
 
 test "they do with small options too, and each rule is put to use" {
