@@ -12,6 +12,8 @@ None.
 6. The body text has every kept line, in order, and each part of it is credited to the page that it came from.
 7. No pages and no options make `strip` panic, or run forever.
 8. No label is read from a heading's or a caption's number.
+9. A line that I keep always is never removed, and nothing that it says decides a label or another line's removal.
+10. A line that I keep once is removed only if the same line is in the body text, from an earlier page.
 
 ## Other rules
 - By default, an edge zone is 3 lines that aren't blank, "nearby" is within 8 pages, and "enough" is 3 pages, counting the line's own. So a document of one or two pages comes back whole.
@@ -32,8 +34,8 @@ None.
 - A number that a nearby page continues as it stands isn't mended, as in "i ii 3 4", unless that turns its section into digits. A lone i is read as 1 only if the next page is 2.
 - A header whose page number is misread is removed, but a bare number that's out of sequence stays. So does a line with a year, meaning 1000 or more, in place of a smaller page number.
 - A header of ten characters or more that's pushed out of place on one page is removed, unless it's the first of its kind or the page already has one.
-- Blank lines between the edge and the body are removed if that margin has a removed line, and enough nearby pages have a blank line in a zone. So a paragraph break at the end of a page can be lost. Other blank lines stay.
-- A line that's in both zones of a short page is removed from the edge on its side of the body, or the nearer one if there's no body.
+- Blank lines between the edge and the body are removed if that margin has a removed line, and enough nearby pages have a blank line in a zone. So a paragraph break at the end of a page can be lost. Other blank lines stay. The body begins at a line that either list of templates keeps.
+- A line that's in both zones of a short page is removed from the edge on its side of the body, or the nearer one if there's no body. A line that stays only by `keep_once` isn't body for this, since that list changes no other line that isn't blank.
 - If several numbers advance, the label is one that stands alone or beside the word "page", and then the one that holds over more pages, is nearer the edge, is on a shorter line, or is at an end of it. A number of six digits or more, or a date such as 2026-01-05, is taken for a stamp, and comes last.
 - A number after words such as "continued on page" or "brought forward from page" is never a label. Only English words are known.
 - A number isn't whole if a point, a comma, a hyphen or a short dash joins it to more digits that aren't its section. So the 3 of "3-1" is no label, and nor is any part of "1,000". The digits after it may be misread as l, I or O, as in "3-l".
@@ -43,3 +45,7 @@ None.
 - Where that letter could be a misread digit, as in "S1" or "I1", it's part of the label only if `min_pages` nearby pages have it, and none has the digit. Otherwise it's read as the digit, but an S or a B then gives a label only if nearby pages predict it. So "S1" is inferred to be 51 among 49, 50 and 52, and is reported as printed where it can't be inferred. A supplement that follows page 50 can be labeled from 51 on, and one that has a 54 for its S4 can go unlabeled.
 - A label is inferred only from nearby pages, and never after the last numbered page. A gap isn't filled if one of its pages shows the number of another. Pages aren't counted back to page 1 if one in the gap seems to show another page number, or if one of them carries on the sequence before the gap. A number of 1000 or more there is taken for a year.
 - A label has its misread digits mended, so "l7" is reported as 17. Lines are never changed or joined, even at a hyphen.
+- A template's white space is any that Unicode calls so, and its digits are the decimal ones of any script, even mixed. A space beside a star still has to be in the line, so `Total *` doesn't match "Total", nor `a * b` "a b".
+- A line that's kept always counts as a line of prose, even if it's only punctuation. So a header under a kept rule is one line from the edge, and isn't level with one at the very edge.
+- The two pages that `keep_once` looks back over are the two that were passed in, even if they're blank or aren't "nearby". A copy outside their edge zones doesn't count.
+- A template that matched nothing is listed as often as it was given. One that matched an edge line isn't listed, even if that line would have stayed anyway.
