@@ -11,6 +11,9 @@ pub data Options {
   min_pages: PageCount = 3,
   // How many characters may be wrong, missing or extra between two copies of a line.
   max_errors: Size = 2,
+  // Templates for lines that are body text, such as `Invoice #`. A # stands for one or more digits
+  // and a * for any characters, unless a backslash comes before it.
+  keep_always: List<Text> = [],
 }
 
 pub spec fn Options.are_nearby(self, page: Int, other: Int) -> Bool {

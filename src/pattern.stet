@@ -58,6 +58,9 @@ pub fn Pattern.of(line: Str, initial: Initial = :digit, mend: Mend? = none) -> P
   )
 }
 
+// Stands for a line of prose that holds no number, and says nothing of what the line's words are.
+pub fn Pattern.unread() -> Pattern { Pattern { has_letters: true } }
+
 pub spec fn Pattern.is_of(self, line: Str) -> Bool {
   any chars: List<Char> {
     reading.is_tidied_from(chars, line) and @has_read(chars, chars.size)
@@ -292,7 +295,7 @@ fn Pattern.add_punctuation(edit self, line: [Char], start: Size, end: Size) {
   }
 }
 
-pub fn Pattern.is_blank(self) -> Bool { @symbols.is_empty() }
+pub fn Pattern.is_blank(self) -> Bool { @symbols.is_empty() and not @has_letters }
 
 // Whether the line has the page number that belongs `distance` pages after `earlier`.
 pub fn Pattern.shows(self, earlier: Numeral, distance: Int) -> Bool {

@@ -65,6 +65,7 @@ pub fn remove(pages: [List<Text>], at: Size, survey: Survey, proposed: Selection
       if removals[index] is some(edge) { is_removable(pages, at, index, edge, survey.options) }
     }
 
+    if line.kept is not none { continue }
     if proposed.has(line) and recurs(pages, survey, line) { removals[line.index] = line.edge }
   }
 
@@ -100,6 +101,7 @@ fn are_alike(line: EdgeLine, other: EdgeLine, options: Options) -> Bool {
     }
   }
 
+  if other.is_kept_always() { return false }
   distance = other.page - line.page
   likeness.shares_pattern(line.pattern, other.pattern, distance, options.max_errors)
     or likeness.looks_alike(line.ink, other.ink, options.max_errors)

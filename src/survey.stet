@@ -1,4 +1,5 @@
 // Collects the lines in every page's edge zones, and looks for a line's copies on nearby pages.
+import ./keeping
 import ./lettering
 import ./likeness
 import ./mend { Mend }
@@ -17,7 +18,11 @@ pub data EdgeLine {
   depth: Size,
   pattern: Pattern,
   ink: List<Char>,  // The line without its spaces.
+  kept: keeping.Reason?,
 }
+
+// Such a line is never read, so its pattern and its ink are empty. It's like no other line.
+pub fn EdgeLine.is_kept_always(self) -> Bool { @kept is some(:always) }
 
 pub fn EdgeLine.is_level_with(self, other: EdgeLine) -> Bool {
   @edge == other.edge
@@ -126,9 +131,13 @@ fn edge_lines(
   var found = List<EdgeLine>(), depth: Size = 0
   for index in zone.zone(lines, edge, options) {
     initial: Initial = if lettered.members.has((page, index, edge)) { :section } else { :digit }
-    ink = lines[index].char_list().filter(c => not c.is_space())
-    pattern = Pattern.of(lines[index], initial, mends.get((page, index)))
-    line = EdgeLine { page, index, edge, depth, pattern, ink }
+    kept = keeping.reason(pages, page, index, options)
+    var line = EdgeLine { page, index, edge, depth, pattern: Pattern.unread(), ink: [], kept }
+    if not line.is_kept_always() {
+      line.ink = lines[index].char_list().filter(c => not c.is_space())
+      line.pattern = Pattern.of(lines[index], initial, mends.get((page, index)))
+    }
+
     if line.pattern.has_words() { depth += 1 }
     found.push(line)
   }
@@ -186,6 +195,7 @@ pub fn Survey.are_copies(self, a: EdgeLine, b: EdgeLine) -> Bool {
   a.edge == b.edge
     and (likeness.matches(a.pattern, b.pattern, distance, @options.max_errors)
       or lettering.matches(a.pattern, b.pattern, distance, @options.max_errors))
+    and not (a.is_kept_always() or b.is_kept_always())
 }
 
 // Whether two headings at the same edge go on in the same way, with a number that has advanced.

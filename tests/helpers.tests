@@ -1,5 +1,5 @@
 import random
-import runninghead { Document }
+import runninghead { Document, Options }
 
 const words: List<Text> = [
   "harbor", "tide", "vessel", "cargo", "pilot", "dredging", "berth", "crane",
@@ -36,6 +36,12 @@ pub fn pages_of(sketches: [Text]) -> List<List<Text>> {
 }
 
 pub fn stripped(sketches: [Text]) -> Document { runninghead.strip(pages_of(sketches)) }
+
+// Here a * stands for seven lines of prose, so that the middle one is in neither edge zone.
+pub fn stripped_with(sketches: [Text], options: Options) -> Document {
+  longer = List.filled_by(sketches.size, at => sketches[at].replace("*", "*|{prose(-1 - at)}"))
+  runninghead.strip(pages_of(longer), options)
+}
 
 // Returns each page's removed lines, joined by |.
 pub fn removed(document: Document) -> List<Text> {
