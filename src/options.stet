@@ -14,6 +14,9 @@ pub data Options {
   // Templates for lines that are body text, such as `Invoice #`. A # stands for one or more digits
   // and a * for any characters, unless a backslash comes before it.
   keep_always: List<Text> = [],
+  // Templates for lines that belong in the text once, such as a table's headings. Such a line stays
+  // unless one of the two pages before it has the same line in an edge zone.
+  keep_once: List<Text> = [],
 }
 
 pub spec fn Options.are_nearby(self, page: Int, other: Int) -> Bool {

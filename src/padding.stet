@@ -10,7 +10,9 @@ pub fn add(survey: Survey, edit found: Selection) {
 
 // The margin is all that lies between the edge and the body. If it has no running line, it stays.
 fn add_margin(zone: [EdgeLine], edit found: Selection) {
-  body = zone.find_where(line => not line.pattern.is_blank() and not found.has(line))
+  body = zone.find_where(
+    line => not line.pattern.is_blank() and (line.kept is not none or not found.has(line))
+  )
   margin = zone[..body else zone.size]
   if not margin.any(line => found.has(line)) { return }
   for line in margin { found.add(line) }

@@ -36,6 +36,11 @@ pub fn zone(lines: [Text], edge: Edge, options: Options) -> List<Size> {
   }
 }
 
+// Returns the indexes of the lines in either zone. One that's in both comes twice.
+pub fn near_edges(lines: [Text], options: Options) -> List<Size> {
+  zone(lines, :top, options) + zone(lines, :bottom, options)
+}
+
 fn top_zone(lines: [Text], capacity: Size) -> List<Size> {
   var indexes = List<Size>(), filled = 0
   for index, line in lines {

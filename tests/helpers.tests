@@ -43,6 +43,10 @@ pub fn stripped_with(sketches: [Text], options: Options) -> Document {
   runninghead.strip(pages_of(longer), options)
 }
 
+pub fn invoices() -> List<Text> {
+  List.filled_by(5, at => "Invoice {1001 + at}|Acme Corporation|*|Page 1 of 1")
+}
+
 // Returns each page's removed lines, joined by |.
 pub fn removed(document: Document) -> List<Text> {
   document.pages.map(page => page.removed.map(line => line.text).join("|"))

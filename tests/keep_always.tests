@@ -1,12 +1,8 @@
 import runninghead { Document, Options }
-import ./helpers { cited, is_untouched, removed, stripped_with }
+import ./helpers { cited, invoices, is_untouched, removed, stripped_with }
 
 fn keeping(template: Str, sketches: [Text]) -> Document {
   stripped_with(sketches, Options { keep_always: [template] })
-}
-
-pub fn invoices() -> List<Text> {
-  List.filled_by(5, at => "Invoice {1001 + at}|Acme Corporation|*|Page 1 of 1")
 }
 
 fn diary() -> List<Text> {

@@ -78,3 +78,47 @@ test "a line that's kept always counts as prose that's like no other line" {
 
   expect changed > 50
 }
+
+fn edge_lines(page: [Text], options: Options) -> List<Text> {
+  inked = page.filter(line => not line.is_blank())
+  inked.first_items(options.top_lines) + inked.last_items(options.bottom_lines)
+}
+
+test "keeping a line once saves its first copies, and changes no label and no other line with ink" {
+  set_time_limit(120s)
+  var saved = 0, repeats = 0
+  for seed in 0..400 {
+    var rng = random.new(seed)
+    pages = draw_pages(edit rng)
+    options = Options {
+      ..draw_options(edit rng),
+      keep_always: draw_templates(pages, edit rng).first_items(1),
+    }
+
+    keep_once = draw_templates(pages, edit rng)
+    document = runninghead.strip(pages, Options { ..options, keep_once })
+    otherwise = runninghead.strip(pages, options)
+    expect cited(document) == cited(otherwise)
+
+    for at, page in document.pages {
+      seen = pages[max(at - 2, 0)..at].flat_map(earlier => edge_lines(earlier, options))
+      body = document.text[..document.stretches[at].start].lines().map(line => copy line)
+      expect page.removed.all(
+        line => otherwise.pages[at].removed.any(gone => gone.index == line.index)
+      )
+      for line in otherwise.pages[at].removed {
+        if not is_among(line.text, keep_once) {
+          expect line.text.is_blank() or page.removed.has(line)
+        } else if is_among(line.text, seen) {
+          expect page.removed.has(line) and is_among(line.text, body)
+          repeats += 1
+        } else {
+          expect page.kept.any(kept => kept.index == line.index)
+          saved += 1
+        }
+      }
+    }
+  }
+
+  expect saved > 100 and repeats > 100
+}
