@@ -5,6 +5,7 @@ pub module
 
 import ./src/document
 import ./src/folio
+import ./src/keeping
 import ./src/label
 import ./src/options as settings
 import ./src/overlap
@@ -47,7 +48,11 @@ pub fn strip(pages: [List<Text>], options: Options = Options {}) -> Document {
   var stripped = List<Page>()
   for at in 0..pages.size { stripped.push(removal.remove(pages, at, edges, proposed)) }
 
-  document.join(stripped, label.find(pages, edges, folios))
+  document.join(
+    stripped,
+    label.find(pages, edges, folios),
+    keeping.unmatched_templates(pages, options),
+  )
 }
 
 // Returns the lines that look like headers and footers.

@@ -12,6 +12,9 @@ pub type Document {
   // These both have one item for each page that was passed in, even if it has no body.
   pub readonly stretches: List<Stretch>,
   pub readonly pages: List<Page>,
+  // The templates that matched no line in any edge zone, and so may be mistyped. They're as they
+  // were given, and in that order, with those to keep always first.
+  pub readonly unmatched_templates: List<Text>,
 }
   // The stretches cover the text from end to end, and each is exactly its page's kept lines.
   claim @stretches.size == @pages.size and covers(@stretches, @text.bytes, @pages)
@@ -36,7 +39,11 @@ spec fn body_of(lines: [KeptLine]) -> [u8] {
   body_of(lines[..lines.size - 1]) + last.text.bytes + ['\n']
 }
 
-pub fn join(take pages: List<Page>, labels: [Label]) -> Document {
+pub fn join(
+  take pages: List<Page>,
+  labels: [Label],
+  take unmatched_templates: List<Text>,
+) -> Document {
   require labels.size == pages.size
   claim result.pages == old pages
   claim result.stretches.map(stretch => stretch.label) == labels
@@ -48,7 +55,7 @@ pub fn join(take pages: List<Page>, labels: [Label]) -> Document {
     stretches.push(Stretch { page: at, label: labels[at], start, end: text.size })
   }
 
-  Document { text, stretches, pages }
+  Document { text, stretches, pages, unmatched_templates }
 }
 
 fn body(lines: [KeptLine]) -> Text {

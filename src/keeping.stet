@@ -26,3 +26,17 @@ fn is_repeat(pages: [List<Text>], page: Size, line: [Char], options: Options) ->
     lines => zone.near_edges(lines, options).any(index => collapse_spaces(lines[index]) == line)
   )
 }
+
+// Returns the templates that match no line in any edge zone, with those to keep always first.
+pub fn unmatched_templates(pages: [List<Text>], options: Options) -> List<Text> {
+  var unmatched = options.keep_always + options.keep_once
+  for lines in pages {
+    if unmatched.is_empty() { break }
+    for index in zone.near_edges(lines, options) {
+      line = collapse_spaces(lines[index])
+      unmatched.retain(each => not template.matches(each, line))
+    }
+  }
+
+  unmatched
+}
