@@ -134,7 +134,8 @@ fn edge_lines(
     kept = keeping.reason(pages, page, index, options)
     var line = EdgeLine { page, index, edge, depth, pattern: Pattern.unread(), ink: [], kept }
     if not line.is_kept_always() {
-      line.ink = lines[index].char_list().filter(c => not c.is_space())
+      line.ink = lines[index].char_list()
+      line.ink.retain(c => not c.is_space())
       line.pattern = Pattern.of(lines[index], initial, mends.get((page, index)))
     }
 
@@ -190,7 +191,7 @@ pub fn Survey.neighbors(self, page: Size) -> List<Size> {
 pub fn Survey.is_enough(self, neighbors: Int) -> Bool { neighbors >= @options.min_pages - 1 }
 
 // Whether two lines at the same edge read the same, but for advancing numbers and scanning errors.
-pub fn Survey.are_copies(self, a: EdgeLine, b: EdgeLine) -> Bool {
+pub inline fn Survey.are_copies(self, a: EdgeLine, b: EdgeLine) -> Bool {
   distance = b.page - a.page
   a.edge == b.edge
     and (likeness.matches(a.pattern, b.pattern, distance, @options.max_errors)
