@@ -41,12 +41,21 @@ pub fn strip(pages: [List<Text>], options: Options = Options {}) -> Document {
   }
 
   claim label.are_borne_out(result.stretches.map(stretch => stretch.label), pages, options)
+  claim every at in 0..pages.size {
+    every line in result.pages[at].removed { not keeping.is_named(options.keep_always, line.text) }
+  }
+
+  claim keeping.loses_only_repeats(result.pages, pages.size, options)
+  claim result.unmatched_templates == (options.keep_always + options.keep_once).filter(
+    template => not keeping.matches_near_edge(template, pages, options)
+  )
 
   edges = Survey(pages, options)
   folios = folio.find(edges)
   proposed = propose(edges, folios)
   var stripped = List<Page>()
   for at in 0..pages.size { stripped.push(removal.remove(pages, at, edges, proposed)) }
+  proof keeping.first_copies_stay(pages, stripped, pages.size, options)
 
   document.join(
     stripped,

@@ -45,7 +45,7 @@ pub fn join(
   take unmatched_templates: List<Text>,
 ) -> Document {
   require labels.size == pages.size
-  claim result.pages == old pages
+  claim result.pages == old pages and result.unmatched_templates == old unmatched_templates
   claim result.stretches.map(stretch => stretch.label) == labels
 
   var text = "", stretches = List<Stretch>()

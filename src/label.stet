@@ -1,5 +1,6 @@
 // Says what each page is called in print.
 import ./folio { Folio }
+import ./keeping
 import ./numeral { Numeral }
 import ./options { Options }
 import ./reading
@@ -89,11 +90,13 @@ spec fn agrees(
   options: Options,
 ) -> Bool {
   0 <= other < pages.size and any row in 0..pages[other].size {
-    is_near_edge(pages[other], row, options) and any shown: Numeral {
-      number.leads_to(shown, other - at) and any chars: List<Char> {
-        reading.is_tidied_from(chars, pages[other][row]) and reading.shows_whole(chars, shown)
+    is_near_edge(pages[other], row, options)
+      and not keeping.is_named(options.keep_always, pages[other][row])
+      and any shown: Numeral {
+        number.leads_to(shown, other - at) and any chars: List<Char> {
+          reading.is_tidied_from(chars, pages[other][row]) and reading.shows_whole(chars, shown)
+        }
       }
-    }
   }
 }
 

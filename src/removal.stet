@@ -1,5 +1,6 @@
 // The one place where lines are removed. Other modules only propose lines, and this one holds each
 // to the rule, so no change to their guesswork can remove a line that the rule protects.
+import ./keeping { is_named, must_stay }
 import ./lettering
 import ./likeness
 import ./options { Options }
@@ -9,7 +10,8 @@ import ./resemblance { ink_of }
 import ./survey { EdgeLine, Selection, Survey }
 import ./zone { Edge, is_in_zone, is_near_edge }
 
-// A line may be removed only if it's in an edge zone and its pattern recurs on enough nearby pages.
+// A line may be removed only if it's in an edge zone, the user doesn't keep it, and its pattern
+// recurs on enough nearby pages.
 pub spec fn is_removable(
   pages: [List<Text>],
   at: Size,
@@ -19,6 +21,7 @@ pub spec fn is_removable(
 ) -> Bool {
   at < pages.size
     and is_in_zone(pages[at], index, edge, options)
+    and not must_stay(pages, at, index, options)
     and 1 + range_list(0, pages.size).count(other => recurs_on(pages, at, index, other, options))
       >= options.min_pages
 }
@@ -36,6 +39,7 @@ spec fn recurs_on(
     and options.are_nearby(at, other)
     and any row in 0..pages[other].size {
       is_near_edge(pages[other], row, options)
+        and not is_named(options.keep_always, pages[other][row])
         and share_a_pattern(pages[at][index], pages[other][row], other - at, options)
     }
 }
@@ -73,7 +77,7 @@ pub fn remove(pages: [List<Text>], at: Size, survey: Survey, proposed: Selection
 }
 
 fn recurs(pages: [List<Text>], survey: Survey, line: EdgeLine) -> Bool {
-  proved require survey.is_of(pages) and line.is_from(pages, survey.options)
+  proved require survey.is_of(pages) and line.is_from(pages, survey.options) and line.kept is none
   claim if result {
     is_removable(pages, line.page, line.index, line.edge, survey.options)
   }
@@ -91,13 +95,17 @@ fn recurs(pages: [List<Text>], survey: Survey, line: EdgeLine) -> Bool {
 
 fn are_alike(line: EdgeLine, other: EdgeLine, options: Options) -> Bool {
   claim every pages: List<List<Text>> {
-    if result and line.is_from(pages, options) and other.is_from(pages, options) {
-      share_a_pattern(
-        pages[line.page][line.index],
-        pages[other.page][other.index],
-        other.page - line.page,
-        options,
-      )
+    if result
+        and line.kept is none
+        and line.is_from(pages, options)
+        and other.is_from(pages, options) {
+      not is_named(options.keep_always, pages[other.page][other.index])
+        and share_a_pattern(
+          pages[line.page][line.index],
+          pages[other.page][other.index],
+          other.page - line.page,
+          options,
+        )
     }
   }
 

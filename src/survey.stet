@@ -237,6 +237,10 @@ pub spec fn Survey.is_of(self, pages: [List<Text>]) -> Bool {
 pub spec fn EdgeLine.is_from(self, pages: [List<Text>], options: Options) -> Bool {
   @page < pages.size
     and zone.is_in_zone(pages[@page], @index, @edge, options)
-    and @pattern.is_of(pages[@page][@index])
-    and @ink == resemblance.ink_of(pages[@page][@index])
+    and (@kept is not none) == keeping.must_stay(pages, @page, @index, options)
+    and if keeping.is_named(options.keep_always, pages[@page][@index]) {
+      @is_kept_always() and @pattern.symbols.is_empty() and @ink.is_empty()
+    } else {
+      @pattern.is_of(pages[@page][@index]) and @ink == resemblance.ink_of(pages[@page][@index])
+    }
 }

@@ -29,6 +29,9 @@ fn is_blank(line: Str) -> Bool {
 // Returns the indexes of a zone's lines, from the edge inward. On a short page, the zones overlap.
 pub fn zone(lines: [Text], edge: Edge, options: Options) -> List<Size> {
   claim every index in result { is_in_zone(lines, index, edge, options) }
+  claim every index in 0..lines.size {
+    if is_in_zone(lines, index, edge, options) { result.has(index) }
+  }
 
   match edge {
     :top => top_zone(lines, options.top_lines)
@@ -36,12 +39,13 @@ pub fn zone(lines: [Text], edge: Edge, options: Options) -> List<Size> {
   }
 }
 
-// Returns the indexes of the lines in either zone. One that's in both comes twice.
-pub fn near_edges(lines: [Text], options: Options) -> List<Size> {
-  zone(lines, :top, options) + zone(lines, :bottom, options)
-}
-
 fn top_zone(lines: [Text], capacity: Size) -> List<Size> {
+  claim every at in 0..lines.size {
+    result.has(at) == (lines[..at].count(each => has_ink(each)) < capacity)
+  }
+
+  claim every at in result { at < lines.size }
+
   var indexes = List<Size>(), filled = 0
   for index, line in lines {
     invariant filled == lines[..index].count(each => has_ink(each))
@@ -55,6 +59,12 @@ fn top_zone(lines: [Text], capacity: Size) -> List<Size> {
 }
 
 fn bottom_zone(lines: [Text], capacity: Size) -> List<Size> {
+  claim every at in 0..lines.size {
+    result.has(at) == (lines[at + 1..].count(each => has_ink(each)) < capacity)
+  }
+
+  claim every at in result { at < lines.size }
+
   var indexes = List<Size>(), filled = 0
   for index, line in reverse lines {
     invariant filled == lines[index..].count(each => has_ink(each))
