@@ -21,6 +21,7 @@ pub fn find(pages: [List<Text>], survey: Survey) -> Map<(Size, Size), Mend> {
   for page in 0..pages.size {
     nearby = survey.neighbors(page).flat_map(other => clues[other])
     for line in survey.pages[page] {
+      if line.is_kept_always() { continue }
       missing = nearby.filter(
         clue => is_in_place_of(line, clue.line) and not is_borne_out(survey, line, clue)
       )
