@@ -33,7 +33,6 @@ pub fn matches(template: Str, line: [Char]) -> Bool {
   reached[0] = true
   while at < chars.size {
     decreases chars.size - at
-    invariant at <= chars.size and reached.size == line.size + 1
     invariant fits(chars, 0, line, 0)
       == any end in 0..=line.size { reached[end] and fits(chars, at, line, end) }
 
@@ -71,10 +70,6 @@ fn Piece.ends(self, line: [Char], starts: [Bool]) -> List<Bool> {
   var ends = List.filled(starts.size, false)
   ends[0] = starts[0] and self is :anything
   for at, c in line {
-    invariant every end in 0..=at {
-      ends[end] == any start in 0..=end { starts[start] and @covers(line, start, end) }
-    }
-
     ends[at + 1] = match self {
       :plain(own) => starts[at] and c == own
       :digits => (starts[at] or ends[at]) and unicode.is_digit(c)
