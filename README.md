@@ -41,6 +41,7 @@ demo/main.stet is a whole program to start from. It reads text whose pages end i
 | `document.pages[n].kept` | A page's body lines, each with its `text` and its `index` on the page. |
 | `document.pages[n].removed` | Its removed lines, which also have an `edge`, `:top` or `:bottom`. |
 | `document.pages[n].rebuild()` | The page exactly as you passed it in. |
+| `document.unmatched_templates` | Your templates that matched no line in any edge zone, and so may be mistyped. They're as you wrote them and in your order, with those to keep always first. |
 
 Positions count from 0, and offsets count bytes. Page numbers may be like 17, 007, xiv, A-3, A.3, A12, VIII-3 or 5.2-14, in any script's digits. A line that is just "A - 3" is page A-3.
 
@@ -60,10 +61,56 @@ Pass any of these, as in `runninghead.strip(pages, runninghead.Options { min_pag
 | `nearby_pages` | 8 | How many pages on each side of a page are compared with it. The time taken grows with this. |
 | `min_pages` | 3 | How many pages a pattern has to be on, counting its own. Use 2, the least, for a very short document. |
 | `max_errors` | 2 | How many characters may differ between two copies of a line. A line gets at most one for every five characters. Numbers and lone capitals have stricter rules, in NOTES.md. |
+| `keep_always`, `keep_once` | `[]` | Templates for the [lines to keep](#lines-to-keep). |
 
-The package sees only text. Content that stands in the same place on page after page, such as a form's headings or a repeated slide title, is taken for a header. Make the zones smaller to keep it. A body line such as "6 ships were lost." can be removed too, if it stands in the header's place on page 6.
+The package sees only text. Content that stands in the same place on page after page, such as a form's headings or a repeated slide title, is taken for a header. Give a template to keep it. A body line such as "6 ships were lost." can be removed too, if it stands in the header's place on page 6.
 
 A line that begins with Chapter, Question, Figure or Table and then a number is a heading or a caption. Its number is never a label, and the line stays unless it repeats with the same number or also holds the page number. ("Chapter 3-7" is a page number.) Only these four English words are known, so "Invoice 1001" can still be taken for a header.
+
+## Lines to keep
+
+```stet
+import local/runninghead
+
+fn main() {
+  pages: List<List<Text>> = [
+    ["March 3, 2026", "Vessel   Tons", "Petrel    420", "Harbor Log   50"],
+    ["March 4, 2026", "Vessel   Tons", "Osprey    975", "Harbor Log   51"],
+    ["March 5, 2026", "Vessel   Tons", "Curlew    310", "Harbor Log   52"],
+  ]
+
+  options = runninghead.Options { keep_always: [`* #, 2026`, `Total*`], keep_once: [`Vessel*`] }
+  document = runninghead.strip(pages, options)
+  for stretch in document.stretches {
+    for line in document.pages[stretch.page].kept {
+      Console.print("p. {stretch.label}: {line.text}")
+    }
+  }
+
+  for template in document.unmatched_templates { Console.print("Nothing matched {template}") }
+}
+```
+```text
+p. 50: March 3, 2026
+p. 50: Vessel   Tons
+p. 50: Petrel    420
+p. 51: March 4, 2026
+p. 51: Osprey    975
+p. 52: March 5, 2026
+p. 52: Curlew    310
+Nothing matched Total*
+```
+
+**`keep_always`** makes a line body text. It's never removed, gives no label and helps no other line to recur. It still fills its place in the edge zone, as a line of prose would.
+
+**`keep_once`** is for a table's headings or a slide's title. The line stays unless one of the two pages just before it has the same line, but for white space, in either edge zone. So it's kept again after two pages without it, and a line whose number changes stays on every page. It can still give its page's label. This list changes no label, and no other line that isn't blank.
+
+A line that matches both lists is kept always, and the order of the templates doesn't matter. A template matches a whole line, as you passed it in:
+- `#` stands for one or more digits, in any script, and `*` for any characters, or none.
+- A backslash before `#`, `*` or a backslash makes that character plain. Every other character stands for itself. Case matters, and no scanning error is forgiven.
+- White space at either end is ignored, and any run of it inside counts as one space. A blank line matches nothing.
+
+The time to match grows at worst with the template's length times the line's, however many stars there are.
 
 ## What's proved, and what's tested
 
@@ -72,15 +119,18 @@ Proved, for any pages and any options:
 - Each line is either kept or removed, unchanged, and `rebuild` gives back every page exactly.
 - The text is exactly the kept lines in order, each stretch is its own page's part of it, and `stretch_at` finds the stretch for every offset in the text.
 - No line outside an edge zone is removed.
+- Templates match exactly the lines that the rules above say, and `unmatched_templates` is exactly those that match no line in an edge zone, in order.
+- A line that you keep always is never removed.
+- A line that you keep once is removed only if one of the two pages before it has the same line in an edge zone, and the same line is in the body text of an earlier page.
 - An `:inferred` label counts on to the next printed number, which is nearby and in the same section and system. It also counts back to the last printed number, or to a page 1 in the same gap.
 
 Checked on every call, with a proof that nothing gets past the check:
 - A line is removed only if its pattern is in an edge zone of at least `min_pages` nearby pages. Otherwise it's kept.
 - A label is `:printed` only if its number stands whole in an edge zone of its page, and at least `min_pages` nearby pages show that number, whole, and advanced by their distance from it. A number isn't whole if a point, a comma, a hyphen or a short dash joins it to digits that aren't its section. A heading's or a caption's number counts on none of those pages, so no label is read from one.
 
-Both counts include the page itself. Two lines share a pattern if they're within the errors that `max_errors` allows, where a wrong number counts as one and a small Roman number may count as its letters, or if they differ just in their spaces and that many lookalikes, such as 1 for l. An advancing number is a pattern too, if it's alone on its line but for punctuation, or at one end of it beside any title, or in two headings that read the same after their own numbers. A heading's own number never advances, and a different one doesn't count as a wrong number.
+Both counts include the page itself. Neither includes a line that you keep always, and no label is read from one. Two lines share a pattern if they're within the errors that `max_errors` allows, where a wrong number counts as one and a small Roman number may count as its letters, or if they differ just in their spaces and that many lookalikes, such as 1 for l. An advancing number is a pattern too, if it's alone on its line but for punctuation, or at one end of it beside any title, or in two headings that read the same after their own numbers. A heading's own number never advances, and a different one doesn't count as a wrong number.
 
-These claims don't take the code's word for what a line says, or for which lines are alike. They have their own definitions, in src/reading.stet, src/resemblance.stet and src/numeral.stet, and the code is proved to meet them:
+These claims don't take the code's word for what a line says, or for which lines are alike. They have their own definitions, in src/reading.stet, src/resemblance.stet, src/numeral.stet and src/template.stet, and the code is proved to meet them:
 - Reading a line drops only spaces and repeated punctuation, never splits a run of digits, and gives each number the value that's spelled there, where a letter may stand for the digit that it looks like. Before that, "A - 3" may be closed up, and one word may have lookalikes swapped, as in "lO" for 10. The rules above apply to a line as it's read, and a swap never changes what comes before a heading's number.
 - The comparison of two lines gives exactly the answer of a plain edit distance.
 
@@ -90,6 +140,9 @@ The proofs stop there, and these are only tested:
 - That headings and captions stay in the body, and that a lettered section belongs to their number, so that the 1 of "Table A-1" is no label.
 - That lookalikes are swapped only where they spell the number that nearby pages predict, and stand where those pages have theirs.
 - Which number becomes the label when several advance, and that a stray number in a gap stops a label from being inferred.
+- That a line which you keep always acts in every other way as prose that's like no other line, so that nothing it says decides a label or another line's removal.
+- That `keep_once` changes no label and no other line that isn't blank, that repeats are still removed, and which blank lines stay beside a kept line.
+- That matching is quick.
 - Which edge a line is reported at when it's in both zones of a short page, and that `removed` is in the page's order.
 - That a label is the one that the printer meant. It can't always be: a plate after an unnumbered page 1 is taken for page 1, and "Part 4", "Part 5" and "Part 6" on successive pages pass for page numbers.
 

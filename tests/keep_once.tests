@@ -1,5 +1,5 @@
 import runninghead { Document, Options }
-import ./helpers { cited, invoices, removed, stripped_with }
+import ./helpers { cited, invoices, pages_of, removed, stripped_with }
 
 const headings = "Vessel   Tons   Berth"
 
@@ -64,4 +64,17 @@ test "the body begins at a line that's kept once, so the blank lines beside it s
 test "a blank line between a header and a line that's kept once is margin" {
   document = keeping("Safety*", List.filled(5, "Annual Report||Safety at Sea||*"))
   expect document.pages[0].removed.map(line => line.index) == [0, 1]
+}
+
+test "the README's log keeps its dates always, and its headings once" {
+  pages = pages_of([
+    "March 3, 2026|Vessel   Tons|Petrel    420|Harbor Log   50",
+    "March 4, 2026|Vessel   Tons|Osprey    975|Harbor Log   51",
+    "March 5, 2026|Vessel   Tons|Curlew    310|Harbor Log   52",
+  ])
+  options = Options { keep_always: ["* #, 2026", "Total*"], keep_once: ["Vessel*"] }
+  document = runninghead.strip(pages, options)
+  expect removed(document)
+    == ["Harbor Log   50", "Vessel   Tons|Harbor Log   51", "Vessel   Tons|Harbor Log   52"]
+  expect cited(document) == "50 51 52" and document.unmatched_templates == ["Total*"]
 }
