@@ -9,11 +9,12 @@ None.
 3. A line is never removed unless its pattern recurs on enough nearby pages.
 4. A number is never reported as a page's printed number unless it's whole, and advances with the pages.
 5. An inferred label always leads to the next printed number. It also leads back to the last one, or to a page 1 in the same gap.
-6. The body text has every kept line, in order, and each part of it is credited to the page that it came from.
+6. The body text has every kept line, in order, and each part of it is credited to the page that it came from. Joining broken words drops nothing from it but the joined hyphens and the white space after them, and adds nothing.
 7. No pages and no options make `strip` panic, or run forever.
 8. No label is read from a heading's or a caption's number.
 9. A line that I keep always is never removed, and nothing that it says decides a label or another line's removal.
 10. A line that I keep once is removed only if the same line is in the body text, from an earlier page.
+11. Joining broken words changes no label, and doesn't change which lines are removed. Nothing is joined unless I ask for it.
 
 ## Other rules
 - By default, an edge zone is 3 lines that aren't blank, "nearby" is within 8 pages, and "enough" is 3 pages, counting the line's own. So a document of one or two pages comes back whole.
@@ -44,8 +45,11 @@ None.
 - A lone capital, e, i or s before a number is part of the label, as in "A12". Other letters that touch it aren't, as in "ACME000123".
 - Where that letter could be a misread digit, as in "S1" or "I1", it's part of the label only if `min_pages` nearby pages have it, and none has the digit. Otherwise it's read as the digit, but an S or a B then gives a label only if nearby pages predict it. So "S1" is inferred to be 51 among 49, 50 and 52, and is reported as printed where it can't be inferred. A supplement that follows page 50 can be labeled from 51 on, and one that has a 54 for its S4 can go unlabeled.
 - A label is inferred only from nearby pages, and never after the last numbered page. A gap isn't filled if one of its pages shows the number of another. Pages aren't counted back to page 1 if one in the gap seems to show another page number, or if one of them carries on the sequence before the gap. A number of 1000 or more there is taken for a year.
-- A label has its misread digits mended, so "l7" is reported as 17. Lines are never changed or joined, even at a hyphen.
+- A label has its misread digits mended, so "l7" is reported as 17. A page's kept and removed lines are never changed, even where the body text joins them.
 - A template's white space is any that Unicode calls so, and its digits are the decimal ones of any script, even mixed. A space beside a star still has to be in the line, so `Total *` doesn't match "Total", nor `a * b` "a b".
 - A line that's kept always counts as a line of prose, even if it's only punctuation. So a header under a kept rule is one line from the edge, and isn't level with one at the very edge.
 - The two pages that `keep_once` looks back over are the two that were passed in, even if they're blank or aren't "nearby". A copy outside their edge zones doesn't count.
 - A template that matched nothing is listed as often as it was given. One that matched an edge line isn't listed, even if that line would have stayed anyway.
+- A broken word is joined from one page to the next, over any removed lines and any pages that keep no line. Each half is credited to its own page.
+- For joining, white space is any that Unicode calls so, and a small letter is one in its category Ll. A letter before the hyphen may have combining marks, so "ré-" is joined however its é is encoded.
+- A line is joined as it was passed in. A newline inside it is only white space, so the one line "har-\nbor" stays as it is.
