@@ -61,6 +61,7 @@ pub fn strip(pages: [List<Text>], options: Options = Options {}) -> Document {
     stripped,
     label.find(pages, edges, folios),
     keeping.unmatched_templates(pages, options),
+    options.join_broken_words,
   )
 }
 

@@ -1,4 +1,5 @@
 // Joins the kept lines into one text, and remembers which page each stretch of it came from.
+import ./hyphen
 import ./label { Label }
 import ./page { KeptLine, Page }
 
@@ -7,7 +8,7 @@ import ./page { KeptLine, Page }
 pub data Stretch { page: Size, label: Label, start: Size, end: Size }
 
 pub type Document {
-  // Every kept line in order, each followed by a newline.
+  // Every kept line in order, each followed by a newline, except where a broken word is joined.
   pub readonly text: Text,
   // These both have one item for each page that was passed in, even if it has no body.
   pub readonly stretches: List<Stretch>,
@@ -43,6 +44,7 @@ pub fn join(
   take pages: List<Page>,
   labels: [Label],
   take unmatched_templates: List<Text>,
+  joins_words: Bool,
 ) -> Document {
   require labels.size == pages.size
   claim result.pages == old pages and result.unmatched_templates == old unmatched_templates
@@ -51,7 +53,7 @@ pub fn join(
   var text = "", stretches = List<Stretch>()
   for at, each in pages {
     start = text.size
-    text.add(body(each.kept))
+    text.add(if joins_words { joined_body(pages, at) } else { body(each.kept) })
     stretches.push(Stretch { page: at, label: labels[at], start, end: text.size })
   }
 
@@ -68,6 +70,37 @@ fn body(lines: [KeptLine]) -> Text {
   }
 
   text
+}
+
+// A word can be broken between two pages, and then each page has its own half.
+fn joined_body(pages: [Page], at: Size) -> Text {
+  require at < pages.size
+
+  lines = pages[at].kept
+  var text = ""
+  for row, line in lines {
+    before: Str = if row > 0 { lines[row - 1].text } else { last_line(pages[..at]) }
+    after: Str = if row + 1 < lines.size {
+      lines[row + 1].text
+    } else {
+      first_line(pages[at + 1..])
+    }
+
+    text.add(hyphen.join(before, line.text, after))
+  }
+
+  text
+}
+
+// Where the pages keep no line, these two return an empty one, to which nothing is joined.
+fn first_line(pages: [Page]) -> Str {
+  at = pages.find_where(each => not each.kept.is_empty()) else return ""
+  pages[at].kept[0].text
+}
+
+fn last_line(pages: [Page]) -> Str {
+  at = pages.find_last_where(each => not each.kept.is_empty()) else return ""
+  pages[at].kept[pages[at].kept.size - 1].text
 }
 
 // Returns the stretch that has the byte at this offset in `text`, or none if there's no such byte.

@@ -17,6 +17,9 @@ pub data Options {
   // Templates for lines that belong in the text once, such as a table's headings. Such a line stays
   // unless one of the two pages before it has the same line in an edge zone.
   keep_once: List<Text> = [],
+  // Whether the body text joins a line that ends with a letter and a hyphen to a next line that
+  // begins with a small letter, so that "har-" and "bor" become "harbor".
+  join_broken_words: Bool = false,
 }
 
 pub spec fn Options.are_nearby(self, page: Int, other: Int) -> Bool {

@@ -1,5 +1,6 @@
 import random
 import runninghead { Document, Options }
+import unicode
 
 const words: List<Text> = [
   "harbor", "tide", "vessel", "cargo", "pilot", "dredging", "berth", "crane",
@@ -59,4 +60,36 @@ pub fn is_untouched(document: Document) -> Bool {
 // Returns the labels as they're shown, joined by spaces.
 pub fn cited(document: Document) -> Text {
   document.stretches.map(each => "{each.label}").join(" ")
+}
+
+// A slow model of each page's part of the body text. It writes out the kept lines one by one, and
+// takes back the end of the text wherever a line is joined to it.
+pub fn bodies_of(document: Document, options: Options) -> List<Text> {
+  var bodies = List<Text>.filled(document.pages.size, ""), last_page = 0, last_line = ""
+  for at, page in document.pages {
+    for line in page.kept {
+      var text = "{line.text}\n"
+      if options.join_broken_words and are_halves(last_line, text) {
+        while bodies[last_page].pop() is some(c) and c.is_space() {}
+        while last_line.pop() is some(c) and c.is_space() {}
+        text = unicode.trim("{text}.").trim_suffix(".")
+      } else {
+        last_line.clear()
+      }
+
+      bodies[at].add(text)
+      last_line.add(text)
+      last_page = at
+    }
+  }
+
+  bodies
+}
+
+fn are_halves(first: Str, second: Str) -> Bool {
+  var ending = unicode.trim(first).char_list()
+  if ending.pop() is not some('-' | '\u{2010}' | '\u{ad}') { return false }
+  ending.map(c => unicode.category(c).label[0]).last_where(kind => kind != 'M') == 'L'
+    and unicode.trim(second).chars.first() is some(c)
+    and unicode.category(c).label == "Ll"
 }

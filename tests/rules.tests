@@ -2,7 +2,7 @@
 // checks know what it says without the package's reading or its test of likeness.
 import random
 import runninghead { Document, Edge, Label, Options }
-import ./helpers { roman }
+import ./helpers { bodies_of, roman }
 
 // Some of these are one, two or three errors from each other.
 const titles: List<Text> = [
@@ -158,7 +158,7 @@ fn check_lines(pages: [List<Text>], document: Document, options: Options) {
     expect page.removed.all(gone => is_in_zone(pages[at], gone.index, gone.edge, options))
   }
 
-  bodies = document.pages.map(page => page.kept.map(line => "{line.text}\n").join(""))
+  bodies = bodies_of(document, options)
   expect document.text == bodies.join("")
   expect document.stretches.map(each => copy document.text[each.start..each.end]) == bodies
 }
