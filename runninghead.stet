@@ -40,6 +40,7 @@ pub fn strip(pages: [List<Text>], options: Options = Options {}) -> Document {
     }
   }
 
+  claim result.has_body(options.join_broken_words)
   claim label.are_borne_out(result.stretches.map(stretch => stretch.label), pages, options)
   claim every at in 0..pages.size {
     every line in result.pages[at].removed { not keeping.is_named(options.keep_always, line.text) }

@@ -17,17 +17,27 @@ pub type Document {
   // were given, and in that order, with those to keep always first.
   pub readonly unmatched_templates: List<Text>,
 }
-  // The stretches cover the text from end to end, and each is exactly its page's kept lines.
-  claim @stretches.size == @pages.size and covers(@stretches, @text.bytes, @pages)
+  claim @stretches.size == @pages.size
+    and (@has_body(joins_words: false) or @has_body(joins_words: true))
 
-spec fn covers(stretches: [Stretch], text: [u8], pages: [Page]) -> Bool {
+// Whether the stretches cover the text from end to end, and each is exactly its page's kept lines.
+pub spec fn Document.has_body(self, joins_words: Bool) -> Bool {
+  covers(@stretches, @text.bytes, @pages, joins_words)
+}
+
+spec fn covers(stretches: [Stretch], text: [u8], pages: [Page], joins_words: Bool) -> Bool {
   stretches.size <= pages.size
     and text.size == end_before(stretches, stretches.size)
     and every at, stretch in stretches {
       stretch.page == at
         and stretch.start == end_before(stretches, at)
         and stretch.start <= stretch.end <= text.size
-        and text[stretch.start..stretch.end] == body_of(pages[at].kept)
+        and text[stretch.start..stretch.end]
+          == if joins_words {
+            joined_body_of(pages, at, pages[at].kept.size)
+          } else {
+            body_of(pages[at].kept)
+          }
     }
 }
 
@@ -40,6 +50,19 @@ spec fn body_of(lines: [KeptLine]) -> [u8] {
   body_of(lines[..lines.size - 1]) + last.text.bytes + ['\n']
 }
 
+// The text of a page's first `count` kept lines, each joined to the kept lines on either side of
+// it.
+spec fn joined_body_of(pages: [Page], at: Int, count: Int) -> [u8] {
+  if not (0 <= at < pages.size and 0 < count <= pages[at].kept.size) { return [] }
+  lines = pages[at].kept
+  before = (lines_of(pages[..at]) + lines[..count - 1]).last()
+  after = (lines[count..] + lines_of(pages[at + 1..])).first()
+  joined_body_of(pages, at, count - 1)
+    + hyphen.joined(before?.text else "", lines[count - 1].text, after?.text else "")
+}
+
+spec fn lines_of(pages: [Page]) -> [KeptLine] { pages.flat_map(each => each.kept) }
+
 pub fn join(
   take pages: List<Page>,
   labels: [Label],
@@ -49,6 +72,7 @@ pub fn join(
   require labels.size == pages.size
   claim result.pages == old pages and result.unmatched_templates == old unmatched_templates
   claim result.stretches.map(stretch => stretch.label) == labels
+  claim result.has_body(joins_words)
 
   var text = "", stretches = List<Stretch>()
   for at, each in pages {
@@ -75,10 +99,13 @@ fn body(lines: [KeptLine]) -> Text {
 // A word can be broken between two pages, and then each page has its own half.
 fn joined_body(pages: [Page], at: Size) -> Text {
   require at < pages.size
+  claim result.bytes == joined_body_of(pages, at, pages[at].kept.size)
 
   lines = pages[at].kept
   var text = ""
   for row, line in lines {
+    invariant text.bytes == joined_body_of(pages, at, row)
+
     before: Str = if row > 0 { lines[row - 1].text } else { last_line(pages[..at]) }
     after: Str = if row + 1 < lines.size {
       lines[row + 1].text
@@ -94,11 +121,15 @@ fn joined_body(pages: [Page], at: Size) -> Text {
 
 // Where the pages keep no line, these two return an empty one, to which nothing is joined.
 fn first_line(pages: [Page]) -> Str {
+  claim result == (lines_of(pages).first()?.text else "")
+
   at = pages.find_where(each => not each.kept.is_empty()) else return ""
   pages[at].kept[0].text
 }
 
 fn last_line(pages: [Page]) -> Str {
+  claim result == (lines_of(pages).last()?.text else "")
+
   at = pages.find_last_where(each => not each.kept.is_empty()) else return ""
   pages[at].kept[pages[at].kept.size - 1].text
 }
