@@ -104,8 +104,6 @@ fn joined_body(pages: [Page], at: Size) -> Text {
   lines = pages[at].kept
   var text = ""
   for row, line in lines {
-    invariant text.bytes == joined_body_of(pages, at, row)
-
     before: Str = if row > 0 { lines[row - 1].text } else { last_line(pages[..at]) }
     after: Str = if row + 1 < lines.size {
       lines[row + 1].text

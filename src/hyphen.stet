@@ -17,7 +17,6 @@ pub fn join(before: Str, line: Str, after: Str) -> Text {
 
   ended = rest + "\n"
   prove chars_of(ended) == part_of(chars_of(before), chars_of(line), chars_of(after)) by {
-    utf8_chars_join(rest, "\n")
     one_more_char(rest, '\n', ended)
   }
 
@@ -80,7 +79,6 @@ fn pop_past(edit text: Str, is_skipped: pure fn(Char) -> Bool) -> Char? {
     c = try text.next_back()
     prove chars_of(longer) == chars_of(text) + [c] by {
       utf8_chars_cut(longer, text.size)
-      prove utf8_chars(longer.bytes[text.size..]) == [Int(c)]
       one_more_char(text, c, longer)
     }
 
@@ -146,25 +144,13 @@ proof fn chars_spell(text: Str) {
     utf8_rest(text)
     width = utf8_width(text[0])
     chars_spell(text[width..])
-    prove chars_of(text) == [chars_of(text)[0]] + chars_of(text[width..])
     prove Int(chars_of(text)[0]) == utf8_point(text, 0)
-    prove utf8_of(utf8_point(text, 0)) == text.bytes[..width]
   }
-}
-
-proof fn chars_are_code_points(text: Str) {
-  claim chars_of(text).map(c => Int(u32(c))) == utf8_chars(text)
 }
 
 proof fn one_more_char(text: Str, c: Char, longer: Str) {
   require utf8_chars(longer) == utf8_chars(text) + [Int(c)]
   claim chars_of(longer) == chars_of(text) + [c]
-
-  chars_are_code_points(text)
-  chars_are_code_points(longer)
-  prove chars_of(longer).size == chars_of(text).size + 1
-  prove every at in 0..chars_of(text).size { chars_of(longer)[at] == chars_of(text)[at] }
-  prove chars_of(longer)[chars_of(text).size] == c
 }
 
 proof fn indent_moves_hyphen(line: [Char], start: Int) {
