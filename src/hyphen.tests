@@ -6,6 +6,8 @@ test first_half {
   "港-"                 => "港"
   "re\u{301}-"          => "re\u{301}"
   "Vie\u{323}\u{302}-"  => "Vie\u{323}\u{302}"
+  "क\u{93e}-"           => "क\u{93e}"
+  "a\u{20dd}-"          => "a\u{20dd}"
   "1\u{301}-"           => none
   "\u{301}-"            => none
   "har\u{ad}-"          => none
