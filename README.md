@@ -35,7 +35,7 @@ demo/main.stet is a whole program to start from. It reads text whose pages end i
 
 | | |
 |-|-|
-| `document.text` | The continuous body: every kept line, each followed by a newline. |
+| `document.text` | The continuous body: every kept line, each followed by a newline, except where you have a [broken word](#broken-words) joined. |
 | `document.stretches` | For each page, its position (`page`), its `label`, and its `start` and `end` in the text. |
 | `document.stretch_at(offset)` | The stretch that holds a byte of the text, as for citing a search hit. |
 | `document.pages[n].kept` | A page's body lines, each with its `text` and its `index` on the page. |
@@ -62,6 +62,7 @@ Pass any of these, as in `runninghead.strip(pages, runninghead.Options { min_pag
 | `min_pages` | 3 | How many pages a pattern has to be on, counting its own. Use 2, the least, for a very short document. |
 | `max_errors` | 2 | How many characters may differ between two copies of a line. A line gets at most one for every five characters. Numbers and lone capitals have stricter rules, in NOTES.md. |
 | `keep_always`, `keep_once` | `[]` | Templates for the [lines to keep](#lines-to-keep). |
+| `join_broken_words` | `false` | Whether to join [words that a hyphen breaks](#broken-words) at the end of a line. |
 
 The package sees only text. Content that stands in the same place on page after page, such as a form's headings or a repeated slide title, is taken for a header. Give a template to keep it. A body line such as "6 ships were lost." can be removed too, if it stands in the header's place on page 6.
 
@@ -112,12 +113,25 @@ A line that matches both lists is kept always, and the order of the templates do
 
 The time to match grows at worst with the template's length times the line's, however many stars there are.
 
+## Broken words
+
+A search for "harbor" misses "har-" followed by "bor". With `Options { join_broken_words: true }`, a line of `document.text` is joined to the next when both of these are so:
+- The first ends with a letter and then a hyphen, white space aside. A hyphen is "-", U+2010 or the soft hyphen U+00AD, and no other dash.
+- The second begins with a small letter, white space aside.
+
+A join drops the hyphen and all the white space between the halves, so "The north har-" and "bor was dredged." become the one line "The north harbor was dredged." That line may be joined to the next in turn. Nothing is joined over a blank line in the body. Letters may be of any script, but one without case, such as Hebrew, has no small letter to begin the second line.
+
+**There's no dictionary,** so a hyphen that belongs in the word is dropped too: "well-" followed by "known" becomes "wellknown".
+
+A word is also joined from one page to the next, over the removed lines between them. The first page's stretch then ends with "har", with no newline, and the next begins with "bor". The labels and `document.pages` are the same with the option on or off, so `kept` still has each line as you passed it in.
+
 ## What's proved, and what's tested
 
 Proved, for any pages and any options:
 - `strip` ends and never panics, unless memory runs out. `rebuild` and `stretch_at` never panic either.
 - Each line is either kept or removed, unchanged, and `rebuild` gives back every page exactly.
-- The text is exactly the kept lines in order, each stretch is its own page's part of it, and `stretch_at` finds the stretch for every offset in the text.
+- The text is exactly the kept lines in order, but for any joins that you ask for. Each stretch is its own page's part of it, and `stretch_at` finds the stretch for every offset in the text.
+- `join_broken_words` joins exactly the lines that the rules above say, on a page or between pages. It drops nothing but their hyphens and the white space after them, and adds nothing.
 - No line outside an edge zone is removed.
 - Templates match exactly the lines that the rules above say, and `unmatched_templates` is exactly those that match no line in an edge zone, in order.
 - A line that you keep always is never removed.
@@ -136,12 +150,13 @@ These claims don't take the code's word for what a line says, or for which lines
 
 The proofs stop there, and these are only tested:
 - That real headers and page numbers are found, and that body lines which recur by chance are kept. A `strip` that removed and labeled nothing would meet every claim.
-- Which words are taken for numbers, which letters before a number are its section or a misread digit, and how a Roman label is written out. What counts as a letter, a digit or a space is left to Stet's Unicode tables.
+- Which words are taken for numbers, which letters before a number are its section or a misread digit, and how a Roman label is written out. What counts as a letter, a small letter, a combining mark, a digit or a space is left to Stet's Unicode tables.
 - That headings and captions stay in the body, and that a lettered section belongs to their number, so that the 1 of "Table A-1" is no label.
 - That lookalikes are swapped only where they spell the number that nearby pages predict, and stand where those pages have theirs.
 - Which number becomes the label when several advance, and that a stray number in a gap stops a label from being inferred.
 - That a line which you keep always acts in every other way as prose that's like no other line, so that nothing it says decides a label or another line's removal.
 - That `keep_once` changes no label and no other line that isn't blank, that repeats are still removed, and which blank lines stay beside a kept line.
+- That `join_broken_words` changes no label, and doesn't change which lines are removed.
 - That matching is quick.
 - Which edge a line is reported at when it's in both zones of a short page, and that `removed` is in the page's order.
 - That a label is the one that the printer meant. It can't always be: a plate after an unnumbered page 1 is taken for page 1, and "Part 4", "Part 5" and "Part 6" on successive pages pass for page numbers.
