@@ -136,22 +136,30 @@ Proved, for any pages and any options:
 - Templates match exactly the lines that the rules above say, and `unmatched_templates` is exactly those that match no line in an edge zone, in order.
 - A line that you keep always is never removed.
 - A line that you keep once is removed only if one of the two pages before it has the same line in an edge zone, and the same line is in the body text of an earlier page.
-- An `:inferred` label counts on to the next printed number, which is nearby and in the same section and system. It also counts back to the last printed number, or to a page 1 in the same gap.
+- An `:inferred` label fits the printed labels nearby. Counting on from it, one for each page, gives the next printed label. Counting back gives the last one, or reaches a page 1 before it meets one.
 
 Checked on every call, with a proof that nothing gets past the check:
 - A line is removed only if its pattern is in an edge zone of at least `min_pages` nearby pages. Otherwise it's kept.
-- A label is `:printed` only if its number stands whole in an edge zone of its page, and at least `min_pages` nearby pages show that number, whole, and advanced by their distance from it. A number isn't whole if a point, a comma, a hyphen or a short dash joins it to digits that aren't its section. A heading's or a caption's number counts on none of those pages, so no label is read from one.
+- A label is `:printed` only if its number is in an edge zone of its page, and advances with the pages on at least `min_pages` nearby ones. On each of them it may be anywhere in either zone.
+- A number is no label if a point, a comma, a hyphen or a short dash joins it to digits that aren't its section, as with the 3 of "3-1" or any part of "1,000". But "12.50" can pass for page 50 of section 12.
+- No label is read from the number that comes straight after Chapter, Question, Figure or Table at the start of a line, unless it's a page number like "Chapter 3-7". The proof covers no later number in the line.
 
-Both counts include the page itself. Neither includes a line that you keep always, and no label is read from one. Two lines share a pattern if they're within the errors that `max_errors` allows, where a wrong number counts as one and a small Roman number may count as its letters, or if they differ just in their spaces and that many lookalikes, such as 1 for l. An advancing number is a pattern too, if it's alone on its line but for punctuation, or at one end of it beside any title, or in two headings that read the same after their own numbers. A heading's own number never advances, and a different one doesn't count as a wrong number.
+Both counts of pages include the page itself. Neither includes a line that you keep always, and no label is read from one.
 
-These claims don't take the code's word for what a line says, or for which lines are alike. They have their own definitions, in src/reading.stet, src/resemblance.stet, src/numeral.stet and src/template.stet, and the code is proved to meet them:
-- Reading a line drops only spaces and repeated punctuation, never splits a run of digits, and gives each number the value that's spelled there, where a letter may stand for the digit that it looks like. Before that, "A - 3" may be closed up, and one word may have lookalikes swapped, as in "lO" for 10. The rules above apply to a line as it's read, and a swap never changes what comes before a heading's number.
-- The comparison of two lines gives exactly the answer of a plain edit distance.
+The first check is a loose one. It finds a line's pattern in another line if any of these is so:
+- They're within the errors that `max_errors` allows. A different number counts as just one error, unless it's a heading's own, and a small Roman number may count as its letters.
+- They differ only in their spaces and in that many lookalikes, such as 1 for l.
+- The line begins or ends with a number, or has only punctuation around one, and that number has advanced anywhere in the other line.
+- Both are headings that read the same after their own numbers, but for a number that has advanced.
+
+All four checks apply to a line as it's read. Spaces and repeated punctuation are dropped, "A - 3" may be closed up, and a letter may stand for the digit that it looks like, as in "lO" for 10. A run of digits is never split, and counts by its value alone, so "0.5" and "0.05" read the same. A minus sign or a "½" is just another character. The code is proved to keep to separate definitions of reading, comparing and matching, in src/reading.stet, src/numeral.stet, src/resemblance.stet and src/template.stet.
 
 The proofs stop there, and these are only tested:
-- That real headers and page numbers are found, and that body lines which recur by chance are kept. A `strip` that removed and labeled nothing would meet every claim.
-- Which words are taken for numbers, which letters before a number are its section or a misread digit, and how a Roman label is written out. What counts as a letter, a small letter, a combining mark, a digit or a space is left to Stet's Unicode tables.
-- That headings and captions stay in the body, and that a lettered section belongs to their number, so that the 1 of "Table A-1" is no label.
+- That real headers and page numbers are found. A `strip` that removed and labeled nothing would meet every claim.
+- That body lines near an edge are kept, such as "Total 120" and "Total 455", which the first check would let go. A table's figures can still be removed, and taken for labels, if three of them advance by chance.
+- Which words are taken for numbers, which letters before a number are its section or a misread digit, and how a Roman label is written out.
+- What counts as a letter, a small letter, a digit or a space, and as an accent on the letter before a hyphen. These rely on Stet's Unicode tables.
+- That headings and captions stay in the body, and that a lettered section belongs to their number, so that the 1 of "Table A-1" is no label. Captions such as "Table S.1" and "Table 1. Cargo in 2020" can still be removed, and give labels.
 - That lookalikes are swapped only where they spell the number that nearby pages predict, and stand where those pages have theirs.
 - Which number becomes the label when several advance, and that a stray number in a gap stops a label from being inferred.
 - That a line which you keep always acts in every other way as prose that's like no other line, so that nothing it says decides a label or another line's removal.
@@ -161,4 +169,4 @@ The proofs stop there, and these are only tested:
 - Which edge a line is reported at when it's in both zones of a short page, and that `removed` is in the page's order.
 - That a label is the one that the printer meant. It can't always be: a plate after an unnumbered page 1 is taken for page 1, and "Part 4", "Part 5" and "Part 6" on successive pages pass for page numbers.
 
-The tests use written cases, drawn pages that are held to every rule under any options, and generated books whose right answer is known. Those have short chapters with headings, Roman and section numbers, misread titles and numbers, misleading body lines, and blank, missing and inserted pages. With a mishap in every chapter, over 90% of their pages get the right label, and fewer than 1 in 2,000 a wrong one.
+The tests use written cases, drawn pages that are held to every rule under any options, and generated books whose right answer is known. Those have short chapters with headings, Roman and section numbers, misread titles and numbers, misleading body lines, and blank, missing and inserted pages. With a mishap in every chapter, over 90% of their pages get the right label, and fewer than 1 in 2,000 a wrong one. Pages with a table's figures near an edge can do far worse. REVIEWS.md lists the known bugs.
