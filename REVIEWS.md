@@ -51,3 +51,67 @@ The written rules allow each of these, but each could hurt a user. All were seen
 - **Similar lines pass for scanning errors.** Among slides titled "Sales in Iran", "Sales in Iraq" and "Sales in Oman", the first loses its title. One listing lost "write(delim)", "write(delimnl)" and "write(delim)".
 - **`top_lines: 0` doesn't protect a short page's header.** Three pages of three lines lose theirs through the bottom zone.
 - **Three limits that are already named do happen.** "6 ships were lost." goes from page 6, a plate after an unnumbered page 1 is labeled [1], and S1 to S4 after page 50 are labeled 51 to 54.
+
+## 2027-01-08, at b12ea69
+Seven more bugs, again all in which lines are removed and how pages are labeled. The code hasn't changed since the review above, so its five are still open, and these are numbered after them.
+
+Tried through a caller that isn't committed:
+- About 120 written documents: line numbers, stamps, chapter openings, short chapters, pointers to other pages, scripts, dates, spaced digits, Arabic, Chinese and Hindi, and pages that are doubled or reversed.
+- 500 manual pages set by `groff`, with 4,368 pages in all, both as one bundle and alone where they had three pages or more. No label was wrong.
+- README.md's two examples, through `stet add`, and the demo on empty input, bad UTF-8, a NUL and CR LF. All were right.
+- Time, with one option raised at a time. Zones of 60 lines on 500 pages took 1.5 s, 500 templates on 2,000 pages 3 s, `max_errors: 1000` on 300 pages of paragraphs 9 s, and 4,000 pages that are all nearby 22 s. Only unlikely input was slower: 37 s for `min_pages: 200` with `nearby_pages: 400` on 2,000 pages, and 43 s for nine lines of 50,000 spaces and 20,000 numbers.
+
+### Bugs, worst first
+The options are the defaults. Each page also has seven lines of prose that no other page has. Every wrong label here is `:printed`.
+
+**6. Numbers that are the same on every page become the labels.**
+- Input: eight pages of a court filing. Each begins with its margin's line numbers, "1" to "28", one to a line. They end with "Smith v. Jones   40" to "Smith v. Jones   47".
+- Right: the labels are 40 to 47. SPEC.md says that numbers count as page numbers only when they advance with the pages, and the line numbers never change.
+- Got: the labels are 1, 1, 1, 1, 1, 1, 2 and 3. Of 30 such pages, 28 are labeled 1. Pages with no footer get the same labels.
+- Three column headings on lines of their own, "2024", "2025" and "2026", give 2024 six times and then 2025 and 2026. Unnumbered forms that each end with "Signature 1", "Signature 2" and "Signature 3" give 1, 2, 3, 3, 3, 3, 3 and 3.
+- Unlike bug 1, this needs no luck. The proved check on labels allows it, since the number may be anywhere in a zone.
+
+**7. A chapter's title is removed from its opening page.**
+- Input: four pages headed "Anchors   37" to "Anchors   40", then one that has no header or number and begins with "Introduction", and then four headed "Introduction   42" to "Introduction   45".
+- Right: the title stays. No other page has that line, and it holds no page number, misread or not. It does stay if it's "Index", or if its page has a number at the foot.
+- Got: it's removed, so the title is nowhere in the body text.
+- So are "References", "Conclusion", "Ports of Call" and "Ports in Winter II" before headers with those words, and "3. Introduction" before "42   Introduction". It happens with left and right headers too. A cover loses "Annual Report" if the next pages are headed "Annual Report   2" and so on.
+
+**8. A serial stamp beats a page's own number, whose line then stays in the body.**
+- Input: ten pages that end with "ACME000507" to "ACME000516". They're headed "Ports   40" to "Ports   43", "Tides   44", "Tides   45", and "Cargo   46" to "Cargo   49".
+- Right: the labels are 40 to 49 and every header goes, as happens without the stamps. NOTES.md says that a stamp comes last.
+- Got: the labels run 43, 000511, 000512, 46, and both "Tides" headers stay.
+- In a book whose right pages each name their own section, every right page is labeled by its stamp and keeps its header. An opening page with a lone "44" at its foot is labeled 000511, and keeps the 44.
+
+**9. A pointer to the next page becomes the label, so every page is cited one too high.**
+- Input: five pages headed "Annual Report   40" to "Annual Report   44", which end with "Please continue on page 41" to "Please continue on page 45".
+- Right: the labels are 40 to 44, as they are with "Continued on page". NOTES.md says that a number after such English words is never a label.
+- Got: the labels are 41 to 45.
+- "Go on to page", "Turn over to page", "Cont'd on page", "Carried to page" and "Continued on page no." do the same. "Go on to page 3" even beats the header "Mathematics Paper One, page 2". "Continued on p. 2" gives the label on pages that have no number.
+
+**10. If every chapter is short, no header is removed and no page is labeled.**
+- Input: 16 pages with a new title on every second one: "Anchors   10", "Anchors   11", "Buoys   12", "Buoys   13", and so on to "Hawsers   25".
+- Right: the headers go, and the labels are 10 to 25. SPEC.md allows for chapter changes, and NOTES.md says that an advancing number is a pattern, whatever title stands beside it.
+- Got: nothing is removed, and every label is unknown.
+- The same happens to 32 pages in chapters of four, with left and right headers, and to a dictionary of 200 pages that's headed by a guide word and the number. Three pages that end with "1", "Harbor Handbook   2" and "Harbor Handbook   3" come back whole too, as did 91 of the 92 manuals that had three pages.
+
+**11. The last digits of a spaced page number become the label.**
+- Input: 20 pages that end with "6" to "9", and then with "1 0", "1 1" and so on to "2 5", as letter-spaced type can be extracted.
+- Right: from the fifth page on, the labels are 10 to 25, or else unknown. NOTES.md's rule 4 says that only a whole number is reported.
+- Got: the labels are 6 to 9, 0 to 9, and 0 to 5.
+- A scan that splits just "4 2", "4 3" and "4 4" in its headers gives 41, 2, 3, 4, 45. After page 999, "1 000" to "1 003" are labeled 000 to 003, as are "1'000" to "1'003".
+
+**12. A section's letter I or O is turned into a digit.**
+- Input: nine pages that end with "2H-1" to "2H-3", "2I-1" to "2I-3", and "2J-1" to "2J-3".
+- Right: the labels are as printed. NOTES.md lets a section be a word of capitals and digits, and no page has a 21.
+- Got: the middle three are 21-1, 21-2 and 21-3. "2O-1" to "2O-4" become 20-1 to 20-4.
+
+### For the owner to decide
+The written rules allow each of these, but each could hurt a user. All were seen.
+- **A script loses its speakers.** In 20 pages that each begin with "ANNA" or "BERNARD", drawn at random, all 20 names are removed. Each speech then seems to belong to the speaker before it.
+- **An index loses its entries.** The manual systemd.directives(7) lost 146 body lines in 323 pages, such as "systemd.unit(5)" and "systemd.exec(5)".
+- **A chapter's title goes if the header is just that title,** even on an opening page that has its own number at the foot.
+- **A stamp labels a page that has no number, or a misread one.** The labels run 43, 000511, 45, where they'd be 43, [44], 45 without stamps. Nothing tells the caller which labels are stamps.
+- **Only some stamps and dates come last.** "ACME00507", with five digits, beats left and right headers on every page. "3/1/2026" and "2026.01.13", counting up at the foot, beat "Harbor Log   40", though "2026-01-13" doesn't.
+- **A short chapter's header stays** if its page also has its number at the foot, or if it reads "Tides and Currents   Page 5 of 10".
+- **Some labels lose a part.** An appendix's "1a" to "5a" are labeled 1 to 5, as are "3/1" to "3/5".
