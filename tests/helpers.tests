@@ -39,7 +39,7 @@ pub fn pages_of(sketches: [Text]) -> List<List<Text>> {
 pub fn stripped(sketches: [Text]) -> Document { runninghead.strip(pages_of(sketches)) }
 
 // Here a * stands for seven lines of prose, so that the middle one is in neither edge zone.
-pub fn stripped_with(sketches: [Text], options: Options) -> Document {
+pub fn stripped_with(sketches: [Text], options: Options = Options {}) -> Document {
   longer = List.filled_by(sketches.size, at => sketches[at].replace("*", "*|{prose(-1 - at)}"))
   runninghead.strip(pages_of(longer), options)
 }
