@@ -6,7 +6,7 @@ import ./options { Options }
 import ./reading
 import ./stray { Strays }
 import ./survey { Survey }
-import ./zone { is_near_edge }
+import ./zone { Edge, is_in_zone, is_near_edge }
 
 pub type Label =
   // The page has this number on it, such as 17, xiv or A-3.
@@ -74,29 +74,45 @@ spec fn fits(printed: [Numeral?], at: Int, number: Numeral, other: Int, options:
 }
 
 // A page number stands whole in one of the page's edge zones, and advances on enough nearby pages.
+// A page that repeats the number's line in the same place isn't one of those.
 spec fn is_page_number(pages: [List<Text>], at: Int, number: Numeral, options: Options) -> Bool {
-  agrees(pages, at, number, at, options)
-    and 1 + range_list(0, pages.size)
-        .count(other => options.are_nearby(at, other) and agrees(pages, at, number, other, options))
-      >= options.min_pages
+  0 <= at < pages.size and any row in 0..pages[at].size {
+    any edge: Edge {
+      is_in_zone(pages[at], row, edge, options)
+        and shows(pages[at][row], number, 0, options)
+        and 1 + range_list(0, pages.size)
+            .count(other => continues(pages, at, row, edge, number, other, options))
+          >= options.min_pages
+    }
+  }
 }
 
-// Whether page `other` shows the number that it should, if page `at` has this one.
-spec fn agrees(
+// Whether page `other` shows the number that it should, if this line of page `at` has this one.
+spec fn continues(
   pages: [List<Text>],
   at: Int,
+  row: Int,
+  edge: Edge,
   number: Numeral,
   other: Int,
   options: Options,
 ) -> Bool {
-  0 <= other < pages.size and any row in 0..pages[other].size {
-    is_near_edge(pages[other], row, options)
-      and not keeping.is_named(options.keep_always, pages[other][row])
-      and any shown: Numeral {
-        number.leads_to(shown, other - at) and any chars: List<Char> {
-          reading.is_tidied_from(chars, pages[other][row]) and reading.shows_whole(chars, shown)
-        }
-      }
+  0 <= at < pages.size
+    and 0 <= other < pages.size
+    and options.are_nearby(at, other)
+    and not zone.has_in_same_place(pages[other], pages[at], row, edge, options)
+    and any index in 0..pages[other].size {
+      is_near_edge(pages[other], index, options)
+        and shows(pages[other][index], number, other - at, options)
+    }
+}
+
+// Whether a line has the number that belongs `distance` pages after this one.
+spec fn shows(line: Text, number: Numeral, distance: Int, options: Options) -> Bool {
+  not keeping.is_named(options.keep_always, line) and any shown: Numeral {
+    number.leads_to(shown, distance) and any chars: List<Char> {
+      reading.is_tidied_from(chars, line) and reading.shows_whole(chars, shown)
+    }
   }
 }
 
@@ -175,7 +191,10 @@ fn advances(pages: [List<Text>], at: Size, survey: Survey, number: Numeral) -> B
     if survey.pages[other].any(
       line => line.pattern.numbers.any(shown => shown.follows(number, line.page - at))
     ) {
-      agrees(pages, at, number, other, survey.options)
+      any index in 0..pages[other].size {
+        is_near_edge(pages[other], index, survey.options)
+          and shows(pages[other][index], number, other - at, survey.options)
+      }
     }
   }
 

@@ -16,6 +16,30 @@ pub spec fn is_near_edge(lines: [Text], index: Int, options: Options) -> Bool {
   is_in_zone(lines, index, :top, options) or is_in_zone(lines, index, :bottom, options)
 }
 
+// Whether `other` has a page's very line in the same zone, with as many lines between it and the
+// edge.
+pub spec fn has_in_same_place(
+  other: [Text],
+  lines: [Text],
+  index: Int,
+  edge: Edge,
+  options: Options,
+) -> Bool {
+  0 <= index < lines.size and any row in 0..other.size {
+    is_in_zone(other, row, edge, options)
+      and other[row] == lines[index]
+      and place_of(other, row, edge) == place_of(lines, index, edge)
+  }
+}
+
+spec fn place_of(lines: [Text], index: Int, edge: Edge) -> Int {
+  if not (0 <= index < lines.size) { return 0 }
+  match edge {
+    :top => lines[..index].count(line => has_ink(line))
+    :bottom => lines[index + 1..].count(line => has_ink(line))
+  }
+}
+
 spec fn has_ink(line: Str) -> Bool {
   any c in line.chars.remaining() { not c.is_space() }
 }
