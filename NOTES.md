@@ -7,7 +7,7 @@ None.
 1. I can rebuild every page exactly from its kept and removed lines.
 2. A line outside the edge zones is never removed.
 3. A line is never removed unless its pattern recurs on enough nearby pages.
-4. A number is never reported as a page's printed number unless it's whole, and advances with the pages.
+4. A number is never reported as a page's printed number unless it's whole, and advances with the pages. A number that only repeats from page to page is never a label.
 5. An inferred label always leads to the next printed number. It also leads back to the last one, or to a page 1 in the same gap.
 6. The body text has every kept line, in order, and each part of it is credited to the page that it came from. Joining broken words drops nothing from it but the joined hyphens and the white space after them, and adds nothing.
 7. No pages and no options make `strip` panic, or run forever.
@@ -28,6 +28,7 @@ None.
 - A line that begins with the word Chapter, Question, Figure or Table, in any case, and then a number, is a heading or a caption. Spaces and punctuation around the word don't matter. That number, with its section, is never a label, never advances and doesn't stop a label from being inferred, and lines that differ in it are different lines. But after Chapter, a number with a section, as in "Chapter 3-7", is a page number.
 - A heading is still removed if it repeats with the same number, as any header does, or if it also holds the page number, as in "Chapter 4   45". A letter after its number is ordinary text, so "Figure 3a", "Figure 3b" and "Figure 3c" can pass for one line.
 - Numbers advance by one for each page that's passed in, so scans of two-page spreads have to be split first.
+- Another page doesn't continue a number if it repeats that very line in the same place, scanning errors aside. A repeat elsewhere in the same zone counts too, unless the line's own place has a later number. Such lines, like a court filing's "1", "2" and "3", are removed as any repeated line is.
 - A recurring line that doesn't hold the page number is removed if 60% of the nearby pages have a recurring line in that place, or if it's on an unbroken run of `min_pages` successive or alternate pages. The run has to be two pages longer for a line of under ten characters or one that isn't at the very edge. A line of punctuation has to be on 60% of them itself.
 - A header whose title is on too few pages is still removed if it begins or ends with the number that its neighbors predict, unless the page has a lone number at its very edge that a nearby page continues. The number has to be at the same end as in a header two pages away, if there is one. Between two such headers that read the same, the line's length has to be within a half of theirs. The predicted number alone at either edge is removed too, as in "- 7 -" or "Page A-7". On page 1, only a lone number at the foot is.
 - Lookalikes are O and o for 0, l, I, i and | for 1, S and s for 5, and B for 8. Where they spell the very number that nearby pages predict, and stand where those pages have theirs, the line is read as if it had that number. So "Page lO", "l-4" and "vll" are removed, and labeled 10, 1-4 and vii. With the page itself, `min_pages` pages have to agree, and the others have to be readable on their own.

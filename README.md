@@ -140,7 +140,7 @@ Proved, for any pages and any options:
 
 Checked on every call, with a proof that nothing gets past the check:
 - A line is removed only if its pattern is in an edge zone of at least `min_pages` nearby pages. Otherwise it's kept.
-- A label is `:printed` only if its number is in an edge zone of its page, and advances with the pages on at least `min_pages` nearby ones. On each of them it may be anywhere in either zone.
+- A label is `:printed` only if its number is in an edge zone of its page, and advances with the pages on at least `min_pages` nearby ones. On each of them it may be anywhere in either zone, but a page doesn't count if it has the number's very line, character for character, in the same place. So a line that's the same on every page gives no printed label.
 - A number is no label if a point, a comma, a hyphen or a short dash joins it to digits that aren't its section, as with the 3 of "3-1" or any part of "1,000". But "12.50" can pass for page 50 of section 12.
 - No label is read from the number that comes straight after Chapter, Question, Figure or Table at the start of a line, unless it's a page number like "Chapter 3-7". The proof covers no later number in the line.
 
@@ -161,6 +161,7 @@ The proofs stop there, and these are only tested:
 - What counts as a letter, a small letter, a digit or a space, and as an accent on the letter before a hyphen. These rely on Stet's Unicode tables.
 - That headings and captions stay in the body, and that a lettered section belongs to their number, so that the 1 of "Table A-1" is no label. Captions such as "Table S.1" and "Table 1. Cargo in 2020" can still be removed, and give labels.
 - That lookalikes are swapped only where they spell the number that nearby pages predict, and stand where those pages have theirs.
+- That a repeated line gives no label if it's misread, respaced or pushed out of place on some pages.
 - Which number becomes the label when several advance, and that a stray number in a gap stops a label from being inferred.
 - That a line which you keep always acts in every other way as prose that's like no other line, so that nothing it says decides a label or another line's removal.
 - That `keep_once` changes no label and no other line that isn't blank, that repeats are still removed, and which blank lines stay beside a kept line.

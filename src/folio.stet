@@ -64,6 +64,7 @@ fn advancing_numbers(survey: Survey, line: EdgeLine) -> List<Candidate> {
       other => (survey.are_copies(line, other) and other.pattern.numbers != numbers)
         or (is_heading and survey.are_copies_after_heading(line, other))
     ) else continue
+    if not line.is_level_with(twin) and survey.is_repeated_on(line, page) { continue }
     for position in 0..numbers.size {
       if has_advanced(numbers, position, twin.pattern.numbers, page - line.page) {
         support[position] += 1
@@ -107,8 +108,11 @@ fn odd_folio(survey: Survey, regular: [Folio?], at: Size) -> Folio? {
     if has_own_number and not line.is_lone_number() { continue }
     for position in line.pattern.outer_numbers() {
       odd = Folio { line, position }
-      support =
-        survey.neighbors(at).count(page => regular[page] is some(usual) and continues(odd, usual))
+      support = survey.neighbors(at).count(
+        page => regular[page] is some(usual)
+          and continues(odd, usual)
+          and not survey.is_repeated_on(line, page)
+      )
       if survey.is_enough(support) and (line.is_lone_number() or fits_in(survey, regular, odd)) {
         found.push(odd)
       }
@@ -129,7 +133,8 @@ fn is_carried_on(survey: Survey, line: EdgeLine) -> Bool {
         other => other.depth == 0
           and other.pattern.numbers.any(
             next => next.follows(number.numeral, other.page - line.page)
-          ),
+          )
+          and not survey.is_repeated_on(line, other.page),
       )
       .is_empty()
   )

@@ -5,7 +5,7 @@ import ./numeral { Numeral }
 import ./options { Options }
 import ./reading
 import ./stray { Strays }
-import ./survey { Survey }
+import ./survey { EdgeLine, Survey }
 import ./zone { Edge, is_in_zone, is_near_edge }
 
 pub type Label =
@@ -187,21 +187,46 @@ fn advances(pages: [List<Text>], at: Size, survey: Survey, number: Numeral) -> B
   proved require at < pages.size and survey.is_of(pages)
   claim if result { is_page_number(pages, at, number, survey.options) }
 
-  prove every other in 0..pages.size {
-    if survey.pages[other].any(
-      line => line.pattern.numbers.any(shown => shown.follows(number, line.page - at))
-    ) {
-      any index in 0..pages[other].size {
-        is_near_edge(pages[other], index, survey.options)
-          and shows(pages[other][index], number, other - at, survey.options)
-      }
+  for line in survey.pages[at] {
+    if line.pattern.shows(number, 0) and is_continued(pages, survey, line, number) { return true }
+  }
+
+  false
+}
+
+fn is_continued(pages: [List<Text>], survey: Survey, line: EdgeLine, number: Numeral) -> Bool {
+  proved require survey.is_of(pages) and line.is_from(pages, survey.options)
+  claim if result {
+    1 + range_list(0, pages.size).count(
+      other => continues(pages, line.page, line.index, line.edge, number, other, survey.options)
+    ) >= survey.options.min_pages
+  }
+
+  prove every page in 0..pages.size {
+    if survey.options.are_nearby(line.page, page)
+        and survey.pages[page].any(
+          other => carries_on(pages, line, number, other, survey.options)
+        ) {
+      continues(pages, line.page, line.index, line.edge, number, page, survey.options)
     }
   }
 
   agreeing = survey.neighbors_with(
-    at,
-    line => line.pattern.numbers.any(shown => shown.follows(number, line.page - at)),
+    line.page,
+    other => carries_on(pages, line, number, other, survey.options),
   )
   survey.is_enough(agreeing.size)
-    and survey.pages[at].any(line => line.pattern.numbers.any(shown => shown.follows(number, 0)))
+}
+
+fn carries_on(
+  pages: [List<Text>],
+  line: EdgeLine,
+  number: Numeral,
+  other: EdgeLine,
+  options: Options,
+) -> Bool {
+  require line.page < pages.size and other.page < pages.size and line.index < pages[line.page].size
+
+  other.pattern.shows(number, other.page - line.page)
+    and not zone.repeats(pages[other.page], pages[line.page], line.index, line.edge, options)
 }

@@ -192,12 +192,32 @@ pub fn Survey.is_enough(self, neighbors: Int) -> Bool { neighbors >= @options.mi
 
 // Whether two lines at the same edge read the same, but for advancing numbers and scanning errors.
 pub inline fn Survey.are_copies(self, a: EdgeLine, b: EdgeLine) -> Bool {
-  distance = b.page - a.page
+  @are_copies_at(a, b, b.page - a.page)
+}
+
+inline fn Survey.are_copies_at(self, a: EdgeLine, b: EdgeLine, distance: Int) -> Bool {
   a.edge == b.edge
     and (likeness.matches(a.pattern, b.pattern, distance, @options.max_errors)
       or lettering.matches(a.pattern, b.pattern, distance, @options.max_errors))
     and not (a.is_kept_always() or b.is_kept_always())
 }
+
+// Whether a page has this very line at the same edge, and so doesn't continue its numbers. The copy
+// may have been pushed out of place, so it counts unless the line's own place has later numbers.
+pub fn Survey.is_repeated_on(self, line: EdgeLine, page: Size) -> Bool {
+  require page < @pages.size
+
+  lines = @pages[page]
+  lines.any(other => @are_repeats(line, other))
+    and not lines.any(
+      other => line.is_level_with(other)
+        and @are_copies(line, other)
+        and not @are_repeats(line, other)
+    )
+}
+
+// Whether two lines at the same edge read the same, numbers and all, but for scanning errors.
+fn Survey.are_repeats(self, a: EdgeLine, b: EdgeLine) -> Bool { @are_copies_at(a, b, 0) }
 
 // Whether two headings at the same edge go on in the same way, with a number that has advanced.
 pub fn Survey.are_copies_after_heading(self, a: EdgeLine, b: EdgeLine) -> Bool {

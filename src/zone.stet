@@ -63,6 +63,25 @@ pub fn zone(lines: [Text], edge: Edge, options: Options) -> List<Size> {
   }
 }
 
+// Whether `other` has line `index` of this page in the same place.
+pub fn repeats(other: [Text], lines: [Text], index: Size, edge: Edge, options: Options) -> Bool {
+  require index < lines.size
+  claim result == has_in_same_place(other, lines, index, edge, options)
+
+  zone(other, edge, options)
+    .any(row => other[row] == lines[index] and place(other, row, edge) == place(lines, index, edge))
+}
+
+fn place(lines: [Text], index: Size, edge: Edge) -> Int {
+  require index < lines.size
+  claim result == place_of(lines, index, edge)
+
+  match edge {
+    :top => lines[..index].count(line => not is_blank(line))
+    :bottom => lines[index + 1..].count(line => not is_blank(line))
+  }
+}
+
 fn top_zone(lines: [Text], capacity: Size) -> List<Size> {
   claim every at in 0..lines.size {
     result.has(at) == (lines[..at].count(each => has_ink(each)) < capacity)
