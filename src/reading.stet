@@ -13,12 +13,13 @@ pub spec fn is_tidied_from(chars: [Char], line: Str) -> Bool {
 }
 
 // A line either stays as it is, or has lookalikes swapped in one word. If it's a heading, nothing
-// before the heading's number changes, so it's still one.
+// before the heading's number changes, so it's still one. Nor does any of a caption's number.
 pub spec fn is_mended_from(mended: [Char], line: [Char]) -> Bool {
   mended == line or any start in 0..=line.size {
     any word: List<Char> {
       is_lookalike_at(line, start, word)
         and (every end in start + 1..=line.size { not is_heading_word(line[..end]) })
+        and (every at in start..line.size { not is_in_caption_number(line, at) })
         and mended == line[..start] + word + line[start + word.size..]
     }
   }
@@ -125,8 +126,10 @@ pub spec fn begins_with_misread_digits(text: [Char]) -> Bool {
 }
 
 // Whether the number comes straight after a Chapter, Question, Figure or Table that begins its
-// line. The 3 and the 3-7 of "Chapter 3-7" don't count, since together they're a page number.
+// line, or is any part of a caption's number. The 3 and the 3-7 of "Chapter 3-7" don't count, since
+// together they're a page number.
 pub spec fn is_heading_number_at(line: [Char], section: Int, start: Int, end: Int) -> Bool {
+  if is_in_caption_number(line, start) { return true }
   if not (0 <= section <= line.size) { return false }
   before = line[..section]
   has_section = section < start or (has_joiner_at(line, end) and has_digit_at(line, end + 1))
@@ -135,10 +138,49 @@ pub spec fn is_heading_number_at(line: [Char], section: Int, start: Int, end: In
 }
 
 pub spec fn is_heading_word(text: [Char]) -> Bool {
-  is_only_word(text, ['c', 'h', 'a', 'p', 't', 'e', 'r'])
-    or is_only_word(text, ['q', 'u', 'e', 's', 't', 'i', 'o', 'n'])
+  is_only_word(text, ['c', 'h', 'a', 'p', 't', 'e', 'r']) or is_caption_word(text)
+}
+
+pub spec fn is_caption_word(text: [Char]) -> Bool {
+  is_only_word(text, ['q', 'u', 'e', 's', 't', 'i', 'o', 'n'])
     or is_only_word(text, ['f', 'i', 'g', 'u', 'r', 'e'])
     or is_only_word(text, ['t', 'a', 'b', 'l', 'e'])
+}
+
+pub spec fn is_in_caption_number(line: [Char], at: Int) -> Bool {
+  0 <= at < line.size and any start in 0..=at {
+    begins_caption_number(line, start)
+      and every each in start..=at { not ends_caption_number(line, each) }
+  }
+}
+
+// A caption's number is the word after Question, Figure or Table, if it has a digit before a space.
+pub spec fn begins_caption_number(line: [Char], start: Int) -> Bool {
+  has_word_char_at(line, start)
+    and is_caption_word(line[..start])
+    and not (has_word_char_at(line, start - 1) and unicode.is_letter(line[start]))
+    and any digit in start..line.size {
+      has_digit_at(line, digit) and every at in start..digit { not line[at].is_space() }
+    }
+}
+
+// It goes on to a space, unless a dash on either side of that joins more digits to it.
+pub spec fn ends_caption_number(line: [Char], at: Int) -> Bool {
+  0 < at < line.size
+    and line[at].is_space()
+    and not line[at - 1].is_space()
+    and not any next in at..line.size {
+      begins_digits(line, next) and any dash in at - 1..next {
+        has_dash_at(line, dash) and every gap in at..next { gap == dash or line[gap].is_space() }
+      }
+    }
+}
+
+// The first of them may be misread, as in "l0".
+pub spec fn begins_digits(line: [Char], start: Int) -> Bool {
+  0 <= start and any digit in start..line.size {
+    has_digit_at(line, digit) and every at in start..digit { line[at] is 'l' | 'I' | 'O' }
+  }
 }
 
 // Whether a text is this word, in any case, with nothing but spaces and punctuation around it.
@@ -176,7 +218,10 @@ pub spec fn has_digit_at(line: [Char], at: Int) -> Bool {
 
 // These include the Arabic point and comma. An em dash parts things, as in "Report 2026—7".
 spec fn has_joiner_at(line: [Char], at: Int) -> Bool {
+  has_dash_at(line, at) or (0 <= at < line.size and line[at] is '.' | ',' | '\u{66b}' | '\u{66c}')
+}
+
+spec fn has_dash_at(line: [Char], at: Int) -> Bool {
   0 <= at < line.size
-    and (line[at] is '.' | ',' | '\u{66b}' | '\u{66c}'
-      or line[at] is '-' | '\u{2010}'..='\u{2013}' | '\u{2212}' | '\u{fe63}' | '\u{ff0d}')
+    and line[at] is '-' | '\u{2010}'..='\u{2013}' | '\u{2212}' | '\u{fe63}' | '\u{ff0d}'
 }
