@@ -11,7 +11,7 @@ None.
 5. An inferred label always leads to the next printed number. It also leads back to the last one, or to a page 1 in the same gap.
 6. The body text has every kept line, in order, and each part of it is credited to the page that it came from. Joining broken words drops nothing from it but the joined hyphens and the white space after them, and adds nothing.
 7. No pages and no options make `strip` panic, or run forever.
-8. No label is read from a heading's or a caption's number.
+8. No label is read from a heading's number, or from any part of a caption's.
 9. A line that I keep always is never removed, and nothing that it says decides a label or another line's removal.
 10. A line that I keep once is removed only if the same line is in the body text, from an earlier page.
 11. Joining broken words changes no label, and doesn't change which lines are removed. Nothing is joined unless I ask for it.
@@ -26,7 +26,9 @@ None.
 - Any other misreading that makes or unmakes a number or a lone capital is forgiven only if the line differs in nothing but spaces and lookalikes of digits, or holds the page number. So "What 1s a Port" is removed.
 - Other numbers in a line have to stay the same or advance. A different total, or a different lone capital as in "Appendix B", makes it a different line.
 - A line that begins with the word Chapter, Question, Figure or Table, in any case, and then a number, is a heading or a caption. Spaces and punctuation around the word don't matter. That number, with its section, is never a label, never advances and doesn't stop a label from being inferred, and lines that differ in it are different lines. But after Chapter, a number with a section, as in "Chapter 3-7", is a page number.
-- A heading is still removed if it repeats with the same number, as any header does, or if it also holds the page number, as in "Chapter 4   45". A letter after its number is ordinary text, so "Figure 3a", "Figure 3b" and "Figure 3c" can pass for one line.
+- A heading is still removed if it repeats with the same number, as any header does, or if it also holds the page number, as in "Chapter 4   45".
+- After Figure, Table or Question, the caption's number is all of the next word, up to a space, if that word has a digit. So "Table 3." and "Table 3:" differ in it. A hyphen or short dash with a space on either side joins the next word on too, if that begins with a digit, perhaps after an l, I or O. Lookalikes are still forgiven in a caption that repeats, so "Table S.1" can pass for a misread "Table 5.1".
+- If that word has no digit, only a Roman number counts, so the 1 of "Table IV - 1" or "Table A - 1" can be a page number. A letter after a chapter's number is ordinary text, so "Chapter 3a", "Chapter 3b" and "Chapter 3c" can pass for one line.
 - Numbers advance by one for each page that's passed in, so scans of two-page spreads have to be split first.
 - Another page doesn't continue a number if it repeats that very line in the same place, scanning errors aside. A repeat elsewhere in the same zone counts too, unless the line's own place has a later number. Such lines, like a court filing's "1", "2" and "3", are removed as any repeated line is.
 - A recurring line that doesn't hold the page number is removed if 60% of the nearby pages have a recurring line in that place, or if it's on an unbroken run of `min_pages` successive or alternate pages. The run has to be two pages longer for a line of under ten characters or one that isn't at the very edge. A line of punctuation has to be on 60% of them itself.

@@ -66,7 +66,7 @@ Pass any of these, as in `runninghead.strip(pages, runninghead.Options { min_pag
 
 The package sees only text. Content that stands in the same place on page after page, such as a form's headings or a repeated slide title, is taken for a header. Give a template to keep it. A body line such as "6 ships were lost." can be removed too, if it stands in the header's place on page 6.
 
-A line that begins with Chapter, Question, Figure or Table and then a number is a heading or a caption. Its number is never a label, and the line stays unless it repeats with the same number or also holds the page number. ("Chapter 3-7" is a page number.) Only these four English words are known, so "Invoice 1001" can still be taken for a header.
+A line that begins with Chapter, Question, Figure or Table and then a number is a heading or a caption. Its number is never a label, and the line stays unless it repeats with the same number or also holds the page number. ("Chapter 3-7" is a page number.) After Figure, Table or Question, the number is all of the next word if that has a digit, such as S.1, 3a or 3(ii). It includes any digits that a spaced hyphen or short dash joins on, as in "Table 3 - 1". Only these four English words are known, so "Invoice 1001" can still be taken for a header.
 
 ## Lines to keep
 
@@ -142,7 +142,7 @@ Checked on every call, with a proof that nothing gets past the check:
 - A line is removed only if its pattern is in an edge zone of at least `min_pages` nearby pages. Otherwise it's kept.
 - A label is `:printed` only if its number is in an edge zone of its page, and advances with the pages on at least `min_pages` nearby ones. On each of them it may be anywhere in either zone, but a page doesn't count if it has the number's very line, character for character, in the same place. So a line that's the same on every page gives no printed label.
 - A number is no label if a point, a comma, a hyphen or a short dash joins it to digits that aren't its section, as with the 3 of "3-1" or any part of "1,000". But "12.50" can pass for page 50 of section 12.
-- No label is read from the number that comes straight after Chapter, Question, Figure or Table at the start of a line, unless it's a page number like "Chapter 3-7". The proof covers no later number in the line.
+- No label is read from the number that comes straight after Chapter, Question, Figure or Table at the start of a line, unless it's a page number like "Chapter 3-7". Nor is one read from any part of a caption's number, such as the 1 of "Table S.1" or "Table 3 - 1". The proof covers no later number in the line.
 
 Both counts of pages include the page itself. Neither includes a line that you keep always, and no label is read from one.
 
@@ -159,7 +159,7 @@ The proofs stop there, and these are only tested:
 - That body lines near an edge are kept, such as "Total 120" and "Total 455", which the first check would let go. A table's figures can still be removed, and taken for labels, if three of them advance by chance.
 - Which words are taken for numbers, which letters before a number are its section or a misread digit, and how a Roman label is written out.
 - What counts as a letter, a small letter, a digit or a space, and as an accent on the letter before a hyphen. These rely on Stet's Unicode tables.
-- That headings and captions stay in the body, and that a lettered section belongs to their number, so that the 1 of "Table A-1" is no label. Captions such as "Table S.1" and "Table 1. Cargo in 2020" can still be removed, and give labels.
+- That headings and captions stay in the body, and that captions which differ in their numbers are different lines.
 - That lookalikes are swapped only where they spell the number that nearby pages predict, and stand where those pages have theirs.
 - That a repeated line gives no label if it's misread, respaced or pushed out of place on some pages.
 - Which number becomes the label when several advance, and that a stray number in a gap stops a label from being inferred.

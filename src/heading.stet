@@ -2,18 +2,20 @@
 import ./reading
 import ./role { is_in_word }
 
-pub type Kind = chapter | other
+pub type Kind = chapter | caption
 
 // Says what kind of heading a number begins, if `before` is all that comes before it on its line.
 pub fn kind_after(before: [Char]) -> Kind? {
   if is_just(before, ['c', 'h', 'a', 'p', 't', 'e', 'r']) { return :chapter }
-  if is_just(before, ['q', 'u', 'e', 's', 't', 'i', 'o', 'n'])
-      or is_just(before, ['f', 'i', 'g', 'u', 'r', 'e'])
-      or is_just(before, ['t', 'a', 'b', 'l', 'e']) {
-    return :other
-  }
+  if is_caption_word(before) { :caption } else { none }
+}
 
-  none
+pub fn is_caption_word(text: [Char]) -> Bool {
+  claim result == reading.is_caption_word(text)
+
+  is_just(text, ['q', 'u', 'e', 's', 't', 'i', 'o', 'n'])
+    or is_just(text, ['f', 'i', 'g', 'u', 'r', 'e'])
+    or is_just(text, ['t', 'a', 'b', 'l', 'e'])
 }
 
 // Whether a line begins with a heading's word, and `at` comes before the place for its number.

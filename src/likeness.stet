@@ -38,8 +38,8 @@ pub fn matches_if_misnumbered(a: Pattern, b: Pattern, distance: Int, max_errors:
 pub fn matches_after_heading(a: Pattern, b: Pattern, distance: Int, max_errors: Size) -> Bool {
   claim result == resemblance.advances_after_heading(a.symbols, b.symbols, distance, max_errors)
 
-  i = a.symbols.find_last_where(symbol => symbol is :heading(_)) else return false
-  j = b.symbols.find_last_where(symbol => symbol is :heading(_)) else return false
+  i = a.symbols.find_last_where(symbol => symbol.is_in_heading_number()) else return false
+  j = b.symbols.find_last_where(symbol => symbol.is_in_heading_number()) else return false
   read_the_same(a.symbols[i + 1..], b.symbols[j + 1..], distance, max_errors)
     and not read_the_same(a.symbols[i + 1..], b.symbols[j + 1..], 0, max_errors)
 }
@@ -91,12 +91,16 @@ fn allowance(a: [Symbol], b: [Symbol], max_errors: Size) -> Size {
 fn change_cost(a: Symbol, b: Symbol, distance: Int) -> Int? {
   match (a, b) {
     (:text(x), :text(y)) => if x == y { 0 } else { 1 }
-    (:text(x) | :exact(x), :text(y) | :exact(y)) => if x == y { 0 } else { none }
+    (:text(x) | :exact(x) | :caption(x), :text(y) | :exact(y) | :caption(y)) => if x == y {
+      0
+    } else {
+      none
+    }
     (:number(x), :number(y)) => number_cost(x, y, distance)
     (:number(x) | :heading(x), :number(y) | :heading(y)) => heading_cost(x, y)
     (:number(number) | :heading(number), :text(c)) => letter_cost(c, number)
     (:text(c), :number(number) | :heading(number)) => letter_cost(c, number)
-    (:exact(_), _) | (_, :exact(_)) => none
+    (:exact(_) | :caption(_), _) | (_, :exact(_) | :caption(_)) => none
   }
 }
 

@@ -1,4 +1,5 @@
 // Puts a number back in a line whose scan has lookalikes in its place, such as "lO" for 10.
+import ./caption
 import ./heading
 import ./likeness { seen_as }
 import ./reading
@@ -42,10 +43,11 @@ fn looks_like(line: [Char], start: Size, spelling: [Char]) -> Bool {
 }
 
 // Holds a mend to the rule, however it was found: it only swaps lookalikes, and can't unmake a
-// heading.
+// heading or a caption's number.
 pub fn Mend.apply(self, take line: List<Char>) -> List<Char> {
   claim reading.is_mended_from(result, old line)
 
   if not looks_like(line, @start, @spelling) or heading.is_in_lead(line, @start) { return line }
+  if @start < caption.number_in(line).end { return line }
   line[..@start] + @spelling + line[@start + @spelling.size..]
 }

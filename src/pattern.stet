@@ -1,5 +1,6 @@
 // Reduces a line to what stays the same when it's printed again on another page.
 import unicode
+import ./caption { Span }
 import ./heading
 import ./likeness { seen_as }
 import ./mend { Mend }
@@ -15,6 +16,10 @@ pub type Symbol =
   | number(Frozen<Numeral>)
   // The 3 of "Question 3". It isn't among a pattern's numbers, so it can't be taken for a page's.
   | heading(Frozen<Numeral>)
+  // Any other character of a caption's number, such as the a of "Figure 3a". It's exact too.
+  | caption(Char)
+
+pub fn Symbol.is_in_heading_number(self) -> Bool { self is :heading(_) | :caption(_) }
 
 // Only a whole number can be a label. The 12 of "12.50" may advance, but no page is called that.
 // If its first digit is a guess, as when "S7" is read as 57, `lettered` is the other reading.
@@ -94,6 +99,8 @@ pub fn close_up(take line: List<Char>) -> List<Char> {
 fn read_line(line: [Char], initial: Initial) -> Pattern {
   claim result.has_read(line, line.size)
 
+  numbered = caption.number_in(line)
+
   // `section` is where the prefix of the word at `start` begins.
   var pattern = Pattern {}, section: Size = 0, start: Size = 0
   while start < line.size {
@@ -106,8 +113,8 @@ fn read_line(line: [Char], initial: Initial) -> Pattern {
 
     end = run_end(line, start, c => is_in_word(c))
     next = run_end(line, end, c => not is_in_word(c))
-    pattern.add_word(line, section, start, end, initial)
-    pattern.add_punctuation(line, end, next)
+    pattern.add_word(line, numbered, section, start, end, initial)
+    pattern.add_punctuation(line, numbered, end, next)
     if not names_section(line[start..end], line[end..next]) or next - section > max_prefix_size {
       section = next
     }
@@ -119,7 +126,7 @@ fn read_line(line: [Char], initial: Initial) -> Pattern {
 }
 
 // Returns where the run of characters that pass a test ends.
-inline fn run_end(line: [Char], start: Size, passes: pure fn(Char) -> Bool) -> Size {
+pub inline fn run_end(line: [Char], start: Size, passes: pure fn(Char) -> Bool) -> Size {
   start + (line[start..].find_where(c => not passes(c)) else line.size - start)
 }
 
@@ -144,11 +151,13 @@ fn is_section_letter(c: Char) -> Bool { unicode.is_upper(c) or c is 'e' | 'i' | 
 fn Pattern.add_word(
   edit self,
   line: [Char],
+  numbered: Span,
   section: Size,
   start: Size,
   end: Size,
   initial: Initial,
 ) {
+  proved require numbered.is_number_in(line)
   proved require section <= start <= end <= line.size and @has_read(line, start)
   proved require reading.stands_apart(line, start, end) and not has_digit_at(line, section - 1)
   proved require every at in start..end { has_word_char_at(line, at) }
@@ -157,17 +166,24 @@ fn Pattern.add_word(
   word = line[start..end]
   if read_number(line, section, start, end) is some(number)
       and (initial is :digit or number.lettered is none) {
-    @add_number(number, is_heading_number(line, section, start, end))
+    @add_number(number, is_heading_number(line, numbered, section, start, end))
   } else if word is [c] and unicode.is_upper(c) {
-    @symbols.push(:exact(c))
+    @symbols.push(if numbered.has(start) { :caption(c) } else { :exact(c) })
     @has_letters = true
   } else {
-    @add_letters_and_digits(line, start, end)
+    @add_letters_and_digits(line, numbered, start, end)
   }
 }
 
 // A number may be joined to letters, as in "ACME000123" or "第12页".
-fn Pattern.add_letters_and_digits(edit self, line: [Char], word_start: Size, word_end: Size) {
+fn Pattern.add_letters_and_digits(
+  edit self,
+  line: [Char],
+  numbered: Span,
+  word_start: Size,
+  word_end: Size,
+) {
+  proved require numbered.is_number_in(line)
   proved require word_start <= word_end <= line.size and @has_read(line, word_start)
   proved require reading.stands_apart(line, word_start, word_end)
   proved require every each in word_start..word_end { has_word_char_at(line, each) }
@@ -189,13 +205,13 @@ fn Pattern.add_letters_and_digits(edit self, line: [Char], word_start: Size, wor
       }
 
       match read_number(line, section, at, end) {
-        some(number) => @add_number(number, is_heading_number(line, section, at, end))
-        none => @add_exact(line, at, end)
+        some(number) => @add_number(number, is_heading_number(line, numbered, section, at, end))
+        none => @add_exact(line, numbered, at, end)
       }
 
       at = end
     } else {
-      @symbols.push(:text(line[at]))
+      @symbols.push(if numbered.has(at) { :caption(line[at]) } else { :text(line[at]) })
       @has_letters = true
       at += 1
     }
@@ -250,15 +266,16 @@ fn begins_with_misread_digits(text: [Char]) -> Bool {
 }
 
 // These are the hyphens, the short dashes and the minus sign. An em dash parts things.
-fn is_dash(c: Char) -> Bool {
+pub fn is_dash(c: Char) -> Bool {
   c is '-' | '\u{2010}'..='\u{2013}' | '\u{2212}' | '\u{fe63}' | '\u{ff0d}'
 }
 
 // "Chapter 3-7" is how some manuals number their pages, so there the section makes it no heading.
-fn is_heading_number(line: [Char], section: Size, start: Size, end: Size) -> Bool {
-  proved require section <= start <= end <= line.size
+fn is_heading_number(line: [Char], numbered: Span, section: Size, start: Size, end: Size) -> Bool {
+  proved require numbered.is_number_in(line) and section <= start <= end <= line.size
   claim result == reading.is_heading_number_at(line, section, start, end)
 
+  if numbered.has(start) { return true }
   kind = heading.kind_after(line[..section]) else return false
   has_section = section < start or (line[end..] is [mark, digit, ..] and is_joined(digit, mark))
   not (kind is :chapter and has_section)
@@ -273,15 +290,19 @@ fn Pattern.add_number(edit self, number: Number, is_heading: Bool) {
   }
 }
 
-fn Pattern.add_exact(edit self, line: [Char], start: Size, end: Size) {
+fn Pattern.add_exact(edit self, line: [Char], numbered: Span, start: Size, end: Size) {
+  proved require numbered.is_number_in(line)
   proved require start <= end <= line.size and @has_read(line, start)
   proved require every at in start..end { has_digit_at(line, at) }
   claim @has_read(line, end)
 
-  for at in start..end { @symbols.push(:exact(line[at])) }
+  for at in start..end {
+    @symbols.push(if numbered.has(at) { :caption(line[at]) } else { :exact(line[at]) })
+  }
 }
 
-fn Pattern.add_punctuation(edit self, line: [Char], start: Size, end: Size) {
+fn Pattern.add_punctuation(edit self, line: [Char], numbered: Span, start: Size, end: Size) {
+  proved require numbered.is_number_in(line)
   proved require start <= end <= line.size and @has_read(line, start)
   proved require every at in start..end { not has_word_char_at(line, at) }
   claim @has_read(line, end)
@@ -290,8 +311,9 @@ fn Pattern.add_punctuation(edit self, line: [Char], start: Size, end: Size) {
     invariant @has_read(line, at)
 
     c = line[at]
-    is_repeat = @symbols.last() is some(:text(last)) and last == c
-    if not c.is_space() and not is_repeat { @symbols.push(:text(c)) }
+    is_repeat = @symbols.last() is some(:text(last) | :caption(last)) and last == c
+    if c.is_space() or is_repeat { continue }
+    @symbols.push(if numbered.has(at) { :caption(c) } else { :text(c) })
   }
 }
 
@@ -314,7 +336,16 @@ fn is_symbol_for(symbol: Symbol, number: Numeral) -> Bool {
   symbol is :number(own) and number.advances_to(own, 0)
 }
 
-pub fn Pattern.is_heading(self) -> Bool { @symbols.any(symbol => symbol is :heading(_)) }
+pub fn Pattern.is_heading(self) -> Bool { @symbols.any(symbol => symbol.is_in_heading_number()) }
+
+// Whether two captions differ in their numbers. Comparing their lines a symbol at a time can miss
+// that, since the a of "Figure 3a and" also matches the one in "Figure 3 and".
+pub fn Pattern.is_other_caption(self, other: Pattern) -> Bool {
+  if not (@is_heading() and other.is_heading()) { return false }
+  own = @symbols.filter(symbol => symbol.is_in_heading_number())
+  theirs = other.symbols.filter(symbol => symbol.is_in_heading_number())
+  own != theirs and (own + theirs).any(symbol => symbol is :caption(_))
+}
 
 // This is false for a blank line, a ruled line or a speck of dirt.
 pub fn Pattern.has_words(self) -> Bool { @has_letters or not @numbers.is_empty() }

@@ -54,22 +54,26 @@ pub spec fn accounts_for(symbols: [Symbol], line: [Char], end: Int) -> Bool {
     or (symbols.last() is some(last) and any start in 0..end {
       earlier = symbols[..symbols.size - 1]
       stands_for(last, line, start, end)
-        and not (last is :text(c) and is_filler(c, earlier))
+        and not (last is :text(c) | :caption(c) and is_filler(c, earlier))
         and accounts_for(earlier, line, start)
     })
 }
 
 // Filler is a space, or a punctuation mark that repeats the one before it.
 pub spec fn is_filler(c: Char, before: [Symbol]) -> Bool {
-  not is_word_char(c) and (c.is_space() or (before.last() is some(:text(last)) and last == c))
+  not is_word_char(c)
+    and (c.is_space() or (before.last() is some(:text(last) | :caption(last)) and last == c))
 }
 
-// A digit or a lone capital is never mere text, so it can't pass for a scanning error.
+// A digit, a lone capital or any part of a caption's number is never mere text, so it can't pass
+// for a scanning error.
 pub spec fn stands_for(symbol: Symbol, line: [Char], start: Int, end: Int) -> Bool {
   0 <= start < end <= line.size and match symbol {
     :exact(c) => end == start + 1 and line[start] == c and is_word_char(c)
+    :caption(c) => end == start + 1 and line[start] == c and is_in_caption_number(line, start)
     :text(c) => end == start + 1
       and line[start] == c
+      and not is_in_caption_number(line, start)
       and not unicode.is_digit(c)
       and not (unicode.is_letter(c) and unicode.is_upper(c) and stands_apart(line, start, end))
     :number(number) | :heading(number) => any section in 0..=start {

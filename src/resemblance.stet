@@ -21,8 +21,8 @@ pub spec fn advances_after_heading(
   distance: Int,
   max_errors: Int,
 ) -> Bool {
-  i = a.find_last_where(symbol => symbol is :heading(_)) else return false
-  j = b.find_last_where(symbol => symbol is :heading(_)) else return false
+  i = a.find_last_where(symbol => symbol is :heading(_) | :caption(_)) else return false
+  j = b.find_last_where(symbol => symbol is :heading(_) | :caption(_)) else return false
   reads_the_same(a[i + 1..], b[j + 1..], distance, max_errors, false)
     and not reads_the_same(a[i + 1..], b[j + 1..], 0, max_errors, false)
 }
@@ -137,7 +137,7 @@ pub spec fn to_skip(symbol: Symbol, costs: Costs) -> Int {
 pub spec fn to_change(a: Symbol, b: Symbol, costs: Costs) -> Int {
   wrong_number = if costs.forgives_numbers { 1 } else { costs.too_many }
   match (a, b) {
-    (:text(x) | :exact(x), :text(y) | :exact(y)) if x == y => 0
+    (:text(x) | :exact(x) | :caption(x), :text(y) | :exact(y) | :caption(y)) if x == y => 0
     (:text(_), :text(_)) => 1
     (:number(x), :number(y)) if stays_or_advances(x, y, costs.distance) => 0
     (:number(x) | :heading(x), :number(y) | :heading(y)) if is_same_number(x, y) => 0

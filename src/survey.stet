@@ -200,6 +200,7 @@ inline fn Survey.are_copies_at(self, a: EdgeLine, b: EdgeLine, distance: Int) ->
     and (likeness.matches(a.pattern, b.pattern, distance, @options.max_errors)
       or lettering.matches(a.pattern, b.pattern, distance, @options.max_errors))
     and not (a.is_kept_always() or b.is_kept_always())
+    and not a.pattern.is_other_caption(b.pattern)
 }
 
 // Whether a page has this very line at the same edge, and so doesn't continue its numbers. The copy

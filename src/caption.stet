@@ -1,0 +1,83 @@
+// Finds the number of a figure, a table or a question. It's a whole word, such as S.1 or 3(a).
+import unicode
+import ./heading
+import ./pattern { is_dash, run_end }
+import ./reading
+import ./role { is_in_word }
+
+// Some of a line's characters.
+pub data Span { start: Size = 0, end: Size = 0 }
+
+pub fn Span.has(self, at: Int) -> Bool { @start <= at < @end }
+
+pub spec fn Span.is_number_in(self, line: [Char]) -> Bool {
+  every at in 0..=line.size {
+    (@start <= at < @end) == reading.is_in_caption_number(line, at)
+  }
+}
+
+// The span is empty if the line is no caption.
+pub fn number_in(line: [Char]) -> Span {
+  claim result.is_number_in(line)
+
+  start = number_start(line) else return Span {}
+  for at in start + 1..line.size {
+    invariant every done in start..at { not reading.ends_caption_number(line, done) }
+
+    if ends_number(line, at) { return Span { start, end: at } }
+  }
+
+  Span { start, end: line.size }
+}
+
+fn number_start(line: [Char]) -> Size? {
+  claim if result is some(start) { reading.begins_caption_number(line, start) }
+  claim every at in 0..line.size {
+    if reading.begins_caption_number(line, at) { result == at }
+  }
+
+  word = run_end(line, 0, c => not is_in_word(c))
+  word_end = run_end(line, word, c => unicode.is_letter(c))
+  start = run_end(line, word_end, c => not is_in_word(c))
+  prove every at in 0..line.size {
+    if reading.begins_caption_number(line, at) { at == start }
+  } by {
+    if reading.begins_caption_number(line, at) { is_one_word(line[..at]) }
+  }
+
+  if not heading.is_caption_word(line[..start]) { return none }
+  stop = run_end(line, start, c => not (c.is_space() or unicode.is_digit(c)))
+  if stop < line.size and unicode.is_digit(line[stop]) { start } else { none }
+}
+
+// A caption's word is a single run of letters.
+proof fn is_one_word(text: [Char]) {
+  require reading.is_caption_word(text)
+  claim any start in 0..text.size {
+    any end in start + 1..=text.size {
+      every at, c in text {
+        if start <= at < end { unicode.is_letter(c) } else { not reading.is_word_char(c) }
+      }
+    }
+  }
+}
+
+// A spaced dash joins more digits on, as in "Table 3 - 1". A space on one side of it is enough.
+fn ends_number(line: [Char], at: Size) -> Bool {
+  require 0 < at < line.size
+  claim result == reading.ends_caption_number(line, at)
+
+  if not line[at].is_space() or line[at - 1].is_space() { return false }
+  next = run_end(line, at, c => c.is_space())
+  if is_dash(line[at - 1]) and begins_digits(line, next) { return false }
+  if next == line.size or not is_dash(line[next]) { return true }
+  not begins_digits(line, run_end(line, next + 1, c => c.is_space()))
+}
+
+fn begins_digits(line: [Char], start: Size) -> Bool {
+  require start <= line.size
+  claim result == reading.begins_digits(line, start)
+
+  digit = run_end(line, start, c => c is 'l' | 'I' | 'O')
+  digit < line.size and unicode.is_digit(line[digit])
+}
