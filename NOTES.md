@@ -37,6 +37,7 @@ None.
 - To stand there, the line has to be as far from the edge as theirs, and either read like them or have the number at the same end. The same end isn't enough for one letter, a Roman number, "is" or "so", which keeps "Annex B" on page 8.
 - A number that a nearby page continues as it stands isn't mended, as in "i ii 3 4", unless that turns its section into digits. A lone i is read as 1 only if the next page is 2.
 - A header whose page number is misread is removed, but a bare number that's out of sequence stays. So does a line with a year, meaning 1000 or more, in place of a smaller page number.
+- A line that reads like a numbered header, but has nothing in the page number's place, is removed as that header only if an earlier nearby page has the header with its number, in the same place. So a chapter or a cover keeps its title. A mark that touches the title, as in "References:", isn't in the number's place, but one that stands apart is.
 - A header of ten characters or more that's pushed out of place on one page is removed, unless it's the first of its kind or the page already has one.
 - Blank lines between the edge and the body are removed if that margin has a removed line, and enough nearby pages have a blank line in a zone. So a paragraph break at the end of a page can be lost. Other blank lines stay. The body begins at a line that either list of templates keeps.
 - A line that's in both zones of a short page is removed from the edge on its side of the body, or the nearer one if there's no body. A line that stays only by `keep_once` isn't body for this, since that list changes no other line that isn't blank.

@@ -66,6 +66,8 @@ Pass any of these, as in `runninghead.strip(pages, runninghead.Options { min_pag
 
 The package sees only text. Content that stands in the same place on page after page, such as a form's headings or a repeated slide title, is taken for a header. Give a template to keep it. A body line such as "6 ships were lost." can be removed too, if it stands in the header's place on page 6.
 
+A title on an opening page or a cover stays, though the next pages are headed with it and a number, as in "Introduction   42". But a header whose number is misread is removed, and "3. Introduction" can pass for one.
+
 A line that begins with Chapter, Question, Figure or Table and then a number is a heading or a caption. Its number is never a label, and the line stays unless it repeats with the same number or also holds the page number. ("Chapter 3-7" is a page number.) After Figure, Table or Question, the number is all of the next word if that has a digit, such as S.1, 3a or 3(ii). It includes any digits that a spaced hyphen or short dash joins on, as in "Table 3 - 1". Only these four English words are known, so "Invoice 1001" can still be taken for a header.
 
 ## Lines to keep
@@ -160,6 +162,7 @@ The proofs stop there, and these are only tested:
 - Which words are taken for numbers, which letters before a number are its section or a misread digit, and how a Roman label is written out.
 - What counts as a letter, a small letter, a digit or a space, and as an accent on the letter before a hyphen. These rely on Stet's Unicode tables.
 - That headings and captions stay in the body, and that captions which differ in their numbers are different lines.
+- That a title stays before the headers that repeat it with a number.
 - That lookalikes are swapped only where they spell the number that nearby pages predict, and stand where those pages have theirs.
 - That a repeated line gives no label if it's misread, respaced or pushed out of place on some pages.
 - Which number becomes the label when several advance, and that a stray number in a gap stops a label from being inferred.

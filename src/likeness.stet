@@ -33,6 +33,19 @@ pub fn matches_if_misnumbered(a: Pattern, b: Pattern, distance: Int, max_errors:
   )
 }
 
+// How much closer a line is to `shortened` than to `header`, in which a wrong number is one error.
+pub fn errors_saved(
+  line: [Symbol],
+  header: [Symbol],
+  shortened: [Symbol],
+  distance: Int,
+  max_errors: Size,
+) -> Int {
+  limit = allowance(line, header, max_errors)
+  count_errors(line, header, limit, distance, forgives_numbers: true)
+    - count_errors(line, shortened, limit, distance, forgives_numbers: false)
+}
+
 // Whether two headings go on in the same way, with a number that has advanced, as in "Chapter 3,
 // page 44" and "Chapter 4, page 45". Their own numbers aren't compared.
 pub fn matches_after_heading(a: Pattern, b: Pattern, distance: Int, max_errors: Size) -> Bool {
@@ -128,15 +141,26 @@ fn skip_cost(symbol: Symbol) -> Int? {
   if symbol is :text(_) { 1 } else { none }
 }
 
-// Whether the edit distance is at most `limit`. Only the cells within `limit` of the diagonal can
-// be that small, so the others are never worked out, and the time is linear in the lines' length.
 fn is_within(a: [Symbol], b: [Symbol], limit: Size, distance: Int, forgives_numbers: Bool) -> Bool {
+  count_errors(a, b, limit, distance, forgives_numbers) <= limit
+}
+
+// Returns the edit distance, or one more than `limit` if it's over that. Only the cells within
+// `limit` of the diagonal can be that small, so the others are never worked out, and the time is
+// linear in the lines' length.
+fn count_errors(
+  a: [Symbol],
+  b: [Symbol],
+  limit: Size,
+  distance: Int,
+  forgives_numbers: Bool,
+) -> Int {
   spec costs = Costs { distance, forgives_numbers, too_many: limit + 1 }
 
-  claim result == (errors(a, b, a.size, b.size, costs) <= limit)
+  claim result == errors(a, b, a.size, b.size, costs)
 
-  if (a.size - b.size).abs() > limit { return false }
   too_many = Int(limit) + 1
+  if (a.size - b.size).abs() > limit { return too_many }
 
   // row[j] is the distance from the part of a that's done to b[..j].
   var row = List.filled(b.size + 1, too_many)
@@ -175,11 +199,11 @@ fn is_within(a: [Symbol], b: [Symbol], limit: Size, distance: Int, forgives_numb
 
     if best > limit {
       proof errors_never_fall(a, b, i + 1, a.size, b.size, costs)
-      return false
+      return too_many
     }
   }
 
-  row[b.size] <= limit
+  row[b.size]
 }
 
 // Once a whole row has too many errors, so has every cell below it.

@@ -374,6 +374,22 @@ pub fn Pattern.outer_numbers(self) -> List<Size> {
   positions
 }
 
+// Returns the line's symbols without one of its numbers, or that number's section.
+pub fn Pattern.without_number(self, position: Size) -> List<Symbol> {
+  var passed = 0
+  for at, symbol in @symbols {
+    :number(number) = symbol else continue
+    if passed == position {
+      section = Pattern.of(Text.from_chars(number.prefix)).symbols.size
+      return @symbols[..max(at - section, 0)] + @symbols[at + 1..]
+    }
+
+    passed += 1
+  }
+
+  @symbols
+}
+
 // A number begins its line if there's only room for its section before it.
 pub fn Pattern.is_outer(self, at: Size, number: Numeral) -> Bool {
   require at < @symbols.size

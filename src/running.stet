@@ -40,8 +40,18 @@ fn is_most(survey: Survey, page: Size, neighbors: [Size]) -> Bool {
 fn pages_with_copy(survey: Survey, line: EdgeLine) -> List<Size> {
   survey.neighbors_with(
     line.page,
-    other => line.is_level_with(other) and survey.are_copies(line, other),
+    other => line.is_level_with(other)
+      and survey.are_copies(line, other)
+      and not is_title_of(survey, line, other),
   )
+}
+
+// "Index" is one error from "Index x", but it's no copy of the headers that come after it.
+fn is_title_of(survey: Survey, line: EdgeLine, header: EdgeLine) -> Bool {
+  line.page < header.page
+    and line.pattern.numbers.size < header.pattern.numbers.size
+    and header.pattern.outer_numbers()
+      .any(position => survey.errors_saved_without(line, header, position) > 0)
 }
 
 fn is_in_reserved_place(survey: Survey, line: EdgeLine, recurring: Selection) -> Bool {

@@ -21,9 +21,9 @@ pub fn has_misread_folio(survey: Survey, folios: [Folio?], line: EdgeLine) -> Bo
   require line.page < survey.pages.size and folios.size == survey.pages.size
 
   if folios[line.page] is not none or not line.pattern.has_words() { return false }
-  survey.is_enough(survey.neighbors(line.page).count(page => {
-    other = folios[page] else return false
-    line.is_level_with(other.line)
+  headers = survey.neighbors(line.page).filter_map(page => {
+    other = try folios[page]
+    is_alike = line.is_level_with(other.line)
       and years_in(line) <= years_in(other.line)
       and likeness.matches_if_misnumbered(
         line.pattern,
@@ -31,7 +31,19 @@ pub fn has_misread_folio(survey: Survey, folios: [Folio?], line: EdgeLine) -> Bo
         page - line.page,
         survey.options.max_errors,
       )
-  }))
+    if is_alike { other } else { none }
+  })
+
+  // A line with no number that comes before all of its headers is the title that they repeat.
+  has_earlier = headers.any(each => each.line.page < line.page)
+  survey.is_enough(headers.count(each => has_earlier or not lacks_number(survey, line, each)))
+}
+
+// Whether a line that reads like a header has nothing in the page number's place. Where the errors
+// can't tell, the spaces do: "Notes ?" has a misread number, and "Notes:" has none.
+fn lacks_number(survey: Survey, line: EdgeLine, header: Folio) -> Bool {
+  saved = survey.errors_saved_without(line, header.line, header.position)
+  saved > 0 or (saved == 0 and line.words < header.line.words)
 }
 
 fn years_in(line: EdgeLine) -> Int { line.pattern.numbers.count(number => number.may_be_year()) }

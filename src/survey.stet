@@ -18,6 +18,7 @@ pub data EdgeLine {
   depth: Size,
   pattern: Pattern,
   ink: List<Char>,  // The line without its spaces.
+  words: Int,       // How many runs of characters its spaces divide it into.
   kept: keeping.Reason?,
 }
 
@@ -132,9 +133,20 @@ fn edge_lines(
   for index in zone.zone(lines, edge, options) {
     initial: Initial = if lettered.members.has((page, index, edge)) { :section } else { :digit }
     kept = keeping.reason(pages, page, index, options)
-    var line = EdgeLine { page, index, edge, depth, pattern: Pattern.unread(), ink: [], kept }
+    var line = EdgeLine {
+      page,
+      index,
+      edge,
+      depth,
+      pattern: Pattern.unread(),
+      ink: [],
+      words: 0,
+      kept,
+    }
+
     if not line.is_kept_always() {
       line.ink = lines[index].char_list()
+      line.words = count_words(line.ink)
       line.ink.retain(c => not c.is_space())
       line.pattern = Pattern.of(lines[index], initial, mends.get((page, index)))
     }
@@ -144,6 +156,15 @@ fn edge_lines(
   }
 
   found
+}
+
+fn count_words(line: [Char]) -> Int {
+  var words = 0
+  for at, c in line {
+    if not c.is_space() and (at == 0 or line[at - 1].is_space()) { words += 1 }
+  }
+
+  words
 }
 
 // Returns the nearby pages that have an edge line which passes a test. They're in order, and don't
@@ -219,6 +240,18 @@ pub fn Survey.is_repeated_on(self, line: EdgeLine, page: Size) -> Bool {
 
 // Whether two lines at the same edge read the same, numbers and all, but for scanning errors.
 fn Survey.are_repeats(self, a: EdgeLine, b: EdgeLine) -> Bool { @are_copies_at(a, b, 0) }
+
+// How many fewer errors it takes to read a line as a header without one of its numbers, than as the
+// header with that number misread.
+pub fn Survey.errors_saved_without(self, line: EdgeLine, header: EdgeLine, position: Size) -> Int {
+  likeness.errors_saved(
+    line.pattern.symbols,
+    header.pattern.symbols,
+    header.pattern.without_number(position),
+    header.page - line.page,
+    @options.max_errors,
+  )
+}
 
 // Whether two headings at the same edge go on in the same way, with a number that has advanced.
 pub fn Survey.are_copies_after_heading(self, a: EdgeLine, b: EdgeLine) -> Bool {

@@ -37,7 +37,7 @@ const titles: List<Text> = [
 ]
 
 test "a title stays, however its headers are numbered and however many errors are allowed" {
-  (title, form) = (each(titles), each("@   #", "#   @", "@ | #", "@, p. #"))
+  (title, form) = (each(titles), each("@   #", "#   @", "@ — #", "@, p. #"))
   numbers = each("2 3 4 5", "42 43 44 45", "viii ix x xi", "3-2 3-3 3-4 3-5")
   options = Options { min_pages: each(2, 3), max_errors: each(2, 5) }
   headers = numbers.words().map(number => form.replace("@", title).replace("#", number))
