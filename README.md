@@ -66,6 +66,8 @@ Pass any of these, as in `runninghead.strip(pages, runninghead.Options { min_pag
 
 The package sees only text. Content that stands in the same place on page after page, such as a form's headings or a repeated slide title, is taken for a header. Give a template to keep it. A body line such as "6 ships were lost." can be removed too, if it stands in the header's place on page 6.
 
+A number alone on its line may be a table's cell. It's outweighed if a different number on its page advances over at least twice as many nearby pages, and then it's never the label. Nor is it removed as a page number, unless it advances in one place on `min_pages` successive pages, as in a letter that's bound into a report. So cells that count up by chance can still go, and can be labels where nothing outweighs them.
+
 A title on an opening page or a cover stays, though the next pages are headed with it and a number, as in "Introduction   42". But a header whose number is misread is removed, and "3. Introduction" can pass for one.
 
 A line that begins with Chapter, Question, Figure or Table and then a number is a heading or a caption. Its number is never a label, and the line stays unless it repeats with the same number or also holds the page number. ("Chapter 3-7" is a page number.) After Figure, Table or Question, the number is all of the next word if that has a digit, such as S.1, 3a or 3(ii). It includes any digits that a spaced hyphen or short dash joins on, as in "Table 3 - 1". Only these four English words are known, so "Invoice 1001" can still be taken for a header.
@@ -158,7 +160,8 @@ All four checks apply to a line as it's read. Spaces and repeated punctuation ar
 
 The proofs stop there, and these are only tested:
 - That real headers and page numbers are found. A `strip` that removed and labeled nothing would meet every claim.
-- That body lines near an edge are kept, such as "Total 120" and "Total 455", which the first check would let go. A table's figures can still be removed, and taken for labels, if three of them advance by chance.
+- That body lines near an edge are kept, such as "Total 120" and "Total 455", which the first check would let go.
+- That an outweighed number is no label, and stays unless it repeats or counts up on successive pages.
 - Which words are taken for numbers, which letters before a number are its section or a misread digit, and how a Roman label is written out.
 - What counts as a letter, a small letter, a digit or a space, and as an accent on the letter before a hyphen. These rely on Stet's Unicode tables.
 - That headings and captions stay in the body, and that captions which differ in their numbers are different lines.
@@ -173,4 +176,4 @@ The proofs stop there, and these are only tested:
 - Which edge a line is reported at when it's in both zones of a short page, and that `removed` is in the page's order.
 - That a label is the one that the printer meant. It can't always be: a plate after an unnumbered page 1 is taken for page 1, and "Part 4", "Part 5" and "Part 6" on successive pages pass for page numbers.
 
-The tests use written cases, drawn pages that are held to every rule under any options, and generated books whose right answer is known. Those have short chapters with headings, Roman and section numbers, misread titles and numbers, misleading body lines, and blank, missing and inserted pages. With a mishap in every chapter, over 90% of their pages get the right label, and fewer than 1 in 2,000 a wrong one. Pages with a table's figures near an edge can do far worse. REVIEWS.md lists the known bugs.
+The tests use written cases, drawn pages that are held to every rule under any options, and generated books whose right answer is known. Those have short chapters with headings, Roman and section numbers, misread titles and numbers, misleading body lines, and blank, missing and inserted pages. With a mishap in every chapter, over 90% of their pages get the right label, and fewer than 1 in 2,000 a wrong one. Pages with a table's figures near an edge can do worse. REVIEWS.md lists the known bugs.

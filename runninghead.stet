@@ -52,30 +52,31 @@ pub fn strip(pages: [List<Text>], options: Options = Options {}) -> Document {
   )
 
   edges = Survey(pages, options)
-  folios = folio.find(edges)
-  proposed = propose(edges, folios)
+  numbers = folio.find(edges)
+  proposed = propose(edges, numbers)
   var stripped = List<Page>()
   for at in 0..pages.size { stripped.push(removal.remove(pages, at, edges, proposed)) }
   proof keeping.first_copies_stay(pages, stripped, pages.size, options)
 
   document.join(
     stripped,
-    label.find(pages, edges, folios),
+    label.find(pages, edges, numbers.folios),
     keeping.unmatched_templates(pages, options),
     options.join_broken_words,
   )
 }
 
 // Returns the lines that look like headers and footers.
-fn propose(edges: Survey, folios: [folio.Folio?]) -> Selection {
-  require folios.size == edges.pages.size
+fn propose(edges: Survey, numbers: folio.Findings) -> Selection {
+  require numbers.folios.size == edges.pages.size
 
-  var regular = running.find(edges)
-  for each in folios {
+  var regular = running.find(edges, numbers.cells)
+  for line in numbers.passed_over { regular.add(line) }
+  for each in numbers.folios {
     if each is some(found) { regular.add(found.line) }
   }
 
-  var proposed = stragglers.include(edges, folios, regular)
+  var proposed = stragglers.include(edges, numbers.folios, regular)
   padding.add(edges, edit proposed)
   overlap.settle(edges, proposed)
 }

@@ -1,7 +1,9 @@
 // Finds each page's folio, which is the printer's word for a page number.
 import ./numeral { Numeral }
 import ./pattern { Number }
-import ./survey { EdgeLine, Survey }
+import ./running
+import ./survey { EdgeLine, Selection, Survey }
+import ./weight
 
 // `position` says which of the line's numbers it is.
 pub data Folio { line: EdgeLine, position: Size } where position < line.pattern.numbers.size
@@ -13,29 +15,50 @@ fn Folio.ends_line(self) -> Bool {
 }
 
 // `support` counts the nearby pages on which the number has advanced.
-data Candidate { line: read EdgeLine, position: Size, support: Int, is_outer: Bool }
+pub data Candidate { line: read EdgeLine, position: Size, support: Int, is_outer: Bool }
   where position < line.pattern.numbers.size
+
+pub fn Candidate.number(self) -> read Number { @line.pattern.numbers[@position] }
 
 // How much the number is presented as a page number.
 fn Candidate.standing(self) -> Int {
-  match @line.pattern.numbers[@position].role {
-    :alone | :named => 2
+  match @number().role {
+    :alone | :paged | :named => 2
     :plain => if @line.pattern.is_bare_number() { 2 } else { 1 }
     :stamp | :pointer => 0
   }
 }
 
-pub fn find(survey: Survey) -> List<Folio?> {
-  claim result.size == survey.pages.size
+pub data Findings {
+  folios: List<Folio?>,
+  // Lines that number the pages in some other way, and so are removed, though they give no label.
+  passed_over: List<EdgeLine>,
+  // Lone numbers that are taken for a table's cells, and so aren't removed for advancing.
+  cells: Selection,
+}
 
-  regular = survey.pages.map(lines => best_folio(survey, lines))
-  List.filled_by(regular.size, page => regular[page] else odd_folio(survey, regular, page))
+pub fn find(survey: Survey) -> Findings {
+  claim result.folios.size == survey.pages.size
+
+  candidates = survey.pages.map(lines => lines.flat_map(line => advancing_numbers(survey, line)))
+  outweighed = weight.outweighed(survey, candidates)
+  regular = candidates.map(own => best_folio(own.filter(each => not outweighed.has(each.line))))
+  folios = List.filled_by(
+    regular.size,
+    page => regular[page] else odd_folio(survey, regular, outweighed, page),
+  )
+
+  // The pages of a letter that's bound into a report count up in one place, as cells seldom do.
+  cells = survey.select(line => outweighed.has(line) and not running.counts_up(survey, line))
+  passed_over = candidates
+    .filter_map(own => best_folio(own)?.line)
+    .filter(line => outweighed.has(line) and not cells.has(line))
+  Findings { folios, passed_over, cells }
 }
 
 // Several numbers may advance, such as a page number and a serial stamp. One that's presented as a
 // page number wins, and then the one that holds over more pages, or is nearer the edge.
-fn best_folio(survey: Survey, lines: [EdgeLine]) -> Folio? {
-  candidates = lines.flat_map(line => advancing_numbers(survey, line))
+fn best_folio(candidates: [Candidate]) -> Folio? {
   best = try candidates.max_by(
     each => (
       each.standing(),
@@ -50,11 +73,12 @@ fn best_folio(survey: Survey, lines: [EdgeLine]) -> Folio? {
 
 // Whether a line has the folio's number too, and not by chance, since it advances there as well.
 pub fn Folio.is_repeated_in(self, survey: Survey, line: EdgeLine) -> Bool {
-  advancing_numbers(survey, line)
-    .any(each => each.line.pattern.numbers[each.position].follows(@number(), 0))
+  advancing_numbers(survey, line).any(each => each.number().follows(@number(), 0))
 }
 
 fn advancing_numbers(survey: Survey, line: EdgeLine) -> List<Candidate> {
+  require line.page < survey.pages.size
+
   numbers = line.pattern.numbers
   if numbers.is_empty() { return [] }
   is_heading = line.pattern.is_heading()
@@ -97,15 +121,19 @@ pub fn has_advanced(numbers: [Number], position: Size, others: [Number], distanc
 
 // Looks for the number that a page's neighbors predict, on a line that reads unlike theirs. Only
 // regular folios are asked, so numbered footnotes or headings can't vouch for each other.
-fn odd_folio(survey: Survey, regular: [Folio?], at: Size) -> Folio? {
+fn odd_folio(survey: Survey, regular: [Folio?], outweighed: Selection, at: Size) -> Folio? {
   require at < survey.pages.size and regular.size == survey.pages.size
 
-  // If the page has a number of its own at the very edge, "Part 2" is a heading.
-  has_own_number =
-    survey.pages[at].any(line => line.is_lone_number() and is_carried_on(survey, line))
+  // If the page has a number of its own at the very edge, "Part 2" is a heading. A number that
+  // advances there on enough pages has already been weighed, and has lost.
+  has_own_number = survey.pages[at].any(
+    line => line.is_lone_number()
+      and is_carried_on(survey, line)
+      and advancing_numbers(survey, line).is_empty()
+  )
   var found = List<Folio>()
   for line in survey.pages[at] {
-    if has_own_number and not line.is_lone_number() { continue }
+    if outweighed.has(line) or (has_own_number and not line.is_lone_number()) { continue }
     for position in line.pattern.outer_numbers() {
       odd = Folio { line, position }
       support = survey.neighbors(at).count(

@@ -69,7 +69,7 @@ fn clue_in(survey: Survey, line: EdgeLine) -> Clue? {
 
 // A section with a small l in it has been misread itself.
 fn may_be_folio(number: Number) -> Bool {
-  number.is_whole and number.role is not :stamp | :pointer and not number.numeral.prefix.has('l')
+  number.may_be_own() and not number.numeral.prefix.has('l')
 }
 
 // Each of the clues is in the line's place on a nearby page, and they all predict the same value.

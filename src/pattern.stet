@@ -33,6 +33,9 @@ pub fn Number.follows(self, earlier: Numeral, distance: Int) -> Bool {
   @is_whole and @role is not :pointer and earlier.advances_to(@numeral, distance)
 }
 
+// Whether the number could be the page's own, and isn't a stamp, a pointer or a part of a number.
+pub fn Number.may_be_own(self) -> Bool { @is_whole and @role is not :stamp | :pointer }
+
 // Among small page numbers, one this large is probably a title page's year.
 const first_year = 1000
 
@@ -353,7 +356,7 @@ pub fn Pattern.has_words(self) -> Bool { @has_letters or not @numbers.is_empty()
 // Whether the line is like "7", "- vii -", "Page A-7" or "7 / 12".
 // A table's row, with more numbers, isn't.
 pub fn Pattern.is_bare_number(self) -> Bool {
-  (not @has_letters and 1 <= @numbers.size <= 2) or @numbers.last()?.role == :alone
+  (not @has_letters and 1 <= @numbers.size <= 2) or @numbers.last()?.role is some(:alone | :paged)
 }
 
 pub fn Pattern.looks_like_folio(self) -> Bool {

@@ -2,7 +2,8 @@
 import unicode
 
 pub type Role =
-  | alone    // Its line has no other word, except perhaps "Page" before it.
+  | alone    // Its line has no other word.
+  | paged    // Its line has just "Page" before it.
   | named    // As in "Ports, page 7" or "7 | Page".
   | pointer  // It's another page's number, as in "Continued on page 8".
   | stamp    // A serial number or a date, as in "ACME000507" or "2026-01-05".
@@ -14,7 +15,8 @@ const stamp_digits = 6
 // `number` includes its section. `before` and `after` are the rest of the line.
 pub fn Role.of(before: [Char], number: [Char], after: [Char]) -> Role {
   if is_stamp(number) { return :stamp }
-  if not has_word(after) and (not has_word(before) or is_just_page(before)) { return :alone }
+  if not has_word(after) and not has_word(before) { return :alone }
+  if not has_word(after) and is_just_page(before) { return :paged }
   match last_words(before, 3) {
     ["continued" | "continues" | "forward" | "turn" | "go", "on" | "from" | "to", "page"] =>
       :pointer

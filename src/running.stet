@@ -12,12 +12,21 @@ const short_line_symbols = 10
 // A run has to be this much longer if its line is short, or isn't at the very edge.
 const doubtful_extra_pages = 2
 
-pub fn find(survey: Survey) -> Selection {
+// A line among `cells` recurs only where it's repeated with the same number.
+pub fn find(survey: Survey, cells: Selection) -> Selection {
   claim never panics
 
-  recurring = survey.select(
-    line => not line.pattern.is_blank() and survey.is_enough(pages_with_copy(survey, line).size)
-  )
+  recurring = survey.select(line => {
+    if line.pattern.is_blank() { return false }
+    pages = if cells.has(line) {
+      pages_with_repeat(survey, line)
+    } else {
+      pages_with_copy(survey, line)
+    }
+
+    survey.is_enough(pages.size)
+  })
+
   survey.select(line => recurring.has(line) and is_regular(survey, line, recurring))
 }
 
@@ -43,6 +52,13 @@ fn pages_with_copy(survey: Survey, line: EdgeLine) -> List<Size> {
     other => line.is_level_with(other)
       and survey.are_copies(line, other)
       and not is_title_of(survey, line, other),
+  )
+}
+
+fn pages_with_repeat(survey: Survey, line: EdgeLine) -> List<Size> {
+  survey.neighbors_with(
+    line.page,
+    other => line.is_level_with(other) and survey.are_repeats(line, other),
   )
 }
 
@@ -89,6 +105,15 @@ fn has_run_through(survey: Survey, line: EdgeLine, page: Size, needed: Int) -> B
     after = run_length(copies, line.page, step)
     before + 1 + after >= needed and offset % step == 0 and -before <= offset / step <= after
   })
+}
+
+// Whether a line's number advances in one place on enough successive pages.
+pub fn counts_up(survey: Survey, line: EdgeLine) -> Bool {
+  require line.page < survey.pages.size
+
+  repeats = pages_with_repeat(survey, line)
+  advanced = pages_with_copy(survey, line).filter(page => not repeats.has(page))
+  survey.is_enough(run_length(advanced, line.page, -1) + run_length(advanced, line.page, 1))
 }
 
 pub fn is_short(line: EdgeLine) -> Bool { line.pattern.symbols.size < short_line_symbols }

@@ -239,7 +239,7 @@ pub fn Survey.is_repeated_on(self, line: EdgeLine, page: Size) -> Bool {
 }
 
 // Whether two lines at the same edge read the same, numbers and all, but for scanning errors.
-fn Survey.are_repeats(self, a: EdgeLine, b: EdgeLine) -> Bool { @are_copies_at(a, b, 0) }
+pub fn Survey.are_repeats(self, a: EdgeLine, b: EdgeLine) -> Bool { @are_copies_at(a, b, 0) }
 
 // How many fewer errors it takes to read a line as a header without one of its numbers, than as the
 // header with that number misread.
