@@ -1,0 +1,30 @@
+// A serial stamp is removed, and is the label only of a page whose own number can't be read.
+import ./helpers { cited, removed, stripped_with }
+
+fn stamp_on(page: Size) -> Text { "ACME000{507 + page}" }
+
+fn stamped(sketches: [Text]) -> List<Text> {
+  List.filled_by(sketches.size, at => "{sketches[at]}|{stamp_on(at)}")
+}
+
+// Returns each sketch's lines but for its prose, joined by |.
+fn margins(sketches: [Text]) -> List<Text> {
+  sketches.map(sketch => sketch.split('|').filter(line => line != "*").join("|"))
+}
+
+test "a short chapter is cited by its headers" {
+  titles = "Ports Ports Ports Ports Tides Tides Cargo Cargo Cargo Cargo".words().list()
+  sketches = stamped(List.filled_by(10, at => "{titles[at]}   {at + 40}|*"))
+  document = stripped_with(sketches)
+  expect removed(document) == margins(sketches)
+  expect cited(document) == "40 41 42 43 44 45 46 47 48 49"
+}
+
+test "a page with no header is cited by a number just inside its stamp, or else by the stamp" {
+  (opening, label) = each(("*", "000511"), ("*|44", "44"))
+  sketches =
+    stamped(List.filled_by(10, at => if at == 4 { opening } else { "Ports   {at + 40}|*" }))
+  document = stripped_with(sketches)
+  expect removed(document) == margins(sketches)
+  expect cited(document) == "40 41 42 43 {label} 45 46 47 48 49"
+}
