@@ -1,7 +1,7 @@
 // Typesets books with short chapters, headings and misleading body lines, and then damages them as
 // a binder and a scanner might. The right answer is known without asking the package.
 import random
-import runninghead { Document, Label }
+import runninghead { Document, Edge, Label }
 import ./helpers { prose, roman }
 
 type Layout = number_at_foot | mirrored | two_line_header
@@ -292,4 +292,41 @@ test "with a mishap in every chapter, most pages get the right label, and very f
   }
 
   expect right * 10 > pages * 9 and wrong * 2000 < pages
+}
+
+type Stamp = serial | bare | dated | with_legend
+
+fn stamp_line(stamp: Stamp, page: Size) -> Text {
+  match stamp {
+    :serial => "ACME{(page + 507).zero_pad(6)}"
+    :bare => (page + 507).zero_pad(8)
+    :dated => "2026-01-{(page + 1).zero_pad(2)}"
+    :with_legend => "Exhibit 12, DC {(page + 507).zero_pad(6)}"
+  }
+}
+
+test "stamps change no label that's read on a page, and are all removed" (
+  seed: u16,
+  stamp: Stamp,
+  edge: Edge,
+) {
+  set_time_limit(120s)
+  pages = typeset(draw_book(seed)).map(sheet => sheet.head + sheet.body + sheet.foot)
+  stamps = List.filled_by(pages.size, at => stamp_line(stamp, at))
+  plain = runninghead.strip(pages)
+  stamped = runninghead.strip(List.filled_by(pages.size, at => {
+    if edge is :top { [stamps[at]] + pages[at] } else { pages[at] + [stamps[at]] }
+  }))
+
+  for at, page in stamped.pages {
+    expect page.removed.any(line => line.text == stamps[at])
+    if plain.stretches[at].label is :printed(_) {
+      expect stamped.stretches[at].label == plain.stretches[at].label
+      expect plain.pages[at].removed
+        .filter(line => line.text.contains("{plain.stretches[at].label}"))
+        .all(own => page.removed.any(line => line.text == own.text))
+    } else {
+      expect stamped.stretches[at].label is :printed(text) and stamps[at].ends_with(text)
+    }
+  }
 }

@@ -28,3 +28,41 @@ test "a page with no header is cited by a number just inside its stamp, or else 
   expect removed(document) == margins(sketches)
   expect cited(document) == "40 41 42 43 {label} 45 46 47 48 49"
 }
+
+// In each form, # is the page's number and @ is its stamp.
+test "a page's own number is read wherever the stamp stands, even on the same line" {
+  (usual, odd) = each(
+    ("*|Ports #   @", "*|Tides #   @"),
+    ("*|Ports #   @", "*|#   @"),
+    ("Ports #|*|@", "*|- # -   @"),
+    ("Ports #|*|@", "*|@   Page #"),
+    ("@|Ports #|*", "Tides #|*|@"),
+    ("Ports #|*|@", "@|#|*"),
+    ("Ports #|*|@|@", "*|#|@|@"),
+  )
+
+  sketches = List.filled_by(9, at => {
+    (if at == 4 { odd } else { usual }).replace("#", "{at + 40}").replace("@", stamp_on(at))
+  })
+
+  document = stripped_with(sketches)
+  expect removed(document) == margins(sketches)
+  expect cited(document) == "40 41 42 43 44 45 46 47 48"
+}
+
+test "a few stamped pages lose their stamps, though those give no label" {
+  sketches = List.filled_by(12, at => match at {
+    4..=6 => "{["Tides", "Cargo", "Pilots"][at - 4]} {at + 40}|*|{stamp_on(at)}"
+    else => "Ports {at + 40}|*"
+  })
+
+  document = stripped_with(sketches)
+  expect removed(document) == margins(sketches)
+  expect cited(document) == "40 41 42 43 44 45 46 47 48 49 50 51"
+}
+
+test "a large figure that doesn't advance is no stamp" {
+  rows = ["12   583921", "70   102938", "14   998877", "33   240116", "16   771035"]
+  document = stripped_with(rows.map(row => "*|{row}"))
+  expect cited(document) == "? ? ? ? ?"
+}
