@@ -15,6 +15,7 @@ None.
 9. A line that I keep always is never removed, and nothing that it says decides a label or another line's removal.
 10. A line that I keep once is removed only if the same line is in the body text, from an earlier page.
 11. Joining broken words changes no label, and doesn't change which lines are removed. Nothing is joined unless I ask for it.
+12. A stamp is never the label of a page whose own number can be read.
 
 ## Other rules
 - By default, an edge zone is 3 lines that aren't blank, "nearby" is within 8 pages, and "enough" is 3 pages, counting the line's own. So a document of one or two pages comes back whole.
@@ -44,6 +45,7 @@ None.
 - A number alone on its line, but for punctuation and its section, is outweighed if a different number on its page advances over at least twice as many nearby pages, counting the page itself. Stamps, pointers and captions' numbers outweigh nothing, and "Page 3" isn't alone. For both numbers, a page counts whatever its title, so left and right pages are counted together here.
 - An outweighed number is never the label. It's removed if it repeats as any line may, or if it advances in one place on `min_pages` successive pages and would otherwise have been the label or a recurring line.
 - If several numbers advance and aren't outweighed, the label is one that stands alone or beside the word "page", and then the one that holds over more pages, is nearer the edge, is on a shorter line, or is at an end of it. A number of six digits or more, or a date such as 2026-01-05, is taken for a stamp, and comes last.
+- A page's own number is read as if the stamps that advance weren't there, so it may be just inside one, or share its line. A stamp still fills its place in an edge zone, and a number that it pushes out of the zone isn't read. A page whose own number can't be read is labeled by its stamp, even where a label could be inferred.
 - A number after words such as "continued on page" or "brought forward from page" is never a label. Only English words are known.
 - A number isn't whole if a point, a comma, a hyphen or a short dash joins it to more digits that aren't its section. So the 3 of "3-1" is no label, and nor is any part of "1,000". The digits after it may be misread as l, I or O, as in "3-l".
 - A section is made of numbers, which may be Roman, and words of up to three capitals or digits. It has at most 16 characters with its marks, and no spaces or em dashes. Before a point, its letters have to be a capital Roman number or one capital, but not the P or S that means "page".

@@ -68,6 +68,8 @@ The package sees only text. Content that stands in the same place on page after 
 
 A number alone on its line may be a table's cell. It's outweighed if a different number on its page advances over at least twice as many nearby pages, and then it's never the label. Nor is it removed as a page number, unless it advances in one place on `min_pages` successive pages, as in a letter that's bound into a report. So cells that count up by chance can still go, and can be labels where nothing outweighs them.
 
+A serial stamp such as "ACME000507" is removed. It's the label only of a page whose own number can't be read.
+
 A title on an opening page or a cover stays, though the next pages are headed with it and a number, as in "Introduction   42". But a header whose number is misread is removed, and "3. Introduction" can pass for one.
 
 A line that begins with Chapter, Question, Figure or Table and then a number is a heading or a caption. Its number is never a label, and the line stays unless it repeats with the same number or also holds the page number. ("Chapter 3-7" is a page number.) After Figure, Table or Question, the number is all of the next word if that has a digit, such as S.1, 3a or 3(ii). It includes any digits that a spaced hyphen or short dash joins on, as in "Table 3 - 1". Only these four English words are known, so "Invoice 1001" can still be taken for a header.
@@ -168,6 +170,7 @@ The proofs stop there, and these are only tested:
 - That a title stays before the headers that repeat it with a number.
 - That lookalikes are swapped only where they spell the number that nearby pages predict, and stand where those pages have theirs.
 - That a repeated line gives no label if it's misread, respaced or pushed out of place on some pages.
+- That stamps change no label that a page shows for itself.
 - Which number becomes the label when several advance, and that a stray number in a gap stops a label from being inferred.
 - That a line which you keep always acts in every other way as prose that's like no other line, so that nothing it says decides a label or another line's removal.
 - That `keep_once` changes no label and no other line that isn't blank, that repeats are still removed, and which blank lines stay beside a kept line.

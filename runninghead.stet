@@ -13,6 +13,7 @@ import ./src/padding
 import ./src/page
 import ./src/removal
 import ./src/running
+import ./src/stamp
 import ./src/stragglers
 import ./src/survey { Selection, Survey }
 import ./src/zone
@@ -52,7 +53,7 @@ pub fn strip(pages: [List<Text>], options: Options = Options {}) -> Document {
   )
 
   edges = Survey(pages, options)
-  numbers = folio.find(edges)
+  numbers = stamp.see_past(pages, edges)
   proposed = propose(edges, numbers)
   var stripped = List<Page>()
   for at in 0..pages.size { stripped.push(removal.remove(pages, at, edges, proposed)) }

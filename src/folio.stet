@@ -76,7 +76,7 @@ pub fn Folio.is_repeated_in(self, survey: Survey, line: EdgeLine) -> Bool {
   advancing_numbers(survey, line).any(each => each.number().follows(@number(), 0))
 }
 
-fn advancing_numbers(survey: Survey, line: EdgeLine) -> List<Candidate> {
+pub fn advancing_numbers(survey: Survey, line: EdgeLine) -> List<Candidate> {
   require line.page < survey.pages.size
 
   numbers = line.pattern.numbers

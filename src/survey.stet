@@ -46,11 +46,7 @@ pub fn Survey.new(pages: [List<Text>], options: Options) -> Survey {
   // Only the pages around it can tell page S7 from a misread 57, so such a line is read again.
   draft = read_pages(pages, options, Selection())
   lettered = draft.select(line => draft.has_lettered_number(line))
-  var survey = if lettered.members.is_empty() {
-    draft
-  } else {
-    read_pages(pages, options, lettered)
-  }
+  var survey = if lettered.is_empty() { draft } else { read_pages(pages, options, lettered) }
 
   // So is a page whose number only they can make out.
   mends = misread.find(pages, survey)
@@ -167,6 +163,27 @@ fn count_words(line: [Char]) -> Int {
   words
 }
 
+// Returns the same lines with other patterns. One that's left with no words adds nothing to depth.
+pub fn Survey.reread(self, pattern_of: pure fn(EdgeLine) -> Pattern) -> Survey {
+  claim result.pages.size == @pages.size
+
+  var pages = List<List<EdgeLine>>()
+  for lines in @pages {
+    var found = List<EdgeLine>(), depth: Size = 0
+    for line in lines {
+      if found.last()?.edge != line.edge { depth = 0 }
+      pattern = pattern_of(line)
+      has_words = pattern.has_words()
+      found.push(EdgeLine { ..line, depth, pattern })
+      if has_words { depth += 1 }
+    }
+
+    pages.push(found)
+  }
+
+  Survey { pages, options: @options }
+}
+
 // Returns the nearby pages that have an edge line which passes a test. They're in order, and don't
 // include the page itself.
 pub fn Survey.neighbors_with(self, page: Size, passes: pure fn(EdgeLine) -> Bool) -> List<Size> {
@@ -265,6 +282,8 @@ pub type Selection { members: Set<(Size, Size, Edge)> }
 pub fn Selection.new() -> Selection { Selection { members: Set() } }
 
 pub fn Selection.add(edit self, line: EdgeLine) { @members.add((line.page, line.index, line.edge)) }
+
+pub fn Selection.is_empty(self) -> Bool { @members.is_empty() }
 
 pub fn Selection.has(self, line: EdgeLine) -> Bool {
   @members.has((line.page, line.index, line.edge))

@@ -36,8 +36,8 @@ test "a page's own number is read wherever the stamp stands, even on the same li
     ("*|Ports #   @", "*|#   @"),
     ("Ports #|*|@", "*|- # -   @"),
     ("Ports #|*|@", "*|@   Page #"),
-    ("@|Ports #|*", "Tides #|*|@"),
-    ("Ports #|*|@", "@|#|*"),
+    ("@|Ports #|*", "Tides #|@|*"),
+    ("@|*|Ports #", "@|#|*"),
     ("Ports #|*|@|@", "*|#|@|@"),
   )
 

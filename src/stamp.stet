@@ -1,0 +1,74 @@
+// Reads each page's own number as if the document had no serial stamps. A stamp advances on every
+// page, so it would otherwise hide a number that takes more finding, as a short chapter's does.
+import ./folio { Findings, Folio }
+import ./numeral { Numeral }
+import ./pattern { Pattern }
+import ./survey { EdgeLine, Survey }
+
+// A stamp is the folio only of a page that has no other.
+pub fn see_past(pages: [List<Text>], survey: Survey) -> Findings {
+  proved require survey.is_of(pages)
+  claim result.folios.size == pages.size
+
+  as_stamped = folio.find(survey)
+  stamped = survey.select(line => has_serial(survey, line))
+  if stamped.is_empty() { return as_stamped }
+
+  own = folio.find(survey.reread(line => {
+    if stamped.has(line) {
+      unstamped(survey, line, pages[line.page][line.index])
+    } else {
+      line.pattern
+    }
+  }))
+
+  Findings {
+    folios: List.filled_by(
+      pages.size,
+      page => as_printed(survey.pages[page], own.folios[page]) else as_stamped.folios[page],
+    ),
+    passed_over: own.passed_over
+      + as_stamped.folios.filter_map(found => found?.line).filter(line => stamped.has(line)),
+    cells: survey.select(line => own.cells.has(line) and not stamped.has(line)),
+  }
+}
+
+// Whether a line has a stamp that advances, as a large figure in a table doesn't. Only the first
+// and the last are tried, or a long row of such figures would take quadratic time.
+fn has_serial(survey: Survey, line: EdgeLine) -> Bool {
+  require line.page < survey.pages.size
+
+  stamps = line.pattern.numbers.filter(number => number.role is :stamp)
+  (stamps.first() is some(first) and is_serial(survey, line.page, first.numeral))
+    or (stamps.last() is some(last) and is_serial(survey, line.page, last.numeral))
+}
+
+fn is_serial(survey: Survey, page: Size, number: Numeral) -> Bool {
+  require page < survey.pages.size
+
+  survey.is_enough(
+    survey.neighbors_with(page, other => other.pattern.shows(number, other.page - page)).size
+  )
+}
+
+// If a line recurs and nothing else in it advances, as in "Exhibit 12, ACME000507", it's all stamp.
+// Otherwise the stamp is one word of it, and the rest may hold the page number.
+fn unstamped(survey: Survey, line: EdgeLine, text: Str) -> Pattern {
+  require line.page < survey.pages.size
+
+  advancing = folio.advancing_numbers(survey, line)
+  if not advancing.is_empty() and advancing.all(each => each.number().role is :stamp) {
+    return Pattern.of("")
+  }
+
+  words = text.words().filter(word => not Pattern.of(word).numbers.any(each => each.role is :stamp))
+  Pattern.of(words.join(" "))
+}
+
+// Finds a folio again among a page's lines as they were printed.
+fn as_printed(lines: [EdgeLine], found: Folio?) -> Folio? {
+  own = try found
+  line = try lines.first_where(each => each.index == own.line.index and each.edge == own.line.edge)
+  position = try line.pattern.numbers.find_where(number => number.follows(own.number(), 0))
+  Folio { line, position }
+}
