@@ -162,6 +162,11 @@ fn count_errors(
   too_many = Int(limit) + 1
   if (a.size - b.size).abs() > limit { return too_many }
 
+  // A table's cells are compared very often, and are too short to be allowed an error.
+  if a is [:number(x)] and b is [:number(y)] and limit == 0 {
+    return number_cost(x, y, distance) else too_many
+  }
+
   // row[j] is the distance from the part of a that's done to b[..j].
   var row = List.filled(b.size + 1, too_many)
   row[0] = 0

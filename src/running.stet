@@ -107,12 +107,17 @@ fn has_run_through(survey: Survey, line: EdgeLine, page: Size, needed: Int) -> B
   })
 }
 
-// Whether a line's number advances in one place on enough successive pages.
+// Whether a lone number advances in one place on enough successive pages.
 pub fn counts_up(survey: Survey, line: EdgeLine) -> Bool {
   require line.page < survey.pages.size
 
-  repeats = pages_with_repeat(survey, line)
-  advanced = pages_with_copy(survey, line).filter(page => not repeats.has(page))
+  lone = line.pattern.numbers.last() else return false
+  advanced = survey.neighbors_with(
+    line.page,
+    other => line.is_level_with(other)
+      and other.pattern.shows(lone.numeral, other.page - line.page)
+      and survey.are_copies(line, other),
+  )
   survey.is_enough(run_length(advanced, line.page, -1) + run_length(advanced, line.page, 1))
 }
 

@@ -51,9 +51,14 @@ fn weight(survey: Survey, candidates: [List<Candidate>], line: EdgeLine, number:
       line.page,
       other => other.pattern.shows(number, other.page - line.page)
         and is_in_series(survey, candidates[other.page], line, number, other)
-        and not survey.is_repeated_on(line, other.page)
-        and not survey.is_repeated_on(other, line.page),
+        and not is_either_repeated(survey, line, other),
     ).size
+}
+
+// Lines that take each other's place needn't be sought on each other's pages, which is slow.
+fn is_either_repeated(survey: Survey, a: EdgeLine, b: EdgeLine) -> Bool {
+  if a.is_level_with(b) and a.pattern.numbers != b.pattern.numbers { return false }
+  survey.is_repeated_on(a, b.page) or survey.is_repeated_on(b, a.page)
 }
 
 // Whether a line that has the right number is likely to have it as `line` does, and not by chance.

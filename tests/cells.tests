@@ -97,6 +97,11 @@ test "stamps, pointers and captions' numbers outweigh nothing" {
   expect cited(stripped_with(sketches)) == "1 2 3 1 2 3 1 2 3"
 }
 
+test "nor do numbers that are the same on every page" {
+  sketches = List.filled_by(9, at => "Year 4 5 6 7 8 9 10 11 12|*|{at % 3 + 1}")
+  expect cited(stripped_with(sketches)) == "1 2 3 1 2 3 1 2 3"
+}
+
 test "a number beside the word Page isn't alone, so it isn't outweighed" {
   sketches = List.filled_by(9, at => "Annual Report   {at + 40}|*|Page {at % 3 + 1}")
   expect cited(stripped_with(sketches)) == "1 2 3 1 2 3 1 2 3"
