@@ -39,13 +39,13 @@ None.
 - A number that a nearby page continues as it stands isn't mended, as in "i ii 3 4", unless that turns its section into digits. A lone i is read as 1 only if the next page is 2.
 - A header whose page number is misread is removed, but a bare number that's out of sequence stays. So does a line with a year, meaning 1000 or more, in place of a smaller page number.
 - A line that reads like a numbered header, but has nothing in the page number's place, is removed as that header only if an earlier nearby page has the header with its number, in the same place. So a chapter or a cover keeps its title. A mark that touches the title, as in "References:", isn't in the number's place, but one that stands apart is.
-- A header of ten characters or more that's pushed out of place on one page is removed, unless it's the first of its kind or the page already has one.
+- A header of ten characters or more that's pushed out of place on one page is removed, unless it's the first of its kind or the page already has one. So is a stamp, even if it's short or the first.
 - Blank lines between the edge and the body are removed if that margin has a removed line, and enough nearby pages have a blank line in a zone. So a paragraph break at the end of a page can be lost. Other blank lines stay. The body begins at a line that either list of templates keeps.
 - A line that's in both zones of a short page is removed from the edge on its side of the body, or the nearer one if there's no body. A line that stays only by `keep_once` isn't body for this, since that list changes no other line that isn't blank.
 - A number alone on its line, but for punctuation and its section, is outweighed if a different number on its page advances over at least twice as many nearby pages, counting the page itself. Stamps, pointers and captions' numbers outweigh nothing, and "Page 3" isn't alone. For both numbers, a page counts whatever its title, so left and right pages are counted together here.
 - An outweighed number is never the label. It's removed if it repeats as any line may, or if it advances in one place on `min_pages` successive pages and would otherwise have been the label or a recurring line.
 - If several numbers advance and aren't outweighed, the label is one that stands alone or beside the word "page", and then the one that holds over more pages, is nearer the edge, is on a shorter line, or is at an end of it. A number of six digits or more, or a date such as 2026-01-05, is taken for a stamp, and comes last.
-- A page's own number is read as if the stamps that advance weren't there, so it may be just inside one, or share its line. A stamp still fills its place in an edge zone, and a number that it pushes out of the zone isn't read. A page whose own number can't be read is labeled by its stamp, even where a label could be inferred.
+- A page's own number is read as if the stamps that advance weren't there, so it may be just inside one, or share its line. A stamp still fills its place in an edge zone, and a number that it pushes out of the zone isn't read. A short chapter's header stays if the stamp stands between its number and the start of its line, as in "ACME000511   44 Tides", though it gives the label. A page whose own number can't be read is labeled by its stamp, even where a label could be inferred.
 - A number after words such as "continued on page" or "brought forward from page" is never a label. Only English words are known.
 - A number isn't whole if a point, a comma, a hyphen or a short dash joins it to more digits that aren't its section. So the 3 of "3-1" is no label, and nor is any part of "1,000". The digits after it may be misread as l, I or O, as in "3-l".
 - A section is made of numbers, which may be Roman, and words of up to three capitals or digits. It has at most 16 characters with its marks, and no spaces or em dashes. Before a point, its letters have to be a capital Roman number or one capital, but not the P or S that means "page".

@@ -13,7 +13,7 @@ data Clue { line: read EdgeLine, number: read Numeral, support: Int }
 
 // Returns the mend for each line that needs one, by its page and its index.
 pub fn find(pages: [List<Text>], survey: Survey) -> Map<(Size, Size), Mend> {
-  proved require survey.is_of(pages)
+  proved require survey.fits(pages)
   claim never panics
 
   clues = survey.pages.map(lines => lines.filter_map(line => clue_in(survey, line)))

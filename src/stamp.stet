@@ -3,7 +3,7 @@
 import ./folio { Findings, Folio }
 import ./numeral { Numeral }
 import ./pattern { Pattern }
-import ./survey { EdgeLine, Survey }
+import ./survey { EdgeLine, Selection, Survey }
 
 // A stamp is the folio only of a page that has no other.
 pub fn see_past(pages: [List<Text>], survey: Survey) -> Findings {
@@ -11,17 +11,8 @@ pub fn see_past(pages: [List<Text>], survey: Survey) -> Findings {
   claim result.folios.size == pages.size
 
   as_stamped = folio.find(survey)
-  stamped = survey.select(line => has_serial(survey, line))
-  if stamped.is_empty() { return as_stamped }
-
-  own = folio.find(survey.reread(line => {
-    if stamped.has(line) {
-      unstamped(survey, line, pages[line.page][line.index])
-    } else {
-      line.pattern
-    }
-  }))
-
+  stamped = find(survey)
+  own = folio.find(leave_out(pages, survey, stamped) else return as_stamped)
   Findings {
     folios: List.filled_by(
       pages.size,
@@ -33,14 +24,32 @@ pub fn see_past(pages: [List<Text>], survey: Survey) -> Findings {
   }
 }
 
+// Returns the lines that have a serial stamp.
+pub fn find(survey: Survey) -> Selection { survey.select(line => has_serial(survey, line)) }
+
+// Returns the survey as it would be without the stamps in these lines, or none if there are none.
+pub fn leave_out(pages: [List<Text>], survey: Survey, stamped: Selection) -> Survey? {
+  proved require survey.is_of(pages)
+  claim if result is some(other) { other.fits(pages) }
+
+  if stamped.is_empty() { return none }
+  survey.reread(line => if stamped.has(line) {
+    unstamped(survey, line, pages[line.page][line.index])
+  } else {
+    line.pattern
+  })
+}
+
 // Whether a line has a stamp that advances, as a large figure in a table doesn't. Only the first
 // and the last are tried, or a long row of such figures would take quadratic time.
 fn has_serial(survey: Survey, line: EdgeLine) -> Bool {
   require line.page < survey.pages.size
 
-  stamps = line.pattern.numbers.filter(number => number.role is :stamp)
-  (stamps.first() is some(first) and is_serial(survey, line.page, first.numeral))
-    or (stamps.last() is some(last) and is_serial(survey, line.page, last.numeral))
+  numbers = line.pattern.numbers
+  first = numbers.first_where(number => number.role is :stamp) else return false
+  is_serial(survey, line.page, first.numeral)
+    or (numbers.last_where(number => number.role is :stamp) is some(last)
+      and is_serial(survey, line.page, last.numeral))
 }
 
 fn is_serial(survey: Survey, page: Size, number: Numeral) -> Bool {

@@ -74,12 +74,14 @@ fn has_lookalikes(survey: Survey, found: Selection, line: EdgeLine) -> Bool {
 // Such as a header that a stamp has pushed down a line. A chapter's heading can look the same, but
 // it either comes before all of the chapter's headers or shares its page with one.
 fn is_displaced(survey: Survey, found: Selection, line: EdgeLine) -> Bool {
-  if running.is_short(line) { return false }
+  // A stamp has few symbols, but it seldom recurs by chance and is no heading.
+  is_stamp = line.pattern.numbers.any(number => number.role is :stamp)
+  if running.is_short(line) and not is_stamp { return false }
   if survey.pages[line.page].any(other => found.has(other) and survey.are_copies(line, other)) {
     return false
   }
 
   copies =
     survey.neighbors_with(line.page, other => found.has(other) and survey.are_copies(line, other))
-  survey.is_enough(copies.size) and copies.any(page => page < line.page)
+  survey.is_enough(copies.size) and (is_stamp or copies.any(page => page < line.page))
 }

@@ -7,6 +7,7 @@ import ./misread
 import ./options { Options }
 import ./pattern { Initial, Number, Pattern }
 import ./resemblance
+import ./stamp
 import ./zone { Edge }
 
 // A line that's in both zones of a short page has an EdgeLine for each.
@@ -48,8 +49,13 @@ pub fn Survey.new(pages: [List<Text>], options: Options) -> Survey {
   lettered = draft.select(line => draft.has_lettered_number(line))
   var survey = if lettered.is_empty() { draft } else { read_pages(pages, options, lettered) }
 
-  // So is a page whose number only they can make out.
-  mends = misread.find(pages, survey)
+  // So is a page whose number only they can make out, even if a stamp has moved it from their
+  // place.
+  var mends = misread.find(pages, survey)
+  if stamp.leave_out(pages, survey, stamp.find(survey)) is some(unstamped) {
+    for line, found in misread.find(pages, unstamped) { mends[line] = found }
+  }
+
   for page in 0..pages.size {
     if survey.pages[page].any(line => mends.has((page, line.index))) {
       survey.pages[page] = read_page(pages, page, options, lettered, mends)
@@ -165,12 +171,24 @@ fn count_words(line: [Char]) -> Int {
 
 // Returns the same lines with other patterns. One that's left with no words adds nothing to depth.
 pub fn Survey.reread(self, pattern_of: pure fn(EdgeLine) -> Pattern) -> Survey {
-  claim result.pages.size == @pages.size
+  claim every pages: List<List<Text>> {
+    if @fits(pages) { result.fits(pages) }
+  }
 
-  var pages = List<List<EdgeLine>>()
-  for lines in @pages {
+  var surveyed = List<List<EdgeLine>>()
+  for at, lines in @pages {
+    invariant surveyed.size == at and every page in 0..at {
+      every line in surveyed[page] {
+        line.page == page and any original in @pages[page] { original.index == line.index }
+      }
+    }
+
     var found = List<EdgeLine>(), depth: Size = 0
     for line in lines {
+      invariant every each in found {
+        each.page == at and any original in lines { original.index == each.index }
+      }
+
       if found.last()?.edge != line.edge { depth = 0 }
       pattern = pattern_of(line)
       has_words = pattern.has_words()
@@ -178,10 +196,10 @@ pub fn Survey.reread(self, pattern_of: pure fn(EdgeLine) -> Pattern) -> Survey {
       if has_words { depth += 1 }
     }
 
-    pages.push(found)
+    surveyed.push(found)
   }
 
-  Survey { pages, options: @options }
+  Survey { pages: surveyed, options: @options }
 }
 
 // Returns the nearby pages that have an edge line which passes a test. They're in order, and don't
@@ -304,6 +322,13 @@ pub fn Survey.select(self, passes: pure fn(EdgeLine) -> Bool) -> Selection {
 pub spec fn Survey.is_of(self, pages: [List<Text>]) -> Bool {
   @pages.size == pages.size and every at in 0..pages.size {
     every line in @pages[at] { line.page == at and line.is_from(pages, @options) }
+  }
+}
+
+// Whether every line in the survey has a place on these pages, however it was read.
+pub spec fn Survey.fits(self, pages: [List<Text>]) -> Bool {
+  @pages.size == pages.size and every at in 0..pages.size {
+    every line in @pages[at] { line.index < pages[at].size }
   }
 }
 

@@ -66,3 +66,16 @@ test "a large figure that doesn't advance is no stamp" {
   document = stripped_with(rows.map(row => "*|{row}"))
   expect cited(document) == "? ? ? ? ?"
 }
+
+test "a misread number is mended, though its stamp stands elsewhere on the other pages" {
+  usual = each("*|@|#", "*|#")
+  sketches = List.filled_by(10, at => {
+    (if at == 3 { "*|lO|@" } else if at > 3 { "*|@|#" } else { usual })
+      .replace("#", "{at + 7}")
+      .replace("@", stamp_on(at))
+  })
+
+  document = stripped_with(sketches)
+  expect removed(document) == margins(sketches)
+  expect cited(document) == "7 8 9 10 11 12 13 14 15 16"
+}
