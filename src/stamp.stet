@@ -55,9 +55,13 @@ fn has_serial(survey: Survey, line: EdgeLine) -> Bool {
 fn is_serial(survey: Survey, page: Size, number: Numeral) -> Bool {
   require page < survey.pages.size
 
-  survey.is_enough(
-    survey.neighbors_with(page, other => other.pattern.shows(number, other.page - page)).size
+  continuing = survey.neighbors_with(
+    page,
+    line => line.pattern.numbers.any(
+      other => other.role is :stamp and other.follows(number, line.page - page)
+    ),
   )
+  survey.is_enough(continuing.size)
 }
 
 // If a line recurs and nothing else in it advances, as in "Exhibit 12, ACME000507", it's all stamp.
@@ -78,6 +82,8 @@ fn unstamped(survey: Survey, line: EdgeLine, text: Str) -> Pattern {
 fn as_printed(lines: [EdgeLine], found: Folio?) -> Folio? {
   own = try found
   line = try lines.first_where(each => each.index == own.line.index and each.edge == own.line.edge)
-  position = try line.pattern.numbers.find_where(number => number.follows(own.number(), 0))
+  position = try line.pattern.numbers.find_where(
+    number => number.is_whole and number.numeral == own.number()
+  )
   Folio { line, position }
 }

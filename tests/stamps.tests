@@ -79,3 +79,8 @@ test "a misread number is mended, though its stamp stands elsewhere on the other
   expect removed(document) == margins(sketches)
   expect cited(document) == "7 8 9 10 11 12 13 14 15 16"
 }
+
+test "stamps don't turn a page's number into another on its line that has the same value" {
+  sketches = stamped(List.filled_by(5, at => "*|Git   10/07/2025   {at + 5}"))
+  expect cited(stripped_with(sketches)) == "5 6 7 8 9"
+}
