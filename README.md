@@ -131,6 +131,29 @@ A join drops the hyphen and all the white space between the halves, so "The nort
 
 A word is also joined from one page to the next, over the removed lines between them. The first page's stretch then ends with "har", with no newline, and the next begins with "bor". The labels and `document.pages` are the same with the option on or off, so `kept` still has each line as you passed it in.
 
+## Known limits
+
+These are known bugs. REVIEWS.md has an input for each.
+- A caption that ends in a year, as in "Table 1. Cargo in 2020", is removed and gives the year as its label, if the years count up with the pages.
+- Amounts that differ only in a leading zero, a sign or a character such as ½ or ² read the same, so "Dose: 0.5 mg" and "Dose: 0.05 mg" can be removed as copies.
+- In a bundle of short documents, the total in "Page 1 of 2" can become the label.
+- Only some pointers are known, so "Please continue on page 41" or "Go on to page 41" gives a label that's one too high.
+- If every chapter is short, or each page has its own title as in a dictionary, no header is removed and no page is labeled.
+- A spaced page number such as "4 2" or "1 000" is labeled by its last digits.
+- A section's I or O beside a digit is read as a digit, so page 2I-1 is labeled 21-1.
+- A supplement numbered S1 to S5 after page 50 is labeled 51 to 55.
+
+These follow from the rules, but may surprise you.
+- Lines that recur in one place are lost, such as a script's speakers, an index's entries, or a chapter's title where the header is just that title.
+- Similar lines can pass for scanning errors, as "Sales in Iran" does beside "Sales in Iraq".
+- "Fig. 1" and "Table No. 1" aren't known as captions, so they can be removed and give labels.
+- `top_lines: 0` doesn't protect the header of a page so short that it's in the bottom zone too.
+- Nothing tells you which labels are stamps, and a stamp labels a page whose number could have been inferred.
+- A stamp of five digits, or a date such as 3/1/2026, passes for a page number. It can beat the real one, or outweigh it.
+- A short chapter's header stays if its page also has its number at the foot, or if it reads "Tides   Page 5 of 10".
+- Some labels lose a part, so pages 1a and 3/1 are both labeled 1.
+- A broken word is joined to whatever comes next in the body, even a footnote or a page number that stayed.
+
 ## What's proved, and what's tested
 
 Proved, for any pages and any options:
@@ -179,4 +202,4 @@ The proofs stop there, and these are only tested:
 - Which edge a line is reported at when it's in both zones of a short page, and that `removed` is in the page's order.
 - That a label is the one that the printer meant. It can't always be: a plate after an unnumbered page 1 is taken for page 1, and "Part 4", "Part 5" and "Part 6" on successive pages pass for page numbers.
 
-The tests use written cases, drawn pages that are held to every rule under any options, and generated books whose right answer is known. Those have short chapters with headings, Roman and section numbers, misread titles and numbers, misleading body lines, and blank, missing and inserted pages. With a mishap in every chapter, over 90% of their pages get the right label, and fewer than 1 in 2,000 a wrong one. Pages with a table's figures near an edge can do worse. REVIEWS.md lists the known bugs.
+The tests use written cases, drawn pages that are held to every rule under any options, and generated books whose right answer is known. Those have short chapters with headings, Roman and section numbers, misread titles and numbers, misleading body lines, and blank, missing and inserted pages. With a mishap in every chapter, over 90% of their pages get the right label, and fewer than 1 in 2,000 a wrong one. Pages with a table's figures near an edge can do worse.

@@ -1,5 +1,7 @@
 # Reviews
 
+Each review describes the code as it was then. Bugs 1, 2, 6, 7 and 8 have since been fixed, and README.md gives the rest as known limits.
+
 ## 2027-01-08, at 1471e3e
 Five bugs, all in which lines are removed and how pages are labeled. None was found in joining, the templates or `rebuild`.
 
