@@ -41,25 +41,11 @@ fn number_start(line: [Char]) -> Size? {
   start = run_end(line, word_end, c => not is_in_word(c))
   prove every at in 0..line.size {
     if reading.begins_caption_number(line, at) { at == start }
-  } by {
-    if reading.begins_caption_number(line, at) { is_one_word(line[..at]) }
   }
 
   if not heading.is_caption_word(line[..start]) { return none }
   stop = run_end(line, start, c => not (c.is_space() or unicode.is_digit(c)))
   if stop < line.size and unicode.is_digit(line[stop]) { start } else { none }
-}
-
-// A caption's word is a single run of letters.
-proof fn is_one_word(text: [Char]) {
-  require reading.is_caption_word(text)
-  claim any start in 0..text.size {
-    any end in start + 1..=text.size {
-      every at, c in text {
-        if start <= at < end { unicode.is_letter(c) } else { not reading.is_word_char(c) }
-      }
-    }
-  }
 }
 
 // A spaced dash joins more digits on, as in "Table 3 - 1". A space on one side of it is enough.

@@ -177,12 +177,6 @@ pub fn Survey.reread(self, pattern_of: pure fn(EdgeLine) -> Pattern) -> Survey {
 
   var surveyed = List<List<EdgeLine>>()
   for at, lines in @pages {
-    invariant surveyed.size == at and every page in 0..at {
-      every line in surveyed[page] {
-        line.page == page and any original in @pages[page] { original.index == line.index }
-      }
-    }
-
     var found = List<EdgeLine>(), depth: Size = 0
     for line in lines {
       invariant every each in found {
