@@ -169,7 +169,7 @@ Proved, for any pages and any options:
 
 Checked on every call, with a proof that nothing gets past the check:
 - A line is removed only if its pattern is in an edge zone of at least `min_pages` nearby pages. Otherwise it's kept.
-- A label is `:printed` only if its number is in an edge zone of its page, and advances with the pages on at least `min_pages` nearby ones. On each of them it may be anywhere in either zone, but a page doesn't count if it has the number's very line, character for character, in the same place. So a line that's the same on every page gives no printed label.
+- A label is `:printed` only if its number is in an edge zone of its page, and advances with the pages on at least `min_pages` nearby ones. On each of them it may be anywhere in either zone, but a page doesn't count if it has the number's very line, character for character, in the same place. So a line that stands in one place on every page gives no printed label.
 - A number is no label if a point, a comma, a hyphen or a short dash joins it to digits that aren't its section, as with the 3 of "3-1" or any part of "1,000". But "12.50" can pass for page 50 of section 12.
 - No label is read from the number that comes straight after Chapter, Question, Figure or Table at the start of a line, unless it's a page number like "Chapter 3-7". Nor is one read from any part of a caption's number, such as the 1 of "Table S.1" or "Table 3 - 1". The proof covers no later number in the line.
 
