@@ -305,12 +305,7 @@ fn stamp_line(stamp: Stamp, page: Size) -> Text {
   }
 }
 
-test "stamps change no label that's read on a page, and are all removed" (
-  seed: u16,
-  stamp: Stamp,
-  edge: Edge,
-) {
-  set_time_limit(120s)
+fn check_stamped(seed: u16, stamp: Stamp, edge: Edge) {
   pages = typeset(draw_book(seed)).map(sheet => sheet.head + sheet.body + sheet.foot)
   stamps = List.filled_by(pages.size, at => stamp_line(stamp, at))
   plain = runninghead.strip(pages)
@@ -323,10 +318,23 @@ test "stamps change no label that's read on a page, and are all removed" (
     if plain.stretches[at].label is :printed(_) {
       expect stamped.stretches[at].label == plain.stretches[at].label
       expect plain.pages[at].removed
-        .filter(line => line.text.contains("{plain.stretches[at].label}"))
+        .filter(line => line.text.words().has("{plain.stretches[at].label}"))
         .all(own => page.removed.any(line => line.text == own.text))
     } else {
       expect stamped.stretches[at].label is :printed(text) and stamps[at].ends_with(text)
     }
   }
+}
+
+test "stamps change no label that's read on a page, and are all removed" (
+  seed: u16,
+  stamp: Stamp,
+  edge: Edge,
+) {
+  set_time_limit(120s)
+  check_stamped(seed, stamp, edge)
+}
+
+test "so it is where a stamp pushes down a title that has the page's digit in its year" {
+  check_stamped(61265, :serial, :top)
 }
