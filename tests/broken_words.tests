@@ -1,6 +1,6 @@
 import random
 import runninghead { Document, Options }
-import ./helpers { bodies_of, cited, pages_of, prose, removed }
+import ./helpers { bodies_of, cited, pages_of, prose, removed, stripped_with }
 
 const joining = Options { join_broken_words: true }
 
@@ -70,6 +70,27 @@ test "a word is joined from page to page, and each half is credited to its own" 
 test "a blank line between two pages stops a join only if it's kept" {
   expect joined(["har-", "", "bor"]).text == "har-\n\nbor\n"
   expect joined(["un-||7", "usu-||8", "ally||9"]).text == "unusually\n"
+}
+
+const broken_at_heading: List<Text> = [
+  "Vessel Tons|*|the har-|1",
+  "Vessel Tons|bor was dredged.|*|2",
+  "Vessel Tons|*|3",
+]
+
+test "a word is joined over the repeat of a heading that's kept once" {
+  document = stripped_with(broken_at_heading, Options { ..joining, keep_once: ["Vessel*"] })
+  expect removed(document) == ["1", "Vessel Tons|2", "Vessel Tons|3"]
+  expect cited(document) == "1 2 3"
+  expect document.text.lines().has("the harbor was dredged.")
+  expect parts(document)[0].ends_with("\nthe har")
+}
+
+test "but not over a heading that's kept always" {
+  document = stripped_with(broken_at_heading, Options { ..joining, keep_always: ["Vessel*"] })
+  expect removed(document) == ["1", "2", "3"]
+  expect cited(document) == "1 2 3"
+  expect document.text.contains("\nthe har-\nVessel Tons\nbor was dredged.\n")
 }
 
 const starts: List<Text> = ["", "", "", " ", "\t\u{a0}", "A", "7", "("]

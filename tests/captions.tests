@@ -105,3 +105,14 @@ test "no part of a caption's number is mended into the page's" {
   expect removed(document)[1] == ""
   expect cited(document) == "i [ii] iii iv"
 }
+
+test "a caption's number includes the mark after it, and may be a word that spells a Roman one" {
+  (usual, odd) = each(
+    ("Table 3. Cargo by berth", "Table 3: Cargo by berth"),
+    ("Table of Contents", "Table d Contents"),
+  )
+
+  document = stripped_with([usual, usual, usual, odd].map(header => "{header}|*"))
+  expect removed(document) == [usual, usual, usual, ""]
+  expect cited(document) == "? ? ? ?"
+}

@@ -1,5 +1,5 @@
 import runninghead { Options }
-import ./helpers { is_untouched, pages_of, prose, removed, stripped }
+import ./helpers { cited, is_untouched, pages_of, prose, removed, stripped, stripped_with }
 
 test "a title and a page number are removed" {
   document = stripped(["Report|*|Page 1", "Report|*|Page 2", "Report|*|Page 3"])
@@ -249,4 +249,11 @@ test "a heading stays if the headers only add a Roman page number to it" {
   headers = ["v", "vi", "vii", "viii", "ix", "x", "xi"].map(page => "Introduction {page}")
   expect removed(stripped(["Introduction|*|iv"] + headers.map(header => "{header}|*")))
     == ["iv"] + headers
+}
+
+test "a letter in the wrong case is a scanning error" {
+  headers = List<Text>.filled(3, "Annual Report") + ["Annual report", "ANNUAL REPORT"]
+  document = stripped_with(headers.map(header => "{header}|*"))
+  expect removed(document) == headers[..4] + [""]
+  expect cited(document) == "? ? ? ? ?"
 }

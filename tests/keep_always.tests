@@ -69,3 +69,9 @@ test "a lone star keeps everything" {
   document = keeping("*", each(invoices(), diary(), footnoted(), numbered()))
   expect is_untouched(document) and document.stretches.all(each => each.label is :unknown)
 }
+
+test "a kept rule counts as prose, so the header under it is out of place" {
+  sketches: List<Text> = ["Ports|*", "Ports|*", "Ports|*", "-----|Ports|*", "Ports|*"]
+  expect removed(stripped_with(sketches)) == List.filled(5, "Ports")
+  expect removed(keeping("-*", sketches)) == ["Ports", "Ports", "Ports", "", "Ports"]
+}

@@ -1,4 +1,5 @@
 // A serial stamp is removed, and is the label only of a page whose own number can't be read.
+import runninghead { Options }
 import ./helpers { cited, removed, stripped_with }
 
 fn stamp_on(page: Size) -> Text { "ACME000{507 + page}" }
@@ -83,4 +84,25 @@ test "a misread number is mended, though its stamp stands elsewhere on the other
 test "stamps don't turn a page's number into another on its line that has the same value" {
   sketches = stamped(List.filled_by(5, at => "*|Git   10/07/2025   {at + 5}"))
   expect cited(stripped_with(sketches)) == "5 6 7 8 9"
+}
+
+test "a number that a stamp pushes out of the zone isn't read" {
+  sketches = stamped(List.filled_by(5, at => "*|{at + 40}|Harbor Board|Confidential"))
+  document = stripped_with(sketches)
+  expect removed(document) == stamped(List.filled(5, "Harbor Board|Confidential"))
+  expect cited(document) == "000507 000508 000509 000510 000511"
+
+  deeper = stripped_with(sketches, Options { bottom_lines: 4 })
+  expect removed(deeper) == margins(sketches)
+  expect cited(deeper) == "40 41 42 43 44"
+}
+
+test "a short chapter's header stays if a stamp comes before its number, but gives the label" {
+  headers = List.filled_by(9, at => {
+    "{stamp_on(at)}   {at + 40} {if at == 4 { "Tides" } else { "Ports" }}"
+  })
+
+  document = stripped_with(headers.map(header => "{header}|*"))
+  expect removed(document) == headers[..4] + [""] + headers[5..]
+  expect cited(document) == "40 41 42 43 44 45 46 47 48"
 }
