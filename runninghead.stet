@@ -13,9 +13,10 @@ import ./src/padding
 import ./src/page
 import ./src/removal
 import ./src/running
+import ./src/selection { Selection }
 import ./src/stamp
 import ./src/stragglers
-import ./src/survey { Selection, Survey }
+import ./src/survey { Survey }
 import ./src/zone
 
 pub type Options = settings.Options

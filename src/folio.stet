@@ -1,8 +1,10 @@
 // Finds each page's folio, which is the printer's word for a page number.
+import ./edge_line { EdgeLine }
 import ./numeral { Numeral }
 import ./pattern { Number }
 import ./running
-import ./survey { EdgeLine, Selection, Survey }
+import ./selection { Selection }
+import ./survey { Survey }
 import ./weight
 
 // `position` says which of the line's numbers it is.

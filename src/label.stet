@@ -1,11 +1,12 @@
 // Says what each page is called in print.
+import ./edge_line { EdgeLine }
 import ./folio { Folio }
 import ./keeping
 import ./numeral { Numeral }
 import ./options { Options }
 import ./reading
 import ./stray { Strays }
-import ./survey { EdgeLine, Survey }
+import ./survey { Survey }
 import ./zone { Edge, is_in_zone, is_near_edge }
 
 pub type Label =

@@ -1,11 +1,12 @@
 // Finds page numbers that can't be read on their own, such as the "lO" between pages 9 and 11.
 import unicode
+import ./edge_line { EdgeLine }
 import ./folio
 import ./likeness
 import ./mend { Mend }
 import ./numeral { Numeral }
 import ./pattern { Number, Pattern, close_up }
-import ./survey { EdgeLine, Survey }
+import ./survey { Survey }
 
 // The number in a line that's likeliest to be its page's. `support` counts the nearby pages on
 // which it has advanced, in the same place.

@@ -1,5 +1,7 @@
 // Tells a header from a footer on a page so short that the line is in both zones.
-import ./survey { EdgeLine, Selection, Survey }
+import ./edge_line { EdgeLine }
+import ./selection { Selection }
+import ./survey { Survey }
 
 // `hidden_by` counts the body lines between a line and its edge.
 data Sighting { line: read EdgeLine, hidden_by: Int }

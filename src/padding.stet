@@ -1,6 +1,8 @@
 // Finds the blank lines around headers and footers, which would leave a hole in a sentence that
 // runs from one page to the next.
-import ./survey { EdgeLine, Selection, Survey }
+import ./edge_line { EdgeLine }
+import ./selection { Selection }
+import ./survey { Survey }
 
 pub fn add(survey: Survey, edit found: Selection) {
   for lines in survey.pages {

@@ -1,5 +1,6 @@
 // The one place where lines are removed. Other modules only propose lines, and this one holds each
 // to the rule, so no change to their guesswork can remove a line that the rule protects.
+import ./edge_line { EdgeLine }
 import ./keeping { is_named, must_stay }
 import ./lettering
 import ./likeness
@@ -7,7 +8,8 @@ import ./options { Options }
 import ./page { Page }
 import ./pattern { Pattern }
 import ./resemblance { ink_of }
-import ./survey { EdgeLine, Selection, Survey }
+import ./selection { Selection }
+import ./survey { Survey }
 import ./zone { Edge, is_in_zone, is_near_edge }
 
 // A line may be removed only if it's in an edge zone, the user doesn't keep it, and its pattern

@@ -1,6 +1,8 @@
 // Tells running headers and footers from body lines that happen to recur, such as a speaker's name
 // in a play or a closing brace in a listing.
-import ./survey { EdgeLine, Selection, Survey }
+import ./edge_line { EdgeLine }
+import ./selection { Selection }
+import ./survey { Survey }
 
 // A place on the page is set aside for running lines if this share of the nearby pages have one
 // there. That leaves room for the pages that open chapters, which have none.

@@ -1,9 +1,11 @@
 // Reads each page's own number as if the document had no serial stamps. A stamp advances on every
 // page, so it would otherwise hide a number that takes more finding, as a short chapter's does.
+import ./edge_line { EdgeLine }
 import ./folio { Findings, Folio }
 import ./numeral { Numeral }
 import ./pattern { Pattern }
-import ./survey { EdgeLine, Selection, Survey }
+import ./selection { Selection }
+import ./survey { Survey }
 
 // A stamp is the folio only of a page that has no other.
 pub fn see_past(pages: [List<Text>], survey: Survey) -> Findings {

@@ -1,9 +1,11 @@
 // Finds running lines that are damaged or out of place on one page, by those on the pages around
 // it.
+import ./edge_line { EdgeLine }
 import ./folio { Folio }
 import ./likeness
 import ./running
-import ./survey { EdgeLine, Selection, Survey }
+import ./selection { Selection }
+import ./survey { Survey }
 
 // Returns the lines that were already found, and the stragglers too.
 pub fn include(survey: Survey, folios: [Folio?], found: Selection) -> Selection {

@@ -1,9 +1,10 @@
 // Finds page numbers that are on too few pages to be believed. They give no labels, but they can
 // show that a label which would be inferred is wrong.
+import ./edge_line { EdgeLine }
 import ./folio { Folio }
 import ./numeral { Numeral }
 import ./stragglers
-import ./survey { EdgeLine, Survey }
+import ./survey { Survey }
 
 // A line that may hold its page's number. It's likely to if it's worded like a page number or a
 // nearby header. Otherwise it may be a heading, such as "Part 3".

@@ -1,4 +1,5 @@
 // Collects the lines in every page's edge zones, and looks for a line's copies on nearby pages.
+import ./edge_line { EdgeLine }
 import ./keeping
 import ./lettering
 import ./likeness
@@ -6,33 +7,9 @@ import ./mend { Mend }
 import ./misread
 import ./options { Options }
 import ./pattern { Initial, Number, Pattern }
-import ./resemblance
+import ./selection { Selection }
 import ./stamp
 import ./zone { Edge }
-
-// A line that's in both zones of a short page has an EdgeLine for each.
-pub data EdgeLine {
-  page: Size,
-  index: Size,
-  edge: Edge,
-  // How many lines with words lie between it and the edge. So a speck doesn't shift a header.
-  depth: Size,
-  pattern: Pattern,
-  ink: List<Char>,  // The line without its spaces.
-  words: Int,       // How many runs of characters its spaces divide it into.
-  kept: keeping.Reason?,
-}
-
-// Such a line is never read, so its pattern and its ink are empty. It's like no other line.
-pub fn EdgeLine.is_kept_always(self) -> Bool { @kept is some(:always) }
-
-pub fn EdgeLine.is_level_with(self, other: EdgeLine) -> Bool {
-  @edge == other.edge
-    and @depth == other.depth
-    and @pattern.has_words() == other.pattern.has_words()
-}
-
-pub fn EdgeLine.is_lone_number(self) -> Bool { @depth == 0 and @pattern.is_bare_number() }
 
 // A page has its top zone and then its bottom zone, each from the edge inward.
 pub type Survey { pub readonly pages: List<List<EdgeLine>>, pub readonly options: Options }
@@ -133,7 +110,6 @@ fn edge_lines(
   lines = pages[page]
   var found = List<EdgeLine>(), depth: Size = 0
   for index in zone.zone(lines, edge, options) {
-    initial: Initial = if lettered.members.has((page, index, edge)) { :section } else { :digit }
     kept = keeping.reason(pages, page, index, options)
     var line = EdgeLine {
       page,
@@ -150,6 +126,7 @@ fn edge_lines(
       line.ink = lines[index].char_list()
       line.words = count_words(line.ink)
       line.ink.retain(c => not c.is_space())
+      initial: Initial = if lettered.has(line) { :section } else { :digit }
       line.pattern = Pattern.of(lines[index], initial, mends.get((page, index)))
     }
 
@@ -288,19 +265,6 @@ pub fn Survey.are_copies_after_heading(self, a: EdgeLine, b: EdgeLine) -> Bool {
     and likeness.matches_after_heading(a.pattern, b.pattern, b.page - a.page, @options.max_errors)
 }
 
-// Some of a survey's edge lines.
-pub type Selection { members: Set<(Size, Size, Edge)> }
-
-pub fn Selection.new() -> Selection { Selection { members: Set() } }
-
-pub fn Selection.add(edit self, line: EdgeLine) { @members.add((line.page, line.index, line.edge)) }
-
-pub fn Selection.is_empty(self) -> Bool { @members.is_empty() }
-
-pub fn Selection.has(self, line: EdgeLine) -> Bool {
-  @members.has((line.page, line.index, line.edge))
-}
-
 pub fn Survey.select(self, passes: pure fn(EdgeLine) -> Bool) -> Selection {
   var selection = Selection()
   for lines in @pages {
@@ -324,15 +288,4 @@ pub spec fn Survey.fits(self, pages: [List<Text>]) -> Bool {
   @pages.size == pages.size and every at in 0..pages.size {
     every line in @pages[at] { line.index < pages[at].size }
   }
-}
-
-pub spec fn EdgeLine.is_from(self, pages: [List<Text>], options: Options) -> Bool {
-  @page < pages.size
-    and zone.is_in_zone(pages[@page], @index, @edge, options)
-    and (@kept is not none) == keeping.must_stay(pages, @page, @index, options)
-    and if keeping.is_named(options.keep_always, pages[@page][@index]) {
-      @is_kept_always() and @pattern.symbols.is_empty() and @ink.is_empty()
-    } else {
-      @pattern.is_of(pages[@page][@index]) and @ink == resemblance.ink_of(pages[@page][@index])
-    }
 }

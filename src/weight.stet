@@ -1,8 +1,10 @@
 // Weighs a number that's alone on its line against the others on its page. Text can't always tell
 // a table's cell from a page number, but cells seldom keep step with the pages for long.
+import ./edge_line { EdgeLine }
 import ./folio { Candidate }
 import ./numeral { Numeral }
-import ./survey { EdgeLine, Selection, Survey }
+import ./selection { Selection }
+import ./survey { Survey }
 
 // A rival has to advance over this many times as many pages.
 const margin = 2
