@@ -1,4 +1,5 @@
 // Finds each page's folio, which is the printer's word for a page number.
+import ./comparison { are_copies, are_copies_after_heading, is_repeated_on }
 import ./edge_line { EdgeLine }
 import ./numeral { Numeral }
 import ./pattern { Number }
@@ -87,10 +88,10 @@ pub fn advancing_numbers(survey: Survey, line: EdgeLine) -> List<Candidate> {
   var support = List.filled(numbers.size, 0)
   for page in survey.neighbors(line.page) {
     twin = survey.pages[page].first_where(
-      other => (survey.are_copies(line, other) and other.pattern.numbers != numbers)
-        or (is_heading and survey.are_copies_after_heading(line, other))
+      other => (are_copies(survey, line, other) and other.pattern.numbers != numbers)
+        or (is_heading and are_copies_after_heading(survey, line, other))
     ) else continue
-    if not line.is_level_with(twin) and survey.is_repeated_on(line, page) { continue }
+    if not line.is_level_with(twin) and is_repeated_on(survey, line, page) { continue }
     for position in 0..numbers.size {
       if has_advanced(numbers, position, twin.pattern.numbers, page - line.page) {
         support[position] += 1
@@ -141,7 +142,7 @@ fn odd_folio(survey: Survey, regular: [Folio?], outweighed: Selection, at: Size)
       support = survey.neighbors(at).count(
         page => regular[page] is some(usual)
           and continues(odd, usual)
-          and not survey.is_repeated_on(line, page)
+          and not is_repeated_on(survey, line, page)
       )
       if survey.is_enough(support) and (line.is_lone_number() or fits_in(survey, regular, odd)) {
         found.push(odd)
@@ -164,7 +165,7 @@ fn is_carried_on(survey: Survey, line: EdgeLine) -> Bool {
           and other.pattern.numbers.any(
             next => next.follows(number.numeral, other.page - line.page)
           )
-          and not survey.is_repeated_on(line, other.page),
+          and not is_repeated_on(survey, line, other.page),
       )
       .is_empty()
   )
@@ -200,7 +201,7 @@ fn fits_in(survey: Survey, regular: [Folio?], odd: Folio) -> Bool {
   }
 
   if same_side is [before, after]
-      and survey.are_copies(before.line, after.line)
+      and are_copies(survey, before.line, after.line)
       and not is_about_as_long(odd.line, before.line) {
     return false
   }

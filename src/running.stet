@@ -1,5 +1,6 @@
 // Tells running headers and footers from body lines that happen to recur, such as a speaker's name
 // in a play or a closing brace in a listing.
+import ./comparison { are_copies, are_repeats, errors_saved_without }
 import ./edge_line { EdgeLine }
 import ./selection { Selection }
 import ./survey { Survey }
@@ -52,7 +53,7 @@ fn pages_with_copy(survey: Survey, line: EdgeLine) -> List<Size> {
   survey.neighbors_with(
     line.page,
     other => line.is_level_with(other)
-      and survey.are_copies(line, other)
+      and are_copies(survey, line, other)
       and not is_title_of(survey, line, other),
   )
 }
@@ -60,7 +61,7 @@ fn pages_with_copy(survey: Survey, line: EdgeLine) -> List<Size> {
 fn pages_with_repeat(survey: Survey, line: EdgeLine) -> List<Size> {
   survey.neighbors_with(
     line.page,
-    other => line.is_level_with(other) and survey.are_repeats(line, other),
+    other => line.is_level_with(other) and are_repeats(survey, line, other),
   )
 }
 
@@ -69,7 +70,7 @@ fn is_title_of(survey: Survey, line: EdgeLine, header: EdgeLine) -> Bool {
   line.page < header.page
     and line.pattern.numbers.size < header.pattern.numbers.size
     and header.pattern.outer_numbers()
-      .any(position => survey.errors_saved_without(line, header, position) > 0)
+      .any(position => errors_saved_without(survey, line, header, position) > 0)
 }
 
 fn is_in_reserved_place(survey: Survey, line: EdgeLine, recurring: Selection) -> Bool {
@@ -88,7 +89,7 @@ fn is_in_unbroken_run(survey: Survey, line: EdgeLine) -> Bool {
     if (page - line.page).abs() >= 2 * needed { continue }
     for other in survey.pages[page] {
       if line.is_level_with(other)
-          and survey.are_copies(line, other)
+          and are_copies(survey, line, other)
           and has_run_through(survey, other, line.page, needed) {
         return true
       }
@@ -118,7 +119,7 @@ pub fn counts_up(survey: Survey, line: EdgeLine) -> Bool {
     line.page,
     other => line.is_level_with(other)
       and other.pattern.shows(lone.numeral, other.page - line.page)
-      and survey.are_copies(line, other),
+      and are_copies(survey, line, other),
   )
   survey.is_enough(run_length(advanced, line.page, -1) + run_length(advanced, line.page, 1))
 }

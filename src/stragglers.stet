@@ -1,5 +1,6 @@
 // Finds running lines that are damaged or out of place on one page, by those on the pages around
 // it.
+import ./comparison { are_copies, errors_saved_without }
 import ./edge_line { EdgeLine }
 import ./folio { Folio }
 import ./likeness
@@ -44,7 +45,7 @@ pub fn has_misread_folio(survey: Survey, folios: [Folio?], line: EdgeLine) -> Bo
 // Whether a line that reads like a header has nothing in the page number's place. Where the errors
 // can't tell, the spaces do: "Notes ?" has a misread number, and "Notes:" has none.
 fn lacks_number(survey: Survey, line: EdgeLine, header: Folio) -> Bool {
-  saved = survey.errors_saved_without(line, header.line, header.position)
+  saved = errors_saved_without(survey, line, header.line, header.position)
   saved > 0 or (saved == 0 and line.words < header.line.words)
 }
 
@@ -68,7 +69,7 @@ fn has_lookalikes(survey: Survey, found: Selection, line: EdgeLine) -> Bool {
     other => line.is_level_with(other)
       and likeness.looks_alike(line.ink, other.ink, survey.options.max_errors)
       and found.has(other)
-      and not survey.are_copies(line, other),
+      and not are_copies(survey, line, other),
   )
   survey.is_enough(alike.size)
 }
@@ -79,11 +80,11 @@ fn is_displaced(survey: Survey, found: Selection, line: EdgeLine) -> Bool {
   // A stamp has few symbols, but it seldom recurs by chance and is no heading.
   is_stamp = line.pattern.numbers.any(number => number.role is :stamp)
   if running.is_short(line) and not is_stamp { return false }
-  if survey.pages[line.page].any(other => found.has(other) and survey.are_copies(line, other)) {
+  if survey.pages[line.page].any(other => found.has(other) and are_copies(survey, line, other)) {
     return false
   }
 
   copies =
-    survey.neighbors_with(line.page, other => found.has(other) and survey.are_copies(line, other))
+    survey.neighbors_with(line.page, other => found.has(other) and are_copies(survey, line, other))
   survey.is_enough(copies.size) and (is_stamp or copies.any(page => page < line.page))
 }

@@ -1,8 +1,6 @@
-// Collects the lines in every page's edge zones, and looks for a line's copies on nearby pages.
+// Collects the lines in every page's edge zones, and searches those of nearby pages.
 import ./edge_line { EdgeLine }
 import ./keeping
-import ./lettering
-import ./likeness
 import ./mend { Mend }
 import ./misread
 import ./options { Options }
@@ -216,54 +214,6 @@ pub fn Survey.neighbors(self, page: Size) -> List<Size> {
 
 // Whether a page and this many of its neighbors are enough for a pattern to recur.
 pub fn Survey.is_enough(self, neighbors: Int) -> Bool { neighbors >= @options.min_pages - 1 }
-
-// Whether two lines at the same edge read the same, but for advancing numbers and scanning errors.
-pub inline fn Survey.are_copies(self, a: EdgeLine, b: EdgeLine) -> Bool {
-  @are_copies_at(a, b, b.page - a.page)
-}
-
-inline fn Survey.are_copies_at(self, a: EdgeLine, b: EdgeLine, distance: Int) -> Bool {
-  a.edge == b.edge
-    and (likeness.matches(a.pattern, b.pattern, distance, @options.max_errors)
-      or lettering.matches(a.pattern, b.pattern, distance, @options.max_errors))
-    and not (a.is_kept_always() or b.is_kept_always())
-    and not a.pattern.is_other_caption(b.pattern)
-}
-
-// Whether a page has this very line at the same edge, and so doesn't continue its numbers. The copy
-// may have been pushed out of place, so it counts unless the line's own place has later numbers.
-pub fn Survey.is_repeated_on(self, line: EdgeLine, page: Size) -> Bool {
-  require page < @pages.size
-
-  lines = @pages[page]
-  lines.any(other => @are_repeats(line, other))
-    and not lines.any(
-      other => line.is_level_with(other)
-        and @are_copies(line, other)
-        and not @are_repeats(line, other)
-    )
-}
-
-// Whether two lines at the same edge read the same, numbers and all, but for scanning errors.
-pub fn Survey.are_repeats(self, a: EdgeLine, b: EdgeLine) -> Bool { @are_copies_at(a, b, 0) }
-
-// How many fewer errors it takes to read a line as a header without one of its numbers, than as the
-// header with that number misread.
-pub fn Survey.errors_saved_without(self, line: EdgeLine, header: EdgeLine, position: Size) -> Int {
-  likeness.errors_saved(
-    line.pattern.symbols,
-    header.pattern.symbols,
-    header.pattern.without_number(position),
-    header.page - line.page,
-    @options.max_errors,
-  )
-}
-
-// Whether two headings at the same edge go on in the same way, with a number that has advanced.
-pub fn Survey.are_copies_after_heading(self, a: EdgeLine, b: EdgeLine) -> Bool {
-  a.edge == b.edge
-    and likeness.matches_after_heading(a.pattern, b.pattern, b.page - a.page, @options.max_errors)
-}
 
 pub fn Survey.select(self, passes: pure fn(EdgeLine) -> Bool) -> Selection {
   var selection = Selection()

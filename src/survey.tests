@@ -13,9 +13,3 @@ test "a page's neighbors stop at the ends of the document" {
 test "a blank page is no neighbor" {
   expect Survey([["a"], [], [" "], ["b"]], Options {}).neighbors(0) == [3]
 }
-
-test "copies are sought at the same edge" {
-  pages: List<List<Text>> = [["Page 1", "a"], ["b", "Page 2"], ["Page 3", "c"]]
-  survey = Survey(pages, Options { top_lines: 1, bottom_lines: 1 })
-  expect survey.neighbors_with(0, line => survey.are_copies(survey.pages[0][0], line)) == [2]
-}

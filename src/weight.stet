@@ -1,5 +1,6 @@
 // Weighs a number that's alone on its line against the others on its page. Text can't always tell
 // a table's cell from a page number, but cells seldom keep step with the pages for long.
+import ./comparison { are_copies, is_repeated_on }
 import ./edge_line { EdgeLine }
 import ./folio { Candidate }
 import ./numeral { Numeral }
@@ -60,7 +61,7 @@ fn weight(survey: Survey, candidates: [List<Candidate>], line: EdgeLine, number:
 // Lines that take each other's place needn't be sought on each other's pages, which is slow.
 fn is_either_repeated(survey: Survey, a: EdgeLine, b: EdgeLine) -> Bool {
   if a.is_level_with(b) and a.pattern.numbers != b.pattern.numbers { return false }
-  survey.is_repeated_on(a, b.page) or survey.is_repeated_on(b, a.page)
+  is_repeated_on(survey, a, b.page) or is_repeated_on(survey, b, a.page)
 }
 
 // Whether a line that has the right number is likely to have it as `line` does, and not by chance.
@@ -79,5 +80,5 @@ fn is_in_series(
     or (other.pattern.has_letters and (other.depth == 0 or line.is_level_with(other)))
   is_outer =
     other.pattern.outer_numbers().any(at => other.pattern.numbers[at].follows(number, distance))
-  (may_be_folio and is_outer) or survey.are_copies(line, other)
+  (may_be_folio and is_outer) or are_copies(survey, line, other)
 }
