@@ -11,6 +11,7 @@ import ./src/options as settings
 import ./src/overlap
 import ./src/padding
 import ./src/page
+import ./src/passes
 import ./src/removal
 import ./src/running
 import ./src/selection { Selection }
@@ -53,8 +54,8 @@ pub fn strip(pages: [List<Text>], options: Options = Options {}) -> Document {
     template => not keeping.matches_near_edge(template, pages, options)
   )
 
-  edges = Survey(pages, options)
-  numbers = stamp.see_past(pages, edges)
+  (edges, stamps) = passes.read_edges(pages, options)
+  numbers = stamp.see_past(edges, stamps)
   proposed = propose(edges, numbers)
   var stripped = List<Page>()
   for at in 0..pages.size { stripped.push(removal.remove(pages, at, edges, proposed)) }

@@ -11,11 +11,59 @@ pub data EdgeLine {
   index: Size,
   edge: Edge,
   // How many lines with words lie between it and the edge. So a speck doesn't shift a header.
-  depth: Size,
+  depth: Size = 0,
   pattern: Pattern,
-  ink: List<Char>,  // The line without its spaces.
-  words: Int,       // How many runs of characters its spaces divide it into.
+  ink: List<Char> = [],  // The line without its spaces.
+  words: Int = 0,        // How many runs of characters its spaces divide it into.
   kept: keeping.Reason?,
+}
+
+// The depth depends on the zone's other lines, so it's left for `set_depths`.
+pub fn EdgeLine.new(
+  pages: [List<Text>],
+  page: Size,
+  index: Size,
+  edge: Edge,
+  options: Options,
+) -> EdgeLine {
+  proved require page < pages.size and zone.is_in_zone(pages[page], index, edge, options)
+  claim result.page == page and result.is_from(pages, options)
+
+  text = pages[page][index]
+  kept = keeping.reason(pages, page, index, options)
+  var line = EdgeLine { page, index, edge, pattern: Pattern.unread(), kept }
+  if not line.is_kept_always() {
+    line.ink = text.char_list()
+    line.words = count_words(line.ink)
+    line.ink.retain(c => not c.is_space())
+    line.pattern = Pattern.of(text)
+  }
+
+  line
+}
+
+fn count_words(line: [Char]) -> Int {
+  var words = 0
+  for at, c in line {
+    if not c.is_space() and (at == 0 or line[at - 1].is_space()) { words += 1 }
+  }
+
+  words
+}
+
+// Takes a page's edge lines, a zone at a time and from the edge inward.
+pub fn set_depths(edit lines: [EdgeLine]) {
+  claim every at, line in lines {
+    identical(line, EdgeLine { ..(old lines)[at], depth: line.depth })
+  }
+
+  var edge = Edge.top, depth: Size = 0
+  for edit line in lines {
+    if line.edge != edge { depth = 0 }
+    edge = line.edge
+    line.depth = depth
+    if line.pattern.has_words() { depth += 1 }
+  }
 }
 
 // Such a line is never read, so its pattern and its ink are empty. It's like no other line.

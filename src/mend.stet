@@ -7,6 +7,9 @@ import ./reading
 // `spelling` is what was printed at `start`, and `scanned` is what the line has there.
 pub data Mend { start: Size, scanned: List<Char>, spelling: List<Char> }
 
+// The mend for each line that needs one, by its page and its index.
+pub type Mends = Map<(Size, Size), Mend>
+
 // Returns the ways to read a word of the line as this number. Only the first and the last word that
 // look like it are tried, or a long row of them would take quadratic time.
 pub fn find(line: [Char], spelling: [Char]) -> List<Mend> {

@@ -3,7 +3,7 @@ import unicode
 import ./edge_line { EdgeLine }
 import ./folio
 import ./likeness
-import ./mend { Mend }
+import ./mend { Mend, Mends }
 import ./numeral { Numeral }
 import ./pattern { Number, Pattern, close_up }
 import ./survey { Survey }
@@ -12,13 +12,12 @@ import ./survey { Survey }
 // which it has advanced, in the same place.
 data Clue { line: read EdgeLine, number: read Numeral, support: Int }
 
-// Returns the mend for each line that needs one, by its page and its index.
-pub fn find(pages: [List<Text>], survey: Survey) -> Map<(Size, Size), Mend> {
+pub fn find(pages: [List<Text>], survey: Survey) -> Mends {
   proved require survey.fits(pages)
   claim never panics
 
   clues = survey.pages.map(lines => lines.filter_map(line => clue_in(survey, line)))
-  var mends = Map<(Size, Size), Mend>()
+  var mends = Mends()
   for page in 0..pages.size {
     nearby = survey.neighbors(page).flat_map(other => clues[other])
     for line in survey.pages[page] {

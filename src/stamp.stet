@@ -8,16 +8,16 @@ import ./selection { Selection }
 import ./survey { Survey }
 
 // A stamp is the folio only of a page that has no other.
-pub fn see_past(pages: [List<Text>], survey: Survey) -> Findings {
-  proved require survey.is_of(pages)
-  claim result.folios.size == pages.size
+pub fn see_past(survey: Survey, stamps: Stamps?) -> Findings {
+  proved require if stamps is some(found) { found.unstamped.pages.size == survey.pages.size }
+  claim result.folios.size == survey.pages.size
 
   as_stamped = folio.find(survey)
-  stamped = find(survey)
-  own = folio.find(leave_out(pages, survey, stamped) else return as_stamped)
+  Stamps { lines: stamped, unstamped } = stamps else return as_stamped
+  own = folio.find(unstamped)
   Findings {
     folios: List.filled_by(
-      pages.size,
+      survey.pages.size,
       page => as_printed(survey.pages[page], own.folios[page]) else as_stamped.folios[page],
     ),
     passed_over: own.passed_over
@@ -26,20 +26,23 @@ pub fn see_past(pages: [List<Text>], survey: Survey) -> Findings {
   }
 }
 
-// Returns the lines that have a serial stamp.
-pub fn find(survey: Survey) -> Selection { survey.select(line => has_serial(survey, line)) }
+// `unstamped` is the survey as it would be without the stamps that are in `lines`.
+pub data Stamps { lines: Selection, unstamped: Survey }
 
-// Returns the survey as it would be without the stamps in these lines, or none if there are none.
-pub fn leave_out(pages: [List<Text>], survey: Survey, stamped: Selection) -> Survey? {
+// Returns none if the document has no serial stamps.
+pub fn find(pages: [List<Text>], survey: Survey) -> Stamps? {
   proved require survey.is_of(pages)
-  claim if result is some(other) { other.fits(pages) }
+  claim if result is some(found) { found.unstamped.fits(pages) }
 
-  if stamped.is_empty() { return none }
-  survey.reread(line => if stamped.has(line) {
-    unstamped(survey, line, pages[line.page][line.index])
+  lines = survey.select(line => has_serial(survey, line))
+  if lines.is_empty() { return none }
+  unstamped = survey.with_patterns(line => if lines.has(line) {
+    without_stamp(survey, line, pages[line.page][line.index])
   } else {
     line.pattern
   })
+
+  Stamps { lines, unstamped }
 }
 
 // Whether a line has a stamp that advances, as a large figure in a table doesn't. Only the first
@@ -68,7 +71,7 @@ fn is_serial(survey: Survey, page: Size, number: Numeral) -> Bool {
 
 // If a line recurs and nothing else in it advances, as in "Exhibit 12, ACME000507", it's all stamp.
 // Otherwise the stamp is one word of it, and the rest may hold the page number.
-fn unstamped(survey: Survey, line: EdgeLine, text: Str) -> Pattern {
+fn without_stamp(survey: Survey, line: EdgeLine, text: Str) -> Pattern {
   require line.page < survey.pages.size
 
   advancing = folio.advancing_numbers(survey, line)

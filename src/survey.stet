@@ -1,12 +1,9 @@
 // Collects the lines in every page's edge zones, and searches those of nearby pages.
 import ./edge_line { EdgeLine }
-import ./keeping
-import ./mend { Mend }
-import ./misread
+import ./mend { Mends }
 import ./options { Options }
-import ./pattern { Initial, Number, Pattern }
+import ./pattern { Initial, Pattern }
 import ./selection { Selection }
-import ./stamp
 import ./zone { Edge }
 
 // A page has its top zone and then its bottom zone, each from the edge inward.
@@ -15,159 +12,59 @@ pub type Survey { pub readonly pages: List<List<EdgeLine>>, pub readonly options
     every line in lines { line.page == at }
   }
 
+// Reads each line by itself. What only the nearby pages can show is left to passes.stet.
 pub fn Survey.new(pages: [List<Text>], options: Options) -> Survey {
   claim never panics
   claim result.options == options and result.is_of(pages)
 
-  // Only the pages around it can tell page S7 from a misread 57, so such a line is read again.
-  draft = read_pages(pages, options, Selection())
-  lettered = draft.select(line => draft.has_lettered_number(line))
-  var survey = if lettered.is_empty() { draft } else { read_pages(pages, options, lettered) }
-
-  // So is a page whose number only they can make out, even if a stamp has moved it from their
-  // place.
-  var mends = misread.find(pages, survey)
-  if stamp.leave_out(pages, survey, stamp.find(survey)) is some(unstamped) {
-    for line, found in misread.find(pages, unstamped) { mends[line] = found }
-  }
-
-  for page in 0..pages.size {
-    if survey.pages[page].any(line => mends.has((page, line.index))) {
-      survey.pages[page] = read_page(pages, page, options, lettered, mends)
-    }
-  }
-
-  survey
-}
-
-// Only the first and the last are tried, or a long row of part numbers would take quadratic time.
-fn Survey.has_lettered_number(self, line: EdgeLine) -> Bool {
-  require line.page < @pages.size
-
-  doubtful = line.pattern.numbers.filter(number => number.lettered is not none)
-  (doubtful.first() is some(first) and @is_lettered(line.page, first))
-    or (doubtful.last() is some(last) and @is_lettered(line.page, last))
-}
-
-// Whether a number advances behind the same letter, and no nearby page has a digit in its place.
-fn Survey.is_lettered(self, page: Size, number: Number) -> Bool {
-  require page < @pages.size
-
-  own = number.lettered else return false
-  with_letter = @neighbors_with(
-    page,
-    line => line.pattern.numbers.any(
-      other => other.lettered is some(next) and own.advances_to(next, line.page - page)
-    ),
-  )
-  with_digit = @neighbors_with(
-    page,
-    line => line.pattern.numbers.any(
-      other => other.lettered is none and other.follows(number.numeral, line.page - page)
-    ),
-  )
-  @is_enough(with_letter.size) and with_digit.is_empty()
-}
-
-fn read_pages(pages: [List<Text>], options: Options, lettered: Selection) -> Survey {
-  claim result.options == options and result.is_of(pages)
-
   var surveyed = List<List<EdgeLine>>()
-  for page in 0..pages.size {
-    surveyed.push(read_page(pages, page, options, lettered, Map()))
-  }
-
+  for page in 0..pages.size { surveyed.push(read_page(pages, page, options)) }
   Survey { pages: surveyed, options }
 }
 
-fn read_page(
-  pages: [List<Text>],
-  page: Size,
-  options: Options,
-  lettered: Selection,
-  mends: Map<(Size, Size), Mend>,
-) -> List<EdgeLine> {
+fn read_page(pages: [List<Text>], page: Size, options: Options) -> List<EdgeLine> {
   require page < pages.size
   claim every line in result { line.page == page and line.is_from(pages, options) }
 
-  edge_lines(pages, page, :top, options, lettered, mends)
-    + edge_lines(pages, page, :bottom, options, lettered, mends)
+  var lines = List<EdgeLine>()
+  for edge in Edge.all {
+    for index in zone.zone(pages[page], edge, options) {
+      lines.push(EdgeLine(pages, page, index, edge, options))
+    }
+  }
+
+  edge_line.set_depths(edit lines)
+  lines
 }
 
-fn edge_lines(
-  pages: [List<Text>],
-  page: Size,
-  edge: Edge,
-  options: Options,
-  lettered: Selection,
-  mends: Map<(Size, Size), Mend>,
-) -> List<EdgeLine> {
-  require page < pages.size
-  claim every line in result { line.page == page and line.is_from(pages, options) }
+// Reads again each line that has a mend, or whose number begins with a section's letter.
+pub fn Survey.correct(edit self, pages: [List<Text>], lettered: Selection, mends: Mends = Map()) {
+  proved require @is_of(pages)
+  claim @options == old @options and @is_of(pages)
 
-  lines = pages[page]
-  var found = List<EdgeLine>(), depth: Size = 0
-  for index in zone.zone(lines, edge, options) {
-    kept = keeping.reason(pages, page, index, options)
-    var line = EdgeLine {
-      page,
-      index,
-      edge,
-      depth,
-      pattern: Pattern.unread(),
-      ink: [],
-      words: 0,
-      kept,
-    }
-
-    if not line.is_kept_always() {
-      line.ink = lines[index].char_list()
-      line.words = count_words(line.ink)
-      line.ink.retain(c => not c.is_space())
+  if lettered.is_empty() and mends.is_empty() { return }
+  for edit lines in @pages {
+    for edit line in lines {
       initial: Initial = if lettered.has(line) { :section } else { :digit }
-      line.pattern = Pattern.of(lines[index], initial, mends.get((page, index)))
+      mend = mends.get((line.page, line.index))
+      if (initial is :section or mend is not none) and not line.is_kept_always() {
+        line.pattern = Pattern.of(pages[line.page][line.index], initial, mend)
+      }
     }
 
-    if line.pattern.has_words() { depth += 1 }
-    found.push(line)
+    edge_line.set_depths(edit lines)
   }
-
-  found
 }
 
-fn count_words(line: [Char]) -> Int {
-  var words = 0
-  for at, c in line {
-    if not c.is_space() and (at == 0 or line[at - 1].is_space()) { words += 1 }
-  }
-
-  words
-}
-
-// Returns the same lines with other patterns. One that's left with no words adds nothing to depth.
-pub fn Survey.reread(self, pattern_of: pure fn(EdgeLine) -> Pattern) -> Survey {
+// Returns the same lines with other patterns, which needn't be true to the pages.
+pub fn Survey.with_patterns(self, pattern_of: pure fn(EdgeLine) -> Pattern) -> Survey {
   claim every pages: List<List<Text>> {
     if @fits(pages) { result.fits(pages) }
   }
 
-  var surveyed = List<List<EdgeLine>>()
-  for at, lines in @pages {
-    var found = List<EdgeLine>(), depth: Size = 0
-    for line in lines {
-      invariant every each in found {
-        each.page == at and any original in lines { original.index == each.index }
-      }
-
-      if found.last()?.edge != line.edge { depth = 0 }
-      pattern = pattern_of(line)
-      has_words = pattern.has_words()
-      found.push(EdgeLine { ..line, depth, pattern })
-      if has_words { depth += 1 }
-    }
-
-    surveyed.push(found)
-  }
-
+  var surveyed =
+    @pages.map(lines => lines.map(line => EdgeLine { ..line, pattern: pattern_of(line) }))
+  for edit lines in surveyed { edge_line.set_depths(edit lines) }
   Survey { pages: surveyed, options: @options }
 }
 
