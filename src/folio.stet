@@ -1,10 +1,11 @@
 // Finds each page's folio, which is the printer's word for a page number.
-import ./comparison { are_copies, are_copies_after_heading, is_repeated_on }
+import ./candidate { Candidate }
+import ./comparison { are_copies, is_repeated_on }
 import ./edge_line { EdgeLine }
 import ./numeral { Numeral }
-import ./pattern { Number }
 import ./running
 import ./selection { Selection }
+import ./sequence
 import ./survey { Survey }
 import ./weight
 
@@ -15,21 +16,6 @@ pub fn Folio.number(self) -> read Numeral { @line.pattern.numbers[@position].num
 
 fn Folio.ends_line(self) -> Bool {
   @position == @line.pattern.numbers.size - 1 and @line.pattern.symbols.last() is some(:number(_))
-}
-
-// `support` counts the nearby pages on which the number has advanced.
-pub data Candidate { line: read EdgeLine, position: Size, support: Int, is_outer: Bool }
-  where position < line.pattern.numbers.size
-
-pub fn Candidate.number(self) -> read Number { @line.pattern.numbers[@position] }
-
-// How much the number is presented as a page number.
-fn Candidate.standing(self) -> Int {
-  match @number().role {
-    :alone | :paged | :named => 2
-    :plain => if @line.pattern.is_bare_number() { 2 } else { 1 }
-    :stamp | :pointer => 0
-  }
 }
 
 pub data Findings {
@@ -43,7 +29,7 @@ pub data Findings {
 pub fn find(survey: Survey) -> Findings {
   claim result.folios.size == survey.pages.size
 
-  candidates = survey.pages.map(lines => lines.flat_map(line => advancing_numbers(survey, line)))
+  candidates = survey.pages.map(lines => lines.flat_map(line => candidate.find_in(survey, line)))
   outweighed = weight.outweighed(survey, candidates)
   regular = candidates.map(own => best_folio(own.filter(each => not outweighed.has(each.line))))
   folios = List.filled_by(
@@ -76,50 +62,7 @@ fn best_folio(candidates: [Candidate]) -> Folio? {
 
 // Whether a line has the folio's number too, and not by chance, since it advances there as well.
 pub fn Folio.is_repeated_in(self, survey: Survey, line: EdgeLine) -> Bool {
-  advancing_numbers(survey, line).any(each => each.number().follows(@number(), 0))
-}
-
-pub fn advancing_numbers(survey: Survey, line: EdgeLine) -> List<Candidate> {
-  require line.page < survey.pages.size
-
-  numbers = line.pattern.numbers
-  if numbers.is_empty() { return [] }
-  is_heading = line.pattern.is_heading()
-  var support = List.filled(numbers.size, 0)
-  for page in survey.neighbors(line.page) {
-    twin = survey.pages[page].first_where(
-      other => (are_copies(survey, line, other) and other.pattern.numbers != numbers)
-        or (is_heading and are_copies_after_heading(survey, line, other))
-    ) else continue
-    if not line.is_level_with(twin) and is_repeated_on(survey, line, page) { continue }
-    for position in 0..numbers.size {
-      if has_advanced(numbers, position, twin.pattern.numbers, page - line.page) {
-        support[position] += 1
-      }
-    }
-  }
-
-  outer = line.pattern.outer_numbers()
-  var found = List<Candidate>()
-  for position, count in support {
-    if survey.is_enough(count) {
-      found.push(Candidate { line, position, support: count, is_outer: outer.has(position) })
-    }
-  }
-
-  found
-}
-
-// Only the number in the same position counts, so that "2024 2025 2026" above every page's table
-// doesn't seem to advance. That's counted from either end, since a misread letter can add a number.
-pub fn has_advanced(numbers: [Number], position: Size, others: [Number], distance: Int) -> Bool {
-  require position < numbers.size
-
-  number = numbers[position]
-  number.is_whole
-    and [position, position + others.size - numbers.size].any(
-      at => others.get(at) is some(other) and other.follows(number.numeral, distance)
-    )
+  candidate.find_in(survey, line).any(each => each.number().follows(@number(), 0))
 }
 
 // Looks for the number that a page's neighbors predict, on a line that reads unlike theirs. Only
@@ -132,7 +75,7 @@ fn odd_folio(survey: Survey, regular: [Folio?], outweighed: Selection, at: Size)
   has_own_number = survey.pages[at].any(
     line => line.is_lone_number()
       and is_carried_on(survey, line)
-      and advancing_numbers(survey, line).is_empty()
+      and candidate.find_in(survey, line).is_empty()
   )
   var found = List<Folio>()
   for line in survey.pages[at] {
@@ -158,14 +101,12 @@ fn is_carried_on(survey: Survey, line: EdgeLine) -> Bool {
   require line.page < survey.pages.size
 
   line.pattern.numbers.any(
-    number => not survey
-      .neighbors_with(
+    number => not sequence
+      .pages_continuing(
+        survey,
         line.page,
-        other => other.depth == 0
-          and other.pattern.numbers.any(
-            next => next.follows(number.numeral, other.page - line.page)
-          )
-          and not is_repeated_on(survey, line, other.page),
+        number.numeral,
+        other => other.depth == 0 and not is_repeated_on(survey, line, other.page),
       )
       .is_empty()
   )

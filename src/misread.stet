@@ -1,11 +1,11 @@
 // Finds page numbers that can't be read on their own, such as the "lO" between pages 9 and 11.
 import unicode
 import ./edge_line { EdgeLine }
-import ./folio
 import ./likeness
 import ./mend { Mend, Mends }
 import ./numeral { Numeral }
 import ./pattern { Number, Pattern, close_up }
+import ./sequence
 import ./survey { Survey }
 
 // The number in a line that's likeliest to be its page's. `support` counts the nearby pages on
@@ -47,15 +47,7 @@ fn clue_in(survey: Survey, line: EdgeLine) -> Clue? {
 
   numbers = line.pattern.numbers
   if numbers.is_empty() { return none }
-  var support = List.filled(numbers.size, 0)
-  for page in survey.neighbors(line.page) {
-    twin = survey.pages[page].first_where(other => line.is_level_with(other)) else continue
-    for position in 0..numbers.size {
-      if folio.has_advanced(numbers, position, twin.pattern.numbers, page - line.page) {
-        support[position] += 1
-      }
-    }
-  }
+  support = sequence.support_in_twins(survey, line, other => line.is_level_with(other))
 
   // The misread page will make one more.
   var positions = List<Size>()

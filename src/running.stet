@@ -3,6 +3,7 @@
 import ./comparison { are_copies, are_repeats, errors_saved_without }
 import ./edge_line { EdgeLine }
 import ./selection { Selection }
+import ./sequence
 import ./survey { Survey }
 
 // A place on the page is set aside for running lines if this share of the nearby pages have one
@@ -115,11 +116,11 @@ pub fn counts_up(survey: Survey, line: EdgeLine) -> Bool {
   require line.page < survey.pages.size
 
   lone = line.pattern.numbers.last() else return false
-  advanced = survey.neighbors_with(
+  advanced = sequence.pages_continuing(
+    survey,
     line.page,
-    other => line.is_level_with(other)
-      and other.pattern.shows(lone.numeral, other.page - line.page)
-      and are_copies(survey, line, other),
+    lone.numeral,
+    other => line.is_level_with(other) and are_copies(survey, line, other),
   )
   survey.is_enough(run_length(advanced, line.page, -1) + run_length(advanced, line.page, 1))
 }

@@ -1,5 +1,6 @@
 // Reads each page's own number as if the document had no serial stamps. A stamp advances on every
 // page, so it would otherwise hide a number that takes more finding, as a short chapter's does.
+import ./candidate
 import ./edge_line { EdgeLine }
 import ./folio { Findings, Folio }
 import ./numeral { Numeral }
@@ -74,7 +75,7 @@ fn is_serial(survey: Survey, page: Size, number: Numeral) -> Bool {
 fn without_stamp(survey: Survey, line: EdgeLine, text: Str) -> Pattern {
   require line.page < survey.pages.size
 
-  advancing = folio.advancing_numbers(survey, line)
+  advancing = candidate.find_in(survey, line)
   if not advancing.is_empty() and advancing.all(each => each.number().role is :stamp) {
     return Pattern.of("")
   }

@@ -31,11 +31,6 @@ fn as_stray(survey: Survey, folios: [Folio?], line: EdgeLine) -> Stray? {
   if is_likely or is_possible { Stray { line, is_likely } } else { none }
 }
 
-// Whether the line has the number that belongs `distance` pages after `known`.
-fn Stray.shows(self, known: Numeral, distance: Int) -> Bool {
-  @line.pattern.numbers.any(number => number.follows(known, distance))
-}
-
 // Whether a page between these two has another's number in place of its own. That shows a plate or
 // a missing page, even if there's one of each and the two ends still agree.
 pub fn Strays.has_shifted(self, last_page: Size, next_page: Size, next: Numeral) -> Bool {
@@ -43,7 +38,7 @@ pub fn Strays.has_shifted(self, last_page: Size, next_page: Size, next: Numeral)
 
   for each in @dissenters(last_page, next_page, next) {
     for page in last_page..=next_page {
-      if each.shows(next, page - next_page) { return true }
+      if each.line.pattern.shows(next, page - next_page) { return true }
     }
   }
 
@@ -54,7 +49,9 @@ pub fn Strays.has_shifted(self, last_page: Size, next_page: Size, next: Numeral)
 pub fn Strays.carries_on(self, last: Numeral, last_page: Size, start: Size, end: Size) -> Bool {
   require start <= end <= @pages.size
 
-  @pages[start..end].any(strays => strays.any(each => each.shows(last, each.line.page - last_page)))
+  @pages[start..end].any(
+    strays => strays.any(each => each.line.pattern.shows(last, each.line.page - last_page))
+  )
 }
 
 // Whether a page from `start` on is likely to have a number that doesn't lead to `next`.
@@ -71,6 +68,6 @@ fn Strays.dissenters(self, start: Size, next_page: Size, next: Numeral) -> List<
   require start <= next_page <= @pages.size
 
   @pages[start..next_page].flat_map(
-    strays => strays.filter(each => not each.shows(next, each.line.page - next_page))
+    strays => strays.filter(each => not each.line.pattern.shows(next, each.line.page - next_page))
   )
 }

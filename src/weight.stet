@@ -1,10 +1,11 @@
 // Weighs a number that's alone on its line against the others on its page. Text can't always tell
 // a table's cell from a page number, but cells seldom keep step with the pages for long.
+import ./candidate { Candidate }
 import ./comparison { are_copies, is_repeated_on }
 import ./edge_line { EdgeLine }
-import ./folio { Candidate }
 import ./numeral { Numeral }
 import ./selection { Selection }
+import ./sequence
 import ./survey { Survey }
 
 // A rival has to advance over this many times as many pages.
@@ -49,13 +50,14 @@ fn rivals_in(line: EdgeLine, candidates: [Candidate]) -> List<Numeral> {
 fn weight(survey: Survey, candidates: [List<Candidate>], line: EdgeLine, number: Numeral) -> Int {
   require line.page < survey.pages.size and candidates.size == survey.pages.size
 
-  1
-    + survey.neighbors_with(
-      line.page,
-      other => other.pattern.shows(number, other.page - line.page)
-        and is_in_series(survey, candidates[other.page], line, number, other)
-        and not is_either_repeated(survey, line, other),
-    ).size
+  others = sequence.pages_continuing(
+    survey,
+    line.page,
+    number,
+    other => is_in_series(survey, candidates[other.page], line, number, other)
+      and not is_either_repeated(survey, line, other),
+  )
+  others.size + 1
 }
 
 // Lines that take each other's place needn't be sought on each other's pages, which is slow.
