@@ -75,7 +75,8 @@ pub fn EdgeLine.is_level_with(self, other: EdgeLine) -> Bool {
     and @pattern.has_words() == other.pattern.has_words()
 }
 
-pub fn EdgeLine.is_lone_number(self) -> Bool { @depth == 0 and @pattern.is_bare_number() }
+// Whether the line is at the very edge, and is like "7", "Page 7" or "7 / 12".
+pub fn EdgeLine.is_outermost_bare_number(self) -> Bool { @depth == 0 and @pattern.is_bare_number() }
 
 pub spec fn EdgeLine.is_from(self, pages: [List<Text>], options: Options) -> Bool {
   @page < pages.size

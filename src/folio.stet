@@ -61,7 +61,7 @@ fn best_folio(candidates: [Candidate]) -> Folio? {
 }
 
 // Whether a line has the folio's number too, and not by chance, since it advances there as well.
-pub fn Folio.is_repeated_in(self, survey: Survey, line: EdgeLine) -> Bool {
+pub fn Folio.also_advances_in(self, survey: Survey, line: EdgeLine) -> Bool {
   candidate.find_in(survey, line).any(each => each.number().follows(@number(), 0))
 }
 
@@ -73,21 +73,22 @@ fn odd_folio(survey: Survey, regular: [Folio?], outweighed: Selection, at: Size)
   // If the page has a number of its own at the very edge, "Part 2" is a heading. A number that
   // advances there on enough pages has already been weighed, and has lost.
   has_own_number = survey.pages[at].any(
-    line => line.is_lone_number()
-      and is_carried_on(survey, line)
+    line => line.is_outermost_bare_number()
+      and is_continued_at_very_edge(survey, line)
       and candidate.find_in(survey, line).is_empty()
   )
   var found = List<Folio>()
   for line in survey.pages[at] {
-    if outweighed.has(line) or (has_own_number and not line.is_lone_number()) { continue }
+    if outweighed.has(line) or (has_own_number and not line.is_outermost_bare_number()) { continue }
     for position in line.pattern.outer_numbers() {
       odd = Folio { line, position }
       support = survey.neighbors(at).count(
         page => regular[page] is some(usual)
-          and continues(odd, usual)
+          and is_vouched_for_by(odd, usual)
           and not is_repeated_on(survey, line, page)
       )
-      if survey.is_enough(support) and (line.is_lone_number() or fits_in(survey, regular, odd)) {
+      if survey.is_enough(support)
+          and (line.is_outermost_bare_number() or fits_in(survey, regular, odd)) {
         found.push(odd)
       }
     }
@@ -97,7 +98,7 @@ fn odd_folio(survey: Survey, regular: [Folio?], outweighed: Selection, at: Size)
 }
 
 // Whether even one nearby page continues a line's number at its very edge. A total seldom passes.
-fn is_carried_on(survey: Survey, line: EdgeLine) -> Bool {
+fn is_continued_at_very_edge(survey: Survey, line: EdgeLine) -> Bool {
   require line.page < survey.pages.size
 
   line.pattern.numbers.any(
@@ -112,15 +113,16 @@ fn is_carried_on(survey: Survey, line: EdgeLine) -> Bool {
   )
 }
 
-fn continues(odd: Folio, usual: Folio) -> Bool {
+// Whether a regular folio predicts this one, and there's a reason for their lines to differ.
+fn is_vouched_for_by(odd: Folio, usual: Folio) -> Bool {
   odd.line.pattern.numbers[odd.position].follows(usual.number(), odd.line.page - usual.line.page)
-    and (stands_alone(odd) or has_new_title(odd, usual))
+    and (may_number_opening_page(odd) or has_new_title(odd, usual))
 }
 
 // A chapter's first page often has just its number, at the very edge. But a 1 at the top of page 1
 // may be the chapter's own.
-fn stands_alone(odd: Folio) -> Bool {
-  odd.line.is_lone_number() and (odd.number().value != 1 or odd.line.edge is :bottom)
+fn may_number_opening_page(odd: Folio) -> Bool {
+  odd.line.is_outermost_bare_number() and (odd.number().value != 1 or odd.line.edge is :bottom)
 }
 
 // A short chapter's title may be in only one header. But page 1 often has no header, and begins
@@ -138,7 +140,9 @@ fn has_new_title(odd: Folio, usual: Folio) -> Bool {
 fn fits_in(survey: Survey, regular: [Folio?], odd: Folio) -> Bool {
   var same_side = List<Folio>()
   for page in [odd.line.page - 2, odd.line.page + 2] {
-    if regular.get(page) is some(some(usual)) and continues(odd, usual) { same_side.push(usual) }
+    if regular.get(page) is some(some(usual)) and is_vouched_for_by(odd, usual) {
+      same_side.push(usual)
+    }
   }
 
   if same_side is [before, after]

@@ -172,7 +172,7 @@ fn infer(printed: [Numeral?], strays: Strays, at: Size, options: Options) -> Num
     }
 
     if not (last_page < page_one <= at) { return none }
-    if strays.carries_on(last, last_page, page_one, next_page) { return none }
+    if strays.has_previous_sequence(last, last_page, page_one, next_page) { return none }
     gap_start = last_page + 1
   }
 
@@ -189,13 +189,20 @@ fn advances(pages: [List<Text>], at: Size, survey: Survey, number: Numeral) -> B
   claim if result { is_page_number(pages, at, number, survey.options) }
 
   for line in survey.pages[at] {
-    if line.pattern.shows(number, 0) and is_continued(pages, survey, line, number) { return true }
+    if line.pattern.shows(number, 0) and has_enough_witnesses(pages, survey, line, number) {
+      return true
+    }
   }
 
   false
 }
 
-fn is_continued(pages: [List<Text>], survey: Survey, line: EdgeLine, number: Numeral) -> Bool {
+fn has_enough_witnesses(
+  pages: [List<Text>],
+  survey: Survey,
+  line: EdgeLine,
+  number: Numeral,
+) -> Bool {
   proved require survey.is_of(pages) and line.is_from(pages, survey.options)
   claim if result {
     1 + range_list(0, pages.size).count(
@@ -206,7 +213,7 @@ fn is_continued(pages: [List<Text>], survey: Survey, line: EdgeLine, number: Num
   prove every page in 0..pages.size {
     if survey.options.are_nearby(line.page, page)
         and survey.pages[page].any(
-          other => carries_on(pages, line, number, other, survey.options)
+          other => is_witness(pages, line, number, other, survey.options)
         ) {
       continues(pages, line.page, line.index, line.edge, number, page, survey.options)
     }
@@ -214,12 +221,13 @@ fn is_continued(pages: [List<Text>], survey: Survey, line: EdgeLine, number: Num
 
   agreeing = survey.neighbors_with(
     line.page,
-    other => carries_on(pages, line, number, other, survey.options),
+    other => is_witness(pages, line, number, other, survey.options),
   )
   survey.is_enough(agreeing.size)
 }
 
-fn carries_on(
+// Whether `other` has the number that it should, on a page that doesn't just repeat `line`.
+fn is_witness(
   pages: [List<Text>],
   line: EdgeLine,
   number: Numeral,

@@ -353,7 +353,13 @@ pub fn Pattern.is_other_caption(self, other: Pattern) -> Bool {
 // This is false for a blank line, a ruled line or a speck of dirt.
 pub fn Pattern.has_words(self) -> Bool { @has_letters or not @numbers.is_empty() }
 
-// Whether the line is like "7", "- vii -", "Page A-7" or "7 / 12".
+// Returns the number of a line that has nothing else but its section and punctuation, as "- 7 -".
+pub fn Pattern.lone_number(self) -> read Numeral? {
+  last = try @numbers.last()
+  if last.role is :alone { last.numeral } else { none }
+}
+
+// Whether the line is a lone number, or has little else, like "Page A-7" or "7 / 12".
 // A table's row, with more numbers, isn't.
 pub fn Pattern.is_bare_number(self) -> Bool {
   (not @has_letters and 1 <= @numbers.size <= 2) or @numbers.last()?.role is some(:alone | :paged)

@@ -33,6 +33,12 @@ test "a part of a longer number isn't whole" {
   expect numbers.map(number => number.numeral.text()).join(" ") == whole
 }
 
+test "a bare number needn't be a lone one" {
+  (line, is_lone) = each(("7", true), ("- A-7 -", true), ("Page 7", false), ("7 / 12", false))
+  expect Pattern.of(line).is_bare_number()
+  expect (Pattern.of(line).lone_number() is not none) == is_lone
+}
+
 test "spacing and the length of a rule don't matter" {
   expect Pattern.of("  Annual   Report ..... 7\r") == Pattern.of("Annual\u{a0}Report . . 7")
   expect Pattern.of("-----") == Pattern.of("---")

@@ -115,11 +115,11 @@ fn has_run_through(survey: Survey, line: EdgeLine, page: Size, needed: Int) -> B
 pub fn counts_up(survey: Survey, line: EdgeLine) -> Bool {
   require line.page < survey.pages.size
 
-  lone = line.pattern.numbers.last() else return false
+  lone = line.pattern.lone_number() else return false
   advanced = sequence.pages_continuing(
     survey,
     line.page,
-    lone.numeral,
+    lone,
     other => line.is_level_with(other) and are_copies(survey, line, other),
   )
   survey.is_enough(run_length(advanced, line.page, -1) + run_length(advanced, line.page, 1))

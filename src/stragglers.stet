@@ -58,7 +58,7 @@ fn is_heading_with_folio(survey: Survey, folios: [Folio?], line: EdgeLine) -> Bo
   not line.pattern.numbers.is_empty()
     and line.pattern.is_heading()
     and folios[line.page] is some(own)
-    and own.is_repeated_in(survey, line)
+    and own.also_advances_in(survey, line)
 }
 
 // Such as "What 1s a Port", whose pattern has a 15 in place of a word.

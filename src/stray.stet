@@ -46,7 +46,13 @@ pub fn Strays.has_shifted(self, last_page: Size, next_page: Size, next: Numeral)
 }
 
 // Whether a page in `start..end` goes on with the sequence that has `last` on `last_page`.
-pub fn Strays.carries_on(self, last: Numeral, last_page: Size, start: Size, end: Size) -> Bool {
+pub fn Strays.has_previous_sequence(
+  self,
+  last: Numeral,
+  last_page: Size,
+  start: Size,
+  end: Size,
+) -> Bool {
   require start <= end <= @pages.size
 
   @pages[start..end].any(

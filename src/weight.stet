@@ -21,14 +21,12 @@ pub fn outweighed(survey: Survey, candidates: [List<Candidate>]) -> Selection {
 fn is_outweighed(survey: Survey, candidates: [List<Candidate>], line: EdgeLine) -> Bool {
   require line.page < survey.pages.size and candidates.size == survey.pages.size
 
-  lone = line.pattern.numbers.last() else return false
-  if lone.role is not :alone { return false }
-  needed = margin * weight(survey, candidates, line, lone.numeral)
+  lone = line.pattern.lone_number() else return false
+  needed = margin * weight(survey, candidates, line, lone)
   if needed > survey.neighbors(line.page).size + 1 { return false }
   for other in survey.pages[line.page] {
     for rival in rivals_in(other, candidates[line.page]) {
-      if not rival.advances_to(lone.numeral, 0)
-          and weight(survey, candidates, other, rival) >= needed {
+      if not rival.advances_to(lone, 0) and weight(survey, candidates, other, rival) >= needed {
         return true
       }
     }
@@ -78,7 +76,7 @@ fn is_in_series(
   if candidates.any(each => each.number().follows(number, distance)) { return true }
 
   // A short chapter has a title of its own, and an opening page may have its number alone.
-  may_be_folio = other.is_lone_number()
+  may_be_folio = other.is_outermost_bare_number()
     or (other.pattern.has_letters and (other.depth == 0 or line.is_level_with(other)))
   is_outer =
     other.pattern.outer_numbers().any(at => other.pattern.numbers[at].follows(number, distance))
