@@ -1,9 +1,8 @@
 // Finds the number of a figure, a table or a question. It's a whole word, such as S.1 or 3(a).
 import unicode
+import ./character { is_dash, is_in_word, run_end }
 import ./heading
-import ./pattern { is_dash, run_end }
 import ./reading
-import ./role { is_in_word }
 
 // Some of a line's characters.
 pub data Span { start: Size = 0, end: Size = 0 }

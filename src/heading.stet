@@ -1,6 +1,6 @@
 // Knows the number of a heading or a caption, such as "Question 3", which says nothing about pages.
+import ./character { is_in_word }
 import ./reading
-import ./role { is_in_word }
 
 pub type Kind = chapter | caption
 

@@ -1,8 +1,8 @@
 // Compares lines in which a small Roman number may really be a word, as in "Ports m Winter".
+import ./character { is_in_word }
 import ./likeness { read_the_same }
 import ./pattern { Pattern, Symbol }
 import ./resemblance
-import ./role { is_in_word }
 
 // Whether `b`, which is `distance` pages after `a`, is the same line once such numbers in one of
 // them are taken as letters.

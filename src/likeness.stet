@@ -1,5 +1,6 @@
 // Decides whether two lines on different pages are copies of one running line.
-import ./numeral { Numeral, digit_like }
+import ./character { digit_like, seen_as }
+import ./numeral { Numeral }
 import ./pattern { Pattern, Symbol }
 import ./resemblance { Costs, errors }
 
@@ -85,10 +86,6 @@ pub fn looks_alike(a: [Char], b: [Char], max_errors: Size) -> Bool {
   }
 
   swapped <= min(max_errors, a.size / symbols_per_error)
-}
-
-pub fn seen_as(c: Char) -> Int? {
-  if c is '0'..='9' { Int(c) - Int('0') } else { digit_like(c) }
 }
 
 fn has_successor(line: Pattern, number: Numeral, distance: Int) -> Bool {

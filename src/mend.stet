@@ -1,7 +1,7 @@
 // Puts a number back in a line whose scan has lookalikes in its place, such as "lO" for 10.
 import ./caption
+import ./character { seen_as }
 import ./heading
-import ./likeness { seen_as }
 import ./reading
 
 // `spelling` is what was printed at `start`, and `scanned` is what the line has there.

@@ -1,5 +1,6 @@
 // Reads and writes the numbers that pages are labeled with, such as 17, 007, xiv and A-3.
 import unicode
+import ./character { digit_like }
 
 // A script's decimal digits are known by the code point of its zero. Unicode puts the other nine
 // right after it, so they can't run into the surrogates or past the last character.
@@ -139,15 +140,6 @@ table zero_or_one_like(c: Char) -> Char? {
   'O' or 'o'        => '0'
   'l' or 'I' or 'i' => '1'
   else              => none
-}
-
-// Returns the digit that scanners confuse with a character.
-pub table digit_like(c: Char) -> Int? {
-  'O' or 'o'               => 0
-  'l' or 'I' or 'i' or '|' => 1
-  'S' or 's'               => 5
-  'B'                      => 8
-  else                     => none
 }
 
 // Only the standard spelling counts, so that words such as "did" and "civil" aren't numbers.

@@ -1,12 +1,12 @@
 // Reduces a line to what stays the same when it's printed again on another page.
 import unicode
 import ./caption { Span }
+import ./character { is_dash, is_in_word, is_joiner, run_end, seen_as }
 import ./heading
-import ./likeness { seen_as }
 import ./mend { Mend }
 import ./numeral { Numeral, mend_section }
 import ./reading { has_digit_at, has_word_char_at }
-import ./role { Role, is_in_word }
+import ./role { Role }
 
 pub type Symbol =
   // A character that a scanner may have got wrong.
@@ -126,11 +126,6 @@ fn read_line(line: [Char], initial: Initial) -> Pattern {
   }
 
   pattern
-}
-
-// Returns where the run of characters that pass a test ends.
-pub inline fn run_end(line: [Char], start: Size, passes: pure fn(Char) -> Bool) -> Size {
-  start + (line[start..].find_where(c => not passes(c)) else line.size - start)
 }
 
 // Whether a word and what follows it could begin a label such as 3-12, A.12, VIII-4 or 2A-4.
@@ -254,11 +249,8 @@ fn as_lettered(word: [Char]) -> Numeral? {
   if word[1..].all(c => unicode.is_digit(c)) { Numeral.parse(word[1..], word[..1]) } else { none }
 }
 
-// Whether a mark and the digit beyond it carry a number on, as in 12.50, 1,000 or 3-1. Arabic
-// has a point and a comma of its own.
+// Whether a mark and the digit beyond it carry a number on, as in 12.50, 1,000 or 3-1.
 fn is_joined(digit: Char, mark: Char) -> Bool { is_joiner(mark) and unicode.is_digit(digit) }
-
-fn is_joiner(c: Char) -> Bool { is_dash(c) or c is '.' | ',' | '\u{66b}' | '\u{66c}' }
 
 // Such as the l of "2-l". Other lookalikes are left out, since they spell words such as "Oil".
 fn begins_with_misread_digits(text: [Char]) -> Bool {
@@ -266,11 +258,6 @@ fn begins_with_misread_digits(text: [Char]) -> Bool {
 
   end = run_end(text, 0, c => c is 'l' | 'I' | 'O' | '0'..='9')
   end > 0 and not (text.get(end) is some(next) and is_in_word(next))
-}
-
-// These are the hyphens, the short dashes and the minus sign. An em dash parts things.
-pub fn is_dash(c: Char) -> Bool {
-  c is '-' | '\u{2010}'..='\u{2013}' | '\u{2212}' | '\u{fe63}' | '\u{ff0d}'
 }
 
 // "Chapter 3-7" is how some manuals number their pages, so there the section makes it no heading.

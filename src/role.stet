@@ -1,5 +1,6 @@
 // Guesses what a number is for, from the words around it.
 import unicode
+import ./character { is_in_word }
 
 pub type Role =
   | alone    // Its line has no other word.
@@ -51,5 +52,3 @@ fn is_just_page(text: [Char]) -> Bool {
 }
 
 fn has_word(text: [Char]) -> Bool { text.any(c => is_in_word(c)) }
-
-pub fn is_in_word(c: Char) -> Bool { unicode.is_letter(c) or unicode.is_digit(c) }
