@@ -1,7 +1,7 @@
 // Finds the number of a figure, a table or a question. It's a whole word, such as S.1 or 3(a).
 import unicode
-import ./character { is_dash, is_in_word, run_end }
-import ./heading
+import ./character { is_dash, run_end }
+import ./heading { Lead }
 import ./reading
 
 // Some of a line's characters.
@@ -35,14 +35,13 @@ fn number_start(line: [Char]) -> Size? {
     if reading.begins_caption_number(line, at) { result == at }
   }
 
-  word = run_end(line, 0, c => not is_in_word(c))
-  word_end = run_end(line, word, c => unicode.is_letter(c))
-  start = run_end(line, word_end, c => not is_in_word(c))
+  Lead { kind, word_end, end: start } = try heading.lead_of(line)
   prove every at in 0..line.size {
     if reading.begins_caption_number(line, at) { at == start }
   }
 
-  if not heading.is_caption_word(line[..start]) { return none }
+  is_longer_word = line.get(word_end) is some(next) and unicode.is_letter(next)
+  if kind is not :caption or is_longer_word { return none }
   stop = run_end(line, start, c => not (c.is_space() or unicode.is_digit(c)))
   if stop < line.size and unicode.is_digit(line[stop]) { start } else { none }
 }

@@ -50,7 +50,8 @@ fn looks_like(line: [Char], start: Size, spelling: [Char]) -> Bool {
 pub fn Mend.apply(self, take line: List<Char>) -> List<Char> {
   claim reading.is_mended_from(result, old line)
 
-  if not looks_like(line, @start, @spelling) or heading.is_in_lead(line, @start) { return line }
+  if not looks_like(line, @start, @spelling) { return line }
+  if heading.lead_of(line) is some(lead) and @start < lead.end { return line }
   if @start < caption.number_in(line).end { return line }
   line[..@start] + @spelling + line[@start + @spelling.size..]
 }

@@ -266,9 +266,9 @@ fn is_heading_number(line: [Char], numbered: Span, section: Size, start: Size, e
   claim result == reading.is_heading_number_at(line, section, start, end)
 
   if numbered.has(start) { return true }
-  kind = heading.kind_after(line[..section]) else return false
+  lead = heading.lead_of(line) else return false
   has_section = section < start or (line[end..] is [mark, digit, ..] and is_joined(digit, mark))
-  not (kind is :chapter and has_section)
+  lead.is_just_before(section) and not (lead.kind is :chapter and has_section)
 }
 
 fn Pattern.add_number(edit self, number: Number, is_heading: Bool) {
