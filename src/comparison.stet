@@ -2,6 +2,7 @@
 import ./edge_line { EdgeLine }
 import ./lettering
 import ./likeness
+import ./pattern { Pattern }
 import ./survey { Survey }
 
 // Whether two lines at the same edge read the same, but for advancing numbers and scanning errors.
@@ -14,7 +15,16 @@ inline fn are_copies_at(survey: Survey, a: EdgeLine, b: EdgeLine, distance: Int)
     and (likeness.matches(a.pattern, b.pattern, distance, survey.options.max_errors)
       or lettering.matches(a.pattern, b.pattern, distance, survey.options.max_errors))
     and not (a.is_kept_always() or b.is_kept_always())
-    and not a.pattern.is_other_caption(b.pattern)
+    and not are_different_captions(a.pattern, b.pattern)
+}
+
+// Whether two captions differ in their numbers. Comparing their lines a symbol at a time can miss
+// that, since the a of "Figure 3a and" also matches the one in "Figure 3 and".
+fn are_different_captions(a: Pattern, b: Pattern) -> Bool {
+  if not (a.is_heading() and b.is_heading()) { return false }
+  own = a.symbols.filter(symbol => symbol.is_in_heading_number())
+  theirs = b.symbols.filter(symbol => symbol.is_in_heading_number())
+  own != theirs and (own + theirs).any(symbol => symbol is :caption(_))
 }
 
 // Whether a page has this very line at the same edge, and so doesn't continue its numbers. The copy

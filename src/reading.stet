@@ -1,5 +1,5 @@
 // Says what it is to read a line faithfully. These are the claims' terms, and they deliberately
-// share no code with the reader in pattern.stet.
+// share no code with the reader in parser.stet.
 import unicode
 import ./numeral { Numeral }
 import ./pattern { Symbol }
