@@ -50,25 +50,42 @@ pub fn close_up(take line: List<Char>) -> List<Char> {
   closed
 }
 
+// A line, what's known of it as a whole, and the pattern of as much as has been read.
+type Parser {
+  line: [Char],
+  initial: Initial,
+  lead: Lead?,
+  caption_number: Span,
+  pattern: Pattern = Pattern {},
+}
+  claim heading.is_lead_of(@lead, @line) and @caption_number.is_number_in(@line)
+
+spec fn Parser.has_read(self, end: Int) -> Bool { @pattern.has_read(@line, end) }
+
 fn read_line(line: [Char], initial: Initial) -> Pattern {
   claim result.has_read(line, line.size)
 
-  numbered = caption.number_in(line)
+  var parser = Parser {
+    line,
+    initial,
+    lead: heading.lead_of(line),
+    caption_number: caption.number_in(line),
+  }
 
   // `section` is where the prefix of the word at `start` begins.
-  var pattern = Pattern {}, section: Size = 0, start: Size = 0
+  var section: Size = 0, start: Size = 0
   while start < line.size {
     decreases line.size - start
     invariant start == line.size
       or not (has_word_char_at(line, start - 1) or has_word_char_at(line, section - 1))
 
     // Each helper carries this on from where the last one stopped.
-    invariant section <= start <= line.size and pattern.has_read(line, start)
+    invariant section <= start <= line.size and parser.has_read(start)
 
     end = run_end(line, start, c => is_in_word(c))
     next = run_end(line, end, c => not is_in_word(c))
-    pattern.add_word(line, numbered, section, start, end, initial)
-    pattern.add_punctuation(line, numbered, end, next)
+    parser.add_word(section, start, end)
+    parser.add_punctuation(end, next)
     if not names_section(line[start..end], line[end..next]) or next - section > max_prefix_size {
       section = next
     }
@@ -76,7 +93,112 @@ fn read_line(line: [Char], initial: Initial) -> Pattern {
     start = next
   }
 
-  pattern
+  take parser.pattern
+}
+
+fn Parser.add_word(edit self, section: Size, start: Size, end: Size) {
+  proved require section <= start <= end <= @line.size and @has_read(start)
+  proved require reading.stands_apart(@line, start, end) and not has_digit_at(@line, section - 1)
+  proved require every at in start..end { has_word_char_at(@line, at) }
+  claim @has_read(end)
+
+  if read_number(@line, section, start, end) is some(number)
+      and (@initial is :digit or number.lettered is none) {
+    @pattern.add_number(number, @is_heading_number(section, start, end))
+  } else if @line[start..end] is [c] and unicode.is_upper(c) {
+    @add_char(start, is_exact: true)
+    @pattern.has_letters = true
+  } else {
+    @add_letters_and_digits(start, end)
+  }
+}
+
+// A number may be joined to letters, as in "ACME000123" or "第12页".
+fn Parser.add_letters_and_digits(edit self, word_start: Size, word_end: Size) {
+  proved require word_start <= word_end <= @line.size and @has_read(word_start)
+  proved require reading.stands_apart(@line, word_start, word_end)
+  proved require every each in word_start..word_end { has_word_char_at(@line, each) }
+  proved require not (word_end == word_start + 1 and unicode.is_upper(@line[word_start]))
+  claim @has_read(word_end)
+
+  var at = word_start
+  while at < word_end {
+    decreases word_end - at
+    invariant word_start <= at <= word_end and @has_read(at)
+    invariant not (has_digit_at(@line, at - 1) and has_digit_at(@line, at))
+
+    if unicode.is_digit(@line[at]) {
+      end = run_end(@line[..word_end], at, c => unicode.is_digit(c))
+      section = if at == word_start + 1 and is_section_letter(@line[word_start]) {
+        word_start
+      } else {
+        at
+      }
+
+      match read_number(@line, section, at, end) {
+        some(number) => @pattern.add_number(number, @is_heading_number(section, at, end))
+        none => @add_digits(at, end)
+      }
+
+      at = end
+    } else {
+      @add_char(at, is_exact: false)
+      @pattern.has_letters = true
+      at += 1
+    }
+  }
+}
+
+// These are too many to be read as a number.
+fn Parser.add_digits(edit self, start: Size, end: Size) {
+  proved require start <= end <= @line.size and @has_read(start)
+  proved require every at in start..end { has_digit_at(@line, at) }
+  claim @has_read(end)
+
+  for at in start..end { @add_char(at, is_exact: true) }
+}
+
+fn Parser.add_punctuation(edit self, start: Size, end: Size) {
+  proved require start <= end <= @line.size and @has_read(start)
+  proved require every at in start..end { not has_word_char_at(@line, at) }
+  claim @has_read(end)
+
+  for at in start..end {
+    invariant @has_read(at)
+
+    c = @line[at]
+    is_repeat = @pattern.symbols.last() is some(:text(last) | :caption(last)) and last == c
+    if not (c.is_space() or is_repeat) { @add_char(at, is_exact: false) }
+  }
+}
+
+inline fn Parser.add_char(edit self, at: Size, is_exact: Bool) {
+  require at < @line.size
+
+  c = @line[at]
+  @pattern.symbols.push(
+    if @caption_number.has(at) { :caption(c) } else if is_exact { :exact(c) } else { :text(c) }
+  )
+}
+
+// "Chapter 3-7" is how some manuals number their pages, so there the section makes it no heading.
+fn Parser.is_heading_number(self, section: Size, start: Size, end: Size) -> Bool {
+  proved require section <= start <= end <= @line.size
+  claim result == reading.is_heading_number_at(@line, section, start, end)
+
+  if @caption_number.has(start) { return true }
+  lead = @lead else return false
+  has_section = section < start or (@line[end..] is [mark, digit, ..] and is_joined(digit, mark))
+  lead.is_just_before(section) and not (lead.kind is :chapter and has_section)
+}
+
+fn Pattern.add_number(edit self, number: Number, is_heading: Bool) {
+  if is_heading {
+    @symbols.push(:heading(Frozen.of(number.numeral)))
+  } else {
+    @symbols.push(:number(Frozen.of(number.numeral)))
+    @numbers.push(number)
+  }
 }
 
 // Whether a word and what follows it could begin a label such as 3-12, A.12, VIII-4 or 2A-4.
@@ -96,76 +218,6 @@ fn names_section(word: [Char], gap: [Char]) -> Bool {
 // Whether a lone letter that touches a number is its section, as in a newspaper's "A12" or a
 // journal's "e12".
 fn is_section_letter(c: Char) -> Bool { unicode.is_upper(c) or c is 'e' | 'i' | 's' }
-
-fn Pattern.add_word(
-  edit self,
-  line: [Char],
-  numbered: Span,
-  section: Size,
-  start: Size,
-  end: Size,
-  initial: Initial,
-) {
-  proved require numbered.is_number_in(line)
-  proved require section <= start <= end <= line.size and @has_read(line, start)
-  proved require reading.stands_apart(line, start, end) and not has_digit_at(line, section - 1)
-  proved require every at in start..end { has_word_char_at(line, at) }
-  claim @has_read(line, end)
-
-  word = line[start..end]
-  if read_number(line, section, start, end) is some(number)
-      and (initial is :digit or number.lettered is none) {
-    @add_number(number, is_heading_number(line, numbered, section, start, end))
-  } else if word is [c] and unicode.is_upper(c) {
-    @symbols.push(if numbered.has(start) { :caption(c) } else { :exact(c) })
-    @has_letters = true
-  } else {
-    @add_letters_and_digits(line, numbered, start, end)
-  }
-}
-
-// A number may be joined to letters, as in "ACME000123" or "第12页".
-fn Pattern.add_letters_and_digits(
-  edit self,
-  line: [Char],
-  numbered: Span,
-  word_start: Size,
-  word_end: Size,
-) {
-  proved require numbered.is_number_in(line)
-  proved require word_start <= word_end <= line.size and @has_read(line, word_start)
-  proved require reading.stands_apart(line, word_start, word_end)
-  proved require every each in word_start..word_end { has_word_char_at(line, each) }
-  proved require not (word_end == word_start + 1 and unicode.is_upper(line[word_start]))
-  claim @has_read(line, word_end)
-
-  var at = word_start
-  while at < word_end {
-    decreases word_end - at
-    invariant word_start <= at <= word_end and @has_read(line, at)
-    invariant not (has_digit_at(line, at - 1) and has_digit_at(line, at))
-
-    if unicode.is_digit(line[at]) {
-      end = run_end(line[..word_end], at, c => unicode.is_digit(c))
-      section = if at == word_start + 1 and is_section_letter(line[word_start]) {
-        word_start
-      } else {
-        at
-      }
-
-      match read_number(line, section, at, end) {
-        some(number) => @add_number(number, is_heading_number(line, numbered, section, at, end))
-        none => @add_exact(line, numbered, at, end)
-      }
-
-      at = end
-    } else {
-      @symbols.push(if numbered.has(at) { :caption(line[at]) } else { :text(line[at]) })
-      @has_letters = true
-      at += 1
-    }
-  }
-}
 
 // Reads `line[start..end]`, whose prefix begins at `section`.
 fn read_number(line: [Char], section: Size, start: Size, end: Size) -> Number? {
@@ -209,51 +261,4 @@ fn begins_with_misread_digits(text: [Char]) -> Bool {
 
   end = run_end(text, 0, c => c is 'l' | 'I' | 'O' | '0'..='9')
   end > 0 and not (text.get(end) is some(next) and is_in_word(next))
-}
-
-// "Chapter 3-7" is how some manuals number their pages, so there the section makes it no heading.
-fn is_heading_number(line: [Char], numbered: Span, section: Size, start: Size, end: Size) -> Bool {
-  proved require numbered.is_number_in(line) and section <= start <= end <= line.size
-  claim result == reading.is_heading_number_at(line, section, start, end)
-
-  if numbered.has(start) { return true }
-  lead = heading.lead_of(line) else return false
-  has_section = section < start or (line[end..] is [mark, digit, ..] and is_joined(digit, mark))
-  lead.is_just_before(section) and not (lead.kind is :chapter and has_section)
-}
-
-fn Pattern.add_number(edit self, number: Number, is_heading: Bool) {
-  if is_heading {
-    @symbols.push(:heading(Frozen.of(number.numeral)))
-  } else {
-    @symbols.push(:number(Frozen.of(number.numeral)))
-    @numbers.push(number)
-  }
-}
-
-fn Pattern.add_exact(edit self, line: [Char], numbered: Span, start: Size, end: Size) {
-  proved require numbered.is_number_in(line)
-  proved require start <= end <= line.size and @has_read(line, start)
-  proved require every at in start..end { has_digit_at(line, at) }
-  claim @has_read(line, end)
-
-  for at in start..end {
-    @symbols.push(if numbered.has(at) { :caption(line[at]) } else { :exact(line[at]) })
-  }
-}
-
-fn Pattern.add_punctuation(edit self, line: [Char], numbered: Span, start: Size, end: Size) {
-  proved require numbered.is_number_in(line)
-  proved require start <= end <= line.size and @has_read(line, start)
-  proved require every at in start..end { not has_word_char_at(line, at) }
-  claim @has_read(line, end)
-
-  for at in start..end {
-    invariant @has_read(line, at)
-
-    c = line[at]
-    is_repeat = @symbols.last() is some(:text(last) | :caption(last)) and last == c
-    if c.is_space() or is_repeat { continue }
-    @symbols.push(if numbered.has(at) { :caption(c) } else { :text(c) })
-  }
 }

@@ -5,7 +5,7 @@ part parser
 import unicode
 import ./caption { Span }
 import ./character { is_dash, is_in_word, is_joiner, run_end, seen_as }
-import ./heading
+import ./heading { Lead }
 import ./mend { Mend }
 import ./numeral { Numeral, mend_section }
 import ./reading { has_digit_at, has_word_char_at }
