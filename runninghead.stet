@@ -4,20 +4,14 @@
 pub module
 
 import ./src/document
-import ./src/folio
 import ./src/keeping
 import ./src/label
+import ./src/numbering
 import ./src/options as settings
-import ./src/overlap
-import ./src/padding
 import ./src/page
 import ./src/passes
+import ./src/proposal
 import ./src/removal
-import ./src/running
-import ./src/selection { Selection }
-import ./src/stamp
-import ./src/stragglers
-import ./src/survey { Survey }
 import ./src/zone
 
 pub type Options = settings.Options
@@ -55,8 +49,8 @@ pub fn strip(pages: [List<Text>], options: Options = Options {}) -> Document {
   )
 
   (edges, stamps) = passes.read_edges(pages, options)
-  numbers = stamp.see_past(edges, stamps)
-  proposed = propose(edges, numbers)
+  numbers = numbering.find(edges, stamps)
+  proposed = proposal.lines_to_remove(edges, numbers)
   var stripped = List<Page>()
   for at in 0..pages.size { stripped.push(removal.remove(pages, at, edges, proposed)) }
   proof keeping.first_copies_stay(pages, stripped, pages.size, options)
@@ -67,19 +61,4 @@ pub fn strip(pages: [List<Text>], options: Options = Options {}) -> Document {
     keeping.unmatched_templates(pages, options),
     options.join_broken_words,
   )
-}
-
-// Returns the lines that look like headers and footers.
-fn propose(edges: Survey, numbers: folio.Findings) -> Selection {
-  require numbers.folios.size == edges.pages.size
-
-  var regular = running.find(edges, numbers.cells)
-  for line in numbers.passed_over { regular.add(line) }
-  for each in numbers.folios {
-    if each is some(found) { regular.add(found.line) }
-  }
-
-  var proposed = stragglers.include(edges, numbers.folios, regular)
-  padding.add(edges, edit proposed)
-  overlap.settle(edges, proposed)
 }

@@ -69,6 +69,11 @@ pub fn set_depths(edit lines: [EdgeLine]) {
 // Such a line is never read, so its pattern and its ink are empty. It's like no other line.
 pub fn EdgeLine.is_kept_always(self) -> Bool { @kept is some(:always) }
 
+// Whether both stand for one line in one zone, though they may be different readings of it.
+pub fn EdgeLine.is_same_line(self, other: EdgeLine) -> Bool {
+  @page == other.page and @index == other.index and @edge == other.edge
+}
+
 pub fn EdgeLine.is_level_with(self, other: EdgeLine) -> Bool {
   @edge == other.edge
     and @depth == other.depth

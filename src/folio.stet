@@ -3,11 +3,9 @@ import ./candidate { Candidate }
 import ./comparison { are_copies, is_repeated_on }
 import ./edge_line { EdgeLine }
 import ./numeral { Numeral }
-import ./running
 import ./selection { Selection }
 import ./sequence
 import ./survey { Survey }
-import ./weight
 
 // `position` says which of the line's numbers it is.
 pub data Folio { line: EdgeLine, position: Size } where position < line.pattern.numbers.size
@@ -18,46 +16,21 @@ fn Folio.ends_line(self) -> Bool {
   @position == @line.pattern.numbers.size - 1 and @line.pattern.symbols.last() is some(:number(_))
 }
 
-pub data Findings {
-  folios: List<Folio?>,
-  // Lines that number the pages in some other way, and so are removed, though they give no label.
-  passed_over: List<EdgeLine>,
-  // Lone numbers that are taken for a table's cells, and so aren't removed for advancing.
-  cells: Selection,
-}
+// Takes each page's candidates, best first. The folio is the first that isn't outweighed, or else
+// the number that the other pages' folios predict.
+pub fn find(survey: Survey, candidates: [List<Candidate>], outweighed: Selection) -> List<Folio?> {
+  require candidates.size == survey.pages.size
+  claim result.size == survey.pages.size
 
-pub fn find(survey: Survey) -> Findings {
-  claim result.folios.size == survey.pages.size
+  regular = candidates.map(rivals => {
+    best = try rivals.first_where(each => not outweighed.has(each.line))
+    some(Folio { line: best.line, position: best.position })
+  })
 
-  candidates = survey.pages.map(lines => lines.flat_map(line => candidate.find_in(survey, line)))
-  outweighed = weight.outweighed(survey, candidates)
-  regular = candidates.map(own => best_folio(own.filter(each => not outweighed.has(each.line))))
-  folios = List.filled_by(
+  List.filled_by(
     regular.size,
     page => regular[page] else odd_folio(survey, regular, outweighed, page),
   )
-
-  // The pages of a letter that's bound into a report count up in one place, as cells seldom do.
-  cells = survey.select(line => outweighed.has(line) and not running.counts_up(survey, line))
-  passed_over = candidates
-    .filter_map(own => best_folio(own)?.line)
-    .filter(line => outweighed.has(line) and not cells.has(line))
-  Findings { folios, passed_over, cells }
-}
-
-// Several numbers may advance, such as a page number and a serial stamp. One that's presented as a
-// page number wins, and then the one that holds over more pages, or is nearer the edge.
-fn best_folio(candidates: [Candidate]) -> Folio? {
-  best = try candidates.max_by(
-    each => (
-      each.standing(),
-      each.support,
-      -each.line.depth,
-      -each.line.pattern.symbols.size,
-      each.is_outer,
-    )
-  )
-  Folio { line: best.line, position: best.position }
 }
 
 // Whether a line has the folio's number too, and not by chance, since it advances there as well.

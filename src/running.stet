@@ -3,7 +3,7 @@
 import ./comparison { are_copies, are_repeats, errors_saved_without }
 import ./edge_line { EdgeLine }
 import ./selection { Selection }
-import ./sequence
+import ./sequence { run_length }
 import ./survey { Survey }
 
 // A place on the page is set aside for running lines if this share of the nearby pages have one
@@ -16,25 +16,31 @@ const short_line_symbols = 10
 // A run has to be this much longer if its line is short, or isn't at the very edge.
 const doubtful_extra_pages = 2
 
-// A line among `cells` recurs only where it's repeated with the same number.
-pub fn find(survey: Survey, cells: Selection) -> Selection {
+// Whether enough nearby pages have the line in the same place. Its numbers may have advanced.
+pub fn has_enough_copies(survey: Survey, line: EdgeLine) -> Bool {
+  require line.page < survey.pages.size
   claim never panics
 
-  recurring = survey.select(line => {
-    if line.pattern.is_blank() { return false }
-    pages = if cells.has(line) {
-      pages_with_repeat(survey, line)
-    } else {
-      pages_with_copy(survey, line)
-    }
-
-    survey.is_enough(pages.size)
-  })
-
-  survey.select(line => recurring.has(line) and is_regular(survey, line, recurring))
+  not line.pattern.is_blank() and survey.is_enough(pages_with_copy(survey, line).size)
 }
 
-fn is_regular(survey: Survey, line: EdgeLine, recurring: Selection) -> Bool {
+// Whether enough nearby pages have the line in the same place, with the very same numbers.
+pub fn has_enough_repeats(survey: Survey, line: EdgeLine) -> Bool {
+  require line.page < survey.pages.size
+  claim never panics
+
+  repeating = survey.neighbors_with(
+    line.page,
+    other => line.is_level_with(other) and are_repeats(survey, line, other),
+  )
+  survey.is_enough(repeating.size)
+}
+
+// Whether one of the recurring lines is too regular to be there by chance.
+pub fn is_regular(survey: Survey, line: EdgeLine, recurring: Selection) -> Bool {
+  require line.page < survey.pages.size
+  claim never panics
+
   if line.pattern.has_words() {
     is_in_reserved_place(survey, line, recurring) or is_in_unbroken_run(survey, line)
   } else {
@@ -56,13 +62,6 @@ fn pages_with_copy(survey: Survey, line: EdgeLine) -> List<Size> {
     other => line.is_level_with(other)
       and are_copies(survey, line, other)
       and not is_title_of(survey, line, other),
-  )
-}
-
-fn pages_with_repeat(survey: Survey, line: EdgeLine) -> List<Size> {
-  survey.neighbors_with(
-    line.page,
-    other => line.is_level_with(other) and are_repeats(survey, line, other),
   )
 }
 
@@ -111,27 +110,4 @@ fn has_run_through(survey: Survey, line: EdgeLine, page: Size, needed: Int) -> B
   })
 }
 
-// Whether a lone number advances in one place on enough successive pages.
-pub fn counts_up(survey: Survey, line: EdgeLine) -> Bool {
-  require line.page < survey.pages.size
-
-  lone = line.pattern.lone_number() else return false
-  advanced = sequence.pages_continuing(
-    survey,
-    line.page,
-    lone,
-    other => line.is_level_with(other) and are_copies(survey, line, other),
-  )
-  survey.is_enough(run_length(advanced, line.page, -1) + run_length(advanced, line.page, 1))
-}
-
 pub fn is_short(line: EdgeLine) -> Bool { line.pattern.symbols.size < short_line_symbols }
-
-// Counts the steps that can be taken from `start` without leaving `pages`.
-fn run_length(pages: [Size], start: Size, step: Int) -> Int {
-  for taken in 0..pages.size {
-    if not pages.any(page => page == start + (taken + 1) * step) { return taken }
-  }
-
-  pages.size
-}

@@ -24,11 +24,11 @@ pub inline fn support_in_twins(
   survey: Survey,
   line: EdgeLine,
   is_twin: pure fn(EdgeLine) -> Bool,
-) -> List<Int> {
+) -> List<Size> {
   require line.page < survey.pages.size
 
   numbers = line.pattern.numbers
-  var support = List.filled(numbers.size, 0)
+  var support = List<Size>.filled(numbers.size, 0)
   for page in survey.neighbors(line.page) {
     twin = survey.pages[page].first_where(other => is_twin(other)) else continue
     if not line.is_level_with(twin) and is_repeated_on(survey, line, page) { continue }
@@ -52,4 +52,13 @@ fn has_advanced(numbers: [Number], position: Size, others: [Number], distance: I
     and [position, position + others.size - numbers.size].any(
       at => others.get(at) is some(other) and other.follows(number.numeral, distance)
     )
+}
+
+// Counts the steps that can be taken from `start` without leaving `pages`.
+pub fn run_length(pages: [Size], start: Size, step: Int) -> Int {
+  for taken in 0..pages.size {
+    if not pages.any(page => page == start + (taken + 1) * step) { return taken }
+  }
+
+  pages.size
 }

@@ -1,31 +1,10 @@
-// Reads each page's own number as if the document had no serial stamps. A stamp advances on every
-// page, so it would otherwise hide a number that takes more finding, as a short chapter's does.
+// Finds serial stamps such as "ACME000507", and reads the pages as they were before they got them.
 import ./candidate
 import ./edge_line { EdgeLine }
-import ./folio { Findings, Folio }
 import ./numeral { Numeral }
 import ./pattern { Pattern }
 import ./selection { Selection }
 import ./survey { Survey }
-
-// A stamp is the folio only of a page that has no other.
-pub fn see_past(survey: Survey, stamps: Stamps?) -> Findings {
-  proved require if stamps is some(found) { found.unstamped.pages.size == survey.pages.size }
-  claim result.folios.size == survey.pages.size
-
-  as_stamped = folio.find(survey)
-  Stamps { lines: stamped, unstamped } = stamps else return as_stamped
-  own = folio.find(unstamped)
-  Findings {
-    folios: List.filled_by(
-      survey.pages.size,
-      page => as_printed(survey.pages[page], own.folios[page]) else as_stamped.folios[page],
-    ),
-    passed_over: own.passed_over
-      + as_stamped.folios.filter_map(found => found?.line).filter(line => stamped.has(line)),
-    cells: survey.select(line => own.cells.has(line) and not stamped.has(line)),
-  }
-}
 
 // `unstamped` is the survey as it would be without the stamps that are in `lines`.
 pub data Stamps { lines: Selection, unstamped: Survey }
@@ -82,14 +61,4 @@ fn without_stamp(survey: Survey, line: EdgeLine, text: Str) -> Pattern {
 
   words = text.words().filter(word => not Pattern.of(word).numbers.any(each => each.role is :stamp))
   Pattern.of(words.join(" "))
-}
-
-// Finds a folio again among a page's lines as they were printed.
-fn as_printed(lines: [EdgeLine], found: Folio?) -> Folio? {
-  own = try found
-  line = try lines.first_where(each => each.index == own.line.index and each.edge == own.line.edge)
-  position = try line.pattern.numbers.find_where(
-    number => number.is_whole and number.numeral == own.number()
-  )
-  Folio { line, position }
 }
