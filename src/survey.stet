@@ -26,13 +26,12 @@ fn read_page(pages: [List<Text>], page: Size, options: Options) -> List<EdgeLine
   require page < pages.size
   claim every line in result { line.page == page and line.is_from(pages, options) }
 
+  top = zone.zone(pages[page], :top, options)
+  bottom = zone.zone(pages[page], :bottom, options)
   var lines = List<EdgeLine>()
-  for edge in Edge.all {
-    for index in zone.zone(pages[page], edge, options) {
-      lines.push(EdgeLine(pages, page, index, edge, options))
-    }
-  }
-
+  lines.reserve(top.size + bottom.size)
+  for index in top { lines.push(EdgeLine(pages, page, index, :top, options)) }
+  for index in bottom { lines.push(EdgeLine(pages, page, index, :bottom, options)) }
   edge_line.set_depths(edit lines)
   lines
 }
