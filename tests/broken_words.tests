@@ -1,10 +1,10 @@
 import random
 import runninghead { Document, Options }
-import ./helpers { bodies_of, cited, pages_of, prose, removed, stripped_with }
+import ./helpers { bodies_of, cited, pages_of, prose, removed, stripped }
 
 const joining = Options { join_broken_words: true }
 
-fn joined(sketches: [Text]) -> Document { runninghead.strip(pages_of(sketches), joining) }
+fn joined(sketches: [Text]) -> Document { stripped(sketches, joining) }
 
 fn joined_page(sketch: Str) -> Text { joined([copy sketch]).text }
 
@@ -15,7 +15,7 @@ fn parts(document: Document) -> List<Text> {
 test "a broken word is joined at any of the three hyphens, but only on request" {
   sketch = "The north har{each("-", "\u{2010}", "\u{ad}")}|bor was dredged."
   expect joined_page(sketch) == "The north harbor was dredged.\n"
-  expect runninghead.strip(pages_of([sketch])).text == sketch.replace("|", "\n") + "\n"
+  expect stripped([sketch]).text == sketch.replace("|", "\n") + "\n"
 }
 
 test joined_page {
@@ -73,13 +73,13 @@ test "a blank line between two pages stops a join only if it's kept" {
 }
 
 const broken_at_heading: List<Text> = [
-  "Vessel Tons|*|the har-|1",
-  "Vessel Tons|bor was dredged.|*|2",
-  "Vessel Tons|*|3",
+  "Vessel Tons|**|the har-|1",
+  "Vessel Tons|bor was dredged.|**|2",
+  "Vessel Tons|**|3",
 ]
 
 test "a word is joined over the repeat of a heading that's kept once" {
-  document = stripped_with(broken_at_heading, Options { ..joining, keep_once: ["Vessel*"] })
+  document = stripped(broken_at_heading, Options { ..joining, keep_once: ["Vessel*"] })
   expect removed(document) == ["1", "Vessel Tons|2", "Vessel Tons|3"]
   expect cited(document) == "1 2 3"
   expect document.text.lines().has("the harbor was dredged.")
@@ -87,7 +87,7 @@ test "a word is joined over the repeat of a heading that's kept once" {
 }
 
 test "but not over a heading that's kept always" {
-  document = stripped_with(broken_at_heading, Options { ..joining, keep_always: ["Vessel*"] })
+  document = stripped(broken_at_heading, Options { ..joining, keep_always: ["Vessel*"] })
   expect removed(document) == ["1", "2", "3"]
   expect cited(document) == "1 2 3"
   expect document.text.contains("\nthe har-\nVessel Tons\nbor was dredged.\n")

@@ -1,6 +1,6 @@
 // A caption's number is a whole word, such as S.1 or 3(a). It tells captions apart, and is no
 // label.
-import ./helpers { cited, is_untouched, removed, stripped_with }
+import ./helpers { cited, is_untouched, removed, stripped }
 
 test "captions stay, and the footers give the labels" {
   captions = each(
@@ -17,16 +17,16 @@ test "captions stay, and the footers give the labels" {
     .list()
 
   feet = [40, 41, 42].map(page => "Annual Report   {page}")
-  document = stripped_with(List.filled_by(3, at => "{captions[at]}|*|{feet[at]}"))
+  document = stripped(List.filled_by(3, at => "{captions[at]}|**|{feet[at]}"))
   expect removed(document) == feet
   expect cited(document) == "40 41 42"
 }
 
 test "a caption is still removed if it repeats, or holds the page number" {
-  form = each("Table S.1|*|#", "Table 3   #|*", "Chapter 3 - #|*")
+  form = each("Table S.1|**|#", "Table 3   #|**", "Chapter 3 - #|**")
   sketches = List.filled_by(5, at => form.replace("#", "{at + 41}"))
-  document = stripped_with(sketches)
-  expect removed(document) == sketches.map(sketch => sketch.replace("|*", ""))
+  document = stripped(sketches)
+  expect removed(document) == sketches.map(sketch => sketch.replace("|**", ""))
   expect cited(document) == "41 42 43 44 45"
 }
 
@@ -55,7 +55,7 @@ fn run_of(before: Pieces, after: Pieces) -> List<Text> {
 }
 
 test "no caption is lost or cited, whatever its number is made of" (before: Pieces, after: Pieces) {
-  document = stripped_with(run_of(before, after).map(caption => "{caption}|*"))
+  document = stripped(run_of(before, after).map(caption => "{caption}|**"))
   expect is_untouched(document)
   expect cited(document) == "? ? ? ?"
 }
@@ -63,7 +63,7 @@ test "no caption is lost or cited, whatever its number is made of" (before: Piec
 test "but each is a header if it holds the page number" (before: Pieces, after: Pieces) {
   captions = run_of(before, after)
   headers = List.filled_by(4, at => "{captions[at]}   Page {at + 41}")
-  document = stripped_with(headers.map(header => "{header}|*"))
+  document = stripped(headers.map(header => "{header}|**"))
   expect removed(document) == headers
   expect cited(document) == "41 42 43 44"
 }
@@ -71,9 +71,8 @@ test "but each is a header if it holds the page number" (before: Pieces, after: 
 test "a spaced hyphen or short dash joins digits to a caption's number" {
   dash = each("-", "\u{2010}", "\u{2013}", "\u{2212}")
   form = each("3 ~ #", "3~ #", "3 ~#", "S.3\u{a0}~   #", "3 ~ 2 ~ #", "3 ~ 2.#", "3 ~ l#")
-  document = stripped_with(
-    [1, 2, 3].map(count => "Table {form.replace("~", dash).replace("#", "{count}")}|*")
-  )
+  document =
+    stripped([1, 2, 3].map(count => "Table {form.replace("~", dash).replace("#", "{count}")}|**"))
   expect is_untouched(document)
   expect cited(document) == "? ? ?"
 }
@@ -81,7 +80,7 @@ test "a spaced hyphen or short dash joins digits to a caption's number" {
 test "nothing else does, and a word with no digit is read as any heading's" {
   form = each("Table 3 — #", "Table 3 - p.#", "Table 3 - - #", "Table IV - #", "Table of Tides #")
   headers = [41, 42, 43].map(page => form.replace("#", "{page}"))
-  document = stripped_with(headers.map(header => "{header}|*"))
+  document = stripped(headers.map(header => "{header}|**"))
   expect removed(document) == headers
   expect cited(document) == "41 42 43"
 }
@@ -89,19 +88,19 @@ test "nothing else does, and a word with no digit is read as any heading's" {
 test "a caption stays among copies of one with another number" {
   (usual, odd) = each(("3a", "3b"), ("3", "3a"), ("3a", "3"), ("3.1", "3.01"), ("3(v)", "3(5)"))
   captions = [usual, usual, usual, odd].map(number => "Figure {number} and its annual tides")
-  expect removed(stripped_with(captions.map(caption => "{caption}|*"))) == captions[..3] + [""]
+  expect removed(stripped(captions.map(caption => "{caption}|**"))) == captions[..3] + [""]
 }
 
 test "a scanning error doesn't hide a caption that repeats" {
   misread = each("Tablc S.10. Tides", "Table S.l0. Tides", "Table 5.10. Tides", "Table S.10. Tidcs")
   captions = List<Text>.filled(3, "Table S.10. Tides") + [misread]
-  expect removed(stripped_with(captions.map(caption => "{caption}|*"))) == captions
+  expect removed(stripped(captions.map(caption => "{caption}|**"))) == captions
 }
 
 test "no part of a caption's number is mended into the page's" {
   (usual, caption) = each(("Table 3 - #", "Table 3 - 11"), ("Table of Tides #", "Table x/11"))
   headers = ["i", "ii", "iii", "iv"].map(page => usual.replace("#", page))
-  document = stripped_with([headers[0], copy caption, headers[2], headers[3]].map(top => "{top}|*"))
+  document = stripped([headers[0], copy caption, headers[2], headers[3]].map(top => "{top}|**"))
   expect removed(document)[1] == ""
   expect cited(document) == "i [ii] iii iv"
 }
@@ -112,7 +111,7 @@ test "a caption's number includes the mark after it, and may be a word that spel
     ("Table of Contents", "Table d Contents"),
   )
 
-  document = stripped_with([usual, usual, usual, odd].map(header => "{header}|*"))
+  document = stripped([usual, usual, usual, odd].map(header => "{header}|**"))
   expect removed(document) == [usual, usual, usual, ""]
   expect cited(document) == "? ? ? ?"
 }

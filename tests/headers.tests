@@ -1,5 +1,5 @@
 import runninghead { Options }
-import ./helpers { cited, is_untouched, pages_of, prose, removed, stripped, stripped_with }
+import ./helpers { cited, is_untouched, pages_of, prose, removed, stripped }
 
 test "a title and a page number are removed" {
   document = stripped(["Report|*|Page 1", "Report|*|Page 2", "Report|*|Page 3"])
@@ -36,10 +36,8 @@ test "a ruled line goes with its header" {
 
 test "a line outside the zones stays, however often it recurs" {
   expect is_untouched(stripped(List.filled(5, "*|Confidential|Confidential|*")))
-  document = runninghead.strip(pages_of(List.filled(3, "Report|Draft|*|End")), Options {
-    top_lines: 1,
-    bottom_lines: 0,
-  })
+  document =
+    stripped(List.filled(3, "Report|Draft|*|End"), Options { top_lines: 1, bottom_lines: 0 })
 
   expect removed(document) == ["Report", "Report", "Report"]
 }
@@ -222,8 +220,7 @@ test "a word that spells a small Roman number counts as any other scanning error
   counts = [roman, twin].map(word => {
     sketches =
       List.filled_by(size, at => "{if at == place { form.replace("#", word) } else { header }}|*")
-    runninghead.strip(pages_of(sketches), Options { max_errors }).pages
-      .map(page => page.removed.size)
+    stripped(sketches, Options { max_errors }).pages.map(page => page.removed.size)
   })
 
   expect counts[0] == counts[1]
@@ -253,7 +250,7 @@ test "a heading stays if the headers only add a Roman page number to it" {
 
 test "a letter in the wrong case is a scanning error" {
   headers = List<Text>.filled(3, "Annual Report") + ["Annual report", "ANNUAL REPORT"]
-  document = stripped_with(headers.map(header => "{header}|*"))
+  document = stripped(headers.map(header => "{header}|**"))
   expect removed(document) == headers[..4] + [""]
   expect cited(document) == "? ? ? ? ?"
 }

@@ -17,14 +17,16 @@ pub fn prose(seed: Int) -> Text {
   List.filled_by(9, _ => words[rng.below(words.size)]).join(" ")
 }
 
-// Makes a page from each sketch. A | ends a line, and a * stands for six lines of prose.
+// Makes a page from each sketch. A | ends a line. A * stands for six lines of prose, which just
+// fill both edge zones, and a ** for seven, so that the middle one is in neither.
 pub fn pages_of(sketches: [Text]) -> List<List<Text>> {
   var pages = List<List<Text>>()
   for at, sketch in sketches {
     var lines = List<Text>()
     for part in sketch.split('|') {
-      if part == "*" {
+      if part is "*" | "**" {
         lines.append(List.filled_by(6, row => prose(at * 6 + row)))
+        if part == "**" { lines.push(prose(-1 - at)) }
       } else {
         lines.push(part)
       }
@@ -36,16 +38,12 @@ pub fn pages_of(sketches: [Text]) -> List<List<Text>> {
   pages
 }
 
-pub fn stripped(sketches: [Text]) -> Document { runninghead.strip(pages_of(sketches)) }
-
-// Here a * stands for seven lines of prose, so that the middle one is in neither edge zone.
-pub fn stripped_with(sketches: [Text], options: Options = Options {}) -> Document {
-  longer = List.filled_by(sketches.size, at => sketches[at].replace("*", "*|{prose(-1 - at)}"))
-  runninghead.strip(pages_of(longer), options)
+pub fn stripped(sketches: [Text], options: Options = Options {}) -> Document {
+  runninghead.strip(pages_of(sketches), options)
 }
 
 pub fn invoices() -> List<Text> {
-  List.filled_by(5, at => "Invoice {1001 + at}|Acme Corporation|*|Page 1 of 1")
+  List.filled_by(5, at => "Invoice {1001 + at}|Acme Corporation|**|Page 1 of 1")
 }
 
 // Returns each page's removed lines, joined by |.

@@ -1,19 +1,19 @@
 import runninghead { Document, Options }
-import ./helpers { cited, invoices, is_untouched, removed, stripped_with }
+import ./helpers { cited, invoices, is_untouched, removed, stripped }
 
 fn keeping(template: Str, sketches: [Text]) -> Document {
-  stripped_with(sketches, Options { keep_always: [template] })
+  stripped(sketches, Options { keep_always: [template] })
 }
 
 fn diary() -> List<Text> {
-  List.filled_by(5, at => "March {3 + at}, 2026|*|Harbor Log   {50 + at}")
+  List.filled_by(5, at => "March {3 + at}, 2026|**|Harbor Log   {50 + at}")
 }
 
 fn footnoted() -> List<Text> {
-  List.filled_by(5, at => "*|{7 + at} Ibid., p. 12.|{40 + at}")
+  List.filled_by(5, at => "**|{7 + at} Ibid., p. 12.|{40 + at}")
 }
 
-fn numbered() -> List<Text> { List.filled_by(5, at => "*|Page {7 + at}") }
+fn numbered() -> List<Text> { List.filled_by(5, at => "**|Page {7 + at}") }
 
 test "invoice numbers stay and give no label, even if one is misread" {
   var sketches = invoices()
@@ -24,7 +24,7 @@ test "invoice numbers stay and give no label, even if one is misread" {
 }
 
 test "a diary keeps its dates, and is cited by its page numbers" {
-  expect cited(stripped_with(diary(), Options {})) == "3 4 5 6 7"
+  expect cited(stripped(diary())) == "3 4 5 6 7"
   document = keeping("* #, 2026", diary())
   expect removed(document) == List.filled_by(5, at => "Harbor Log   {50 + at}")
   expect cited(document) == "50 51 52 53 54"
@@ -49,19 +49,19 @@ test "a kept line helps no line to recur, and no number to advance" {
 
 test "a kept line isn't mended, and doesn't stop a label from being inferred" {
   line = each("Page lO", "Page 11")
-  document = keeping(line, ["*|Page 8", "*|Page 9", "*|{line}", "*|page 11", "*|Page 12"])
+  document = keeping(line, ["**|Page 8", "**|Page 9", "**|{line}", "**|page 11", "**|Page 12"])
   expect removed(document)[2] == "" and cited(document) == "8 9 [10] 11 12"
 }
 
 test "a kept line fills its place in the zone" {
-  sketches = List<Text>.filled(5, "Paid|Acme Corporation|*")
+  sketches = List<Text>.filled(5, "Paid|Acme Corporation|**")
   (top_lines, gone) = each((1, ""), (2, "Acme Corporation"))
-  document = stripped_with(sketches, Options { top_lines, keep_always: ["Paid"] })
+  document = stripped(sketches, Options { top_lines, keep_always: ["Paid"] })
   expect removed(document) == List<Text>.filled(5, gone)
 }
 
 test "a kept line doesn't pass for a blank one" {
-  document = keeping("Paid", ["Paid|*||7", "Paid|*|8", "Paid|*|9"])
+  document = keeping("Paid", ["Paid|**||7", "Paid|**|8", "Paid|**|9"])
   expect removed(document) == ["7", "8", "9"]
 }
 
@@ -71,7 +71,7 @@ test "a lone star keeps everything" {
 }
 
 test "a kept rule counts as prose, so the header under it is out of place" {
-  sketches: List<Text> = ["Ports|*", "Ports|*", "Ports|*", "-----|Ports|*", "Ports|*"]
-  expect removed(stripped_with(sketches)) == List.filled(5, "Ports")
+  sketches: List<Text> = ["Ports|**", "Ports|**", "Ports|**", "-----|Ports|**", "Ports|**"]
+  expect removed(stripped(sketches)) == List.filled(5, "Ports")
   expect removed(keeping("-*", sketches)) == ["Ports", "Ports", "Ports", "", "Ports"]
 }

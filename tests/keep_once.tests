@@ -1,23 +1,23 @@
 import runninghead { Document, Options }
-import ./helpers { cited, invoices, pages_of, removed, stripped_with }
+import ./helpers { cited, invoices, pages_of, removed, stripped }
 
 const headings = "Vessel   Tons   Berth"
 
 fn keeping(template: Str, sketches: [Text]) -> Document {
-  stripped_with(sketches, Options { keep_once: [template] })
+  stripped(sketches, Options { keep_once: [template] })
 }
 
 // Makes a page for each mark. An x has the table's headings, a 0 has them misread, and a - has
 // none.
 fn report(marks: Str) -> List<Text> {
   List.filled_by(marks.size, at => match marks[at] {
-    'x' => "Annual Report|{headings}|*|{at + 1}"
-    '0' => "Annual Report|Vessel   T0ns   Berth|*|{at + 1}"
-    else => "Annual Report|*|{at + 1}"
+    'x' => "Annual Report|{headings}|**|{at + 1}"
+    '0' => "Annual Report|Vessel   T0ns   Berth|**|{at + 1}"
+    else => "Annual Report|**|{at + 1}"
   })
 }
 
-fn without_prose(sketches: [Text]) -> List<Text> { sketches.map(each => each.replace("|*", "")) }
+fn without_prose(sketches: [Text]) -> List<Text> { sketches.map(each => each.replace("|**", "")) }
 
 test "a table's headings stay on its first page alone, and a misread copy only if it matches" {
   (template, marks, gone) = each(
@@ -37,14 +37,14 @@ test "headings are kept again after two pages without them, but not after one" {
 
 test "the two pages needn't be nearby, and a blank page is one of them" {
   options = Options { nearby_pages: 1, min_pages: 2, keep_once: ["Tides"] }
-  run: List<Text> = ["Tides|*", "Tides|*"]
-  expect removed(stripped_with(run + [""] + run, options)) == ["", "Tides", "", "Tides", "Tides"]
-  expect removed(stripped_with(run + ["", ""] + run, options)) == ["", "Tides", "", "", "", "Tides"]
+  run: List<Text> = ["Tides|**", "Tides|**"]
+  expect removed(stripped(run + [""] + run, options)) == ["", "Tides", "", "Tides", "Tides"]
+  expect removed(stripped(run + ["", ""] + run, options)) == ["", "Tides", "", "", "", "Tides"]
 }
 
 test "the earlier copy may be spaced otherwise and at the other edge, but not in the middle" {
-  (first, gone) = each(("*| Vessel Tons\u{a0}Berth", headings), ("*|{headings}|*", ""))
-  document = keeping("Vessel*", [first, "{headings}|*", "{headings}|*", "{headings}|*"])
+  (first, gone) = each(("**| Vessel Tons\u{a0}Berth", headings), ("**|{headings}|**", ""))
+  document = keeping("Vessel*", [first, "{headings}|**", "{headings}|**", "{headings}|**"])
   expect removed(document) == ["", gone, headings, headings]
 }
 
@@ -55,14 +55,14 @@ test "a line whose number changes stays on every page, and still gives the label
 }
 
 test "the body begins at a line that's kept once, so the blank lines beside it stay" {
-  document = keeping("Safety*", List.filled_by(5, at => "|Safety at Sea||*||{at + 1}"))
+  document = keeping("Safety*", List.filled_by(5, at => "|Safety at Sea||**||{at + 1}"))
   expect document.pages[0].removed.map(line => line.index) == [10, 11]
   expect document.pages[each(1..5)].removed.map(line => line.index) == [0, 1, 2, 10, 11]
   expect cited(document) == "1 2 3 4 5"
 }
 
 test "a blank line between a header and a line that's kept once is margin" {
-  document = keeping("Safety*", List.filled(5, "Annual Report||Safety at Sea||*"))
+  document = keeping("Safety*", List.filled(5, "Annual Report||Safety at Sea||**"))
   expect document.pages[0].removed.map(line => line.index) == [0, 1]
 }
 

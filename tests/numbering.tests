@@ -1,6 +1,6 @@
 // Prints each way of numbering pages in each way of setting the number.
 import runninghead { Label }
-import ./helpers { cited, removed, roman, stripped, stripped_with }
+import ./helpers { cited, removed, roman, stripped }
 
 const sections: List<Text> = ["", "3-", "A-", "C-", "A", "ES-", "5.2-", "10.12.3-"]
 const settings: List<Text> = ["#", "- # -", "-#-", "[#]", "— # —", "#.", "Page #", "PAGE #"]
@@ -112,7 +112,7 @@ test "a first digit that's misread on page after page doesn't become a section" 
 }
 
 test "a label is inferred in the digits of its neighbors' script" {
-  document = stripped_with(["*|٧", "*|٨", "*", "*|١٠", "*|١١"])
+  document = stripped(["**|٧", "**|٨", "**", "**|١٠", "**|١١"])
   expect removed(document) == ["٧", "٨", "", "١٠", "١١"]
   expect cited(document) == "٧ ٨ [٩] ١٠ ١١"
 }

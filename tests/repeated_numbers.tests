@@ -1,6 +1,6 @@
 // A number that's the same on every page, such as a line number, is removed but never cited.
 import runninghead { Edge, Options }
-import ./helpers { cited, removed, stripped_with }
+import ./helpers { cited, removed, stripped }
 
 test "a court filing isn't cited by its line numbers" {
   (foot, first, labels) = each(
@@ -11,14 +11,14 @@ test "a court filing isn't cited by its line numbers" {
 
   margin = List.filled_by(28, row => "{row + 1}").join("|")
   feet = List.filled_by(8, at => foot.replace("#", "{first + at}"))
-  document = stripped_with(feet.map(line => "{margin}|*{line}"))
+  document = stripped(feet.map(line => "{margin}|**{line}"))
   expect removed(document) == feet.map(line => "1|2|3{line}")
   expect cited(document) == labels
 }
 
 test "a form isn't cited by its signature lines" {
   lines = "Signature 1|Signature 2|Signature 3"
-  document = stripped_with(List.filled(8, "*|{lines}"))
+  document = stripped(List.filled(8, "**|{lines}"))
   expect removed(document) == List.filled(8, copy lines)
   expect cited(document) == "? ? ? ? ? ? ? ?"
 }
@@ -29,14 +29,14 @@ test "page numbers that start again are still labels" {
     ("Page 1,Page 1,Page 1,Page 2,Page 3", "? ? 1 2 3"),
   )
 
-  document = stripped_with(feet.split(',').map(foot => "*|{foot}"))
+  document = stripped(feet.split(',').map(foot => "**|{foot}"))
   expect removed(document).join(",") == feet
   expect cited(document) == labels
 }
 
 // Sets lines at one edge of a page's prose. They're given from that edge inward.
 fn at_edge(lines: [Text], edge: Edge) -> Text {
-  if edge is :top { "{lines.join("|")}|*" } else { "*|{lines.reversed().join("|")}" }
+  if edge is :top { "{lines.join("|")}|**" } else { "**|{lines.reversed().join("|")}" }
 }
 
 fn standing_lines() -> List<Text> {
@@ -48,7 +48,7 @@ test "lines that are on every page are removed, and change no label" {
   (lines, edge, min_pages) = (standing_lines(), each(Edge.all), each(2, 3))
   (own, first) = (each("", "#", "Ports #"), each(1, 40))
   numbers = List.filled_by(6, at => own.replace("#", "{first + at}"))
-  document = stripped_with(
+  document = stripped(
     numbers.map(number => if edge is :top {
       "{at_edge(lines, edge)}|{number}"
     } else {
@@ -65,7 +65,7 @@ test "lines that are on every page are removed, and change no label" {
 
 test "nor if they share their zone with the page's own number" {
   (lines, edge, place) = (standing_lines()[..2], each(Edge.all), each(0..3))
-  document = stripped_with(List.filled_by(6, at => {
+  document = stripped(List.filled_by(6, at => {
     at_edge(lines[..place] + ["Ports {at + 1}"] + lines[place..], edge)
   }))
 
@@ -82,18 +82,18 @@ test "nor if one page has them pushed down, or misread" {
   )
 
   document =
-    stripped_with(List.filled_by(6, at => at_edge(if at == odd { unusual } else { usual }, edge)))
+    stripped(List.filled_by(6, at => at_edge(if at == odd { unusual } else { usual }, edge)))
   expect cited(document) == "? ? ? ? ? ?"
 }
 
 test "a line number isn't the label of the page that happens to have that number" {
   headers =
     List<Text>.filled_by(7, at => if at == 3 { each("", "Tides 28") } else { "Ports {at + 25}" })
-  document = stripped_with(headers.map(header => "{header}|*|28"))
+  document = stripped(headers.map(header => "{header}|**|28"))
   expect cited(document) == "25 26 27 {if headers[3] == "" { "[28]" } else { "28" }} 29 30 31"
 }
 
 test "a page still continues a number that it repeats in another place" {
-  expect cited(stripped_with(["*|1", "*|1|2", "*|2|3"])) == "1 2 3"
-  expect cited(stripped_with(["*|1|", "*|1|2", "1|*|3"])) == "1 2 3"
+  expect cited(stripped(["**|1", "**|1|2", "**|2|3"])) == "1 2 3"
+  expect cited(stripped(["**|1|", "**|1|2", "1|**|3"])) == "1 2 3"
 }

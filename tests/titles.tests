@@ -1,19 +1,19 @@
 // A title stays on its opening page, though the headers that follow add only a number to it.
 import runninghead { Options }
-import ./helpers { cited, removed, stripped_with }
+import ./helpers { cited, removed, stripped }
 
 fn headed(title: Str, pages: [Int]) -> List<Text> { pages.map(page => "{title}   {page}") }
 
 test "a chapter keeps its title" {
   (before, after) = (headed("Anchors", [37, 38, 39, 40]), headed("Introduction", [42, 43, 44, 45]))
-  document = stripped_with((before + ["Introduction"] + after).map(top => "{top}|*"))
+  document = stripped((before + ["Introduction"] + after).map(top => "{top}|**"))
   expect removed(document) == before + [""] + after
   expect cited(document) == "37 38 39 40 [41] 42 43 44 45"
 }
 
 test "a cover keeps its title" {
   headers = headed("Annual Report", [2, 3, 4, 5, 6])
-  document = stripped_with(["Annual Report|*"] + headers.map(top => "{top}|*"))
+  document = stripped(["Annual Report|**"] + headers.map(top => "{top}|**"))
   expect removed(document) == [""] + headers
   expect cited(document) == "[1] 2 3 4 5 6"
 }
@@ -21,7 +21,7 @@ test "a cover keeps its title" {
 test "a header that has lost its number is removed, if an earlier page has it with one" {
   var headers = headed("Annual Report", [40, 41, 42, 43, 44, 45, 46, 47, 48])
   headers[4] = "Annual Report"
-  document = stripped_with(headers.map(top => "{top}|*"))
+  document = stripped(headers.map(top => "{top}|**"))
   expect removed(document) == headers
   expect cited(document) == "40 41 42 43 [44] 45 46 47 48"
 }
@@ -41,7 +41,7 @@ test "a title stays, however its headers are numbered and however many errors ar
   numbers = each("2 3 4 5", "42 43 44 45", "viii ix x xi", "3-2 3-3 3-4 3-5")
   options = Options { min_pages: each(2, 3), max_errors: each(2, 5) }
   headers = numbers.words().map(number => form.replace("@", title).replace("#", number))
-  document = stripped_with(([title] + headers).map(top => "{top}|*"), options)
+  document = stripped(([title] + headers).map(top => "{top}|**"), options)
   expect removed(document) == [""] + headers
 }
 
@@ -53,32 +53,32 @@ test "so does one that's misread, or at the foot, or before left and right heade
     "Ports of the Word",
     "Ports of the World:",
   )
-  (left, layout) = (each("Ports of the World   #", "#   Annual Report"), each("@|*", "*|@"))
+  (left, layout) = (each("Ports of the World   #", "#   Annual Report"), each("@|**", "**|@"))
   headers = List.filled_by(8, at => {
     (if at % 2 == 0 { left } else { "Ports of the World   #" }).replace("#", "{at + 42}")
   })
 
   sketches = ([copy title] + headers).map(line => layout.replace("@", line))
-  expect removed(stripped_with(sketches, Options { max_errors: 3 })) == [""] + headers
+  expect removed(stripped(sketches, Options { max_errors: 3 })) == [""] + headers
 }
 
 test "a line with anything in the number's place is a header, even on the first page" {
   (form, scan) =
     (each("Annual Report   #", "#   Annual Report"), each("18", "B", "~", "q", "4?", "qq"))
   headers = [scan, "42", "43", "44"].map(number => form.replace("#", number))
-  expect removed(stripped_with(headers.map(top => "{top}|*"))) == headers
+  expect removed(stripped(headers.map(top => "{top}|**"))) == headers
 }
 
 test "a line with nothing there is a header on every page but the first" {
   (form, bare) = (each("Annual Report   #", "#   Annual Report"), each(0..6))
   headers = List.filled_by(6, at => form.replace("#", if at == bare { "" } else { "{at + 41}" }))
-  for at, gone in removed(stripped_with(headers.map(top => "{top}|*"))) {
+  for at, gone in removed(stripped(headers.map(top => "{top}|**"))) {
     expect gone == if at == 0 and bare == 0 { "" } else { headers[at] }
   }
 }
 
 test "a numbered title can pass for a header whose number is misread" {
   headers = [42, 43, 44].map(page => "{page}   Introduction")
-  document = stripped_with(["3. Introduction|*"] + headers.map(top => "{top}|*"))
+  document = stripped(["3. Introduction|**"] + headers.map(top => "{top}|**"))
   expect removed(document)[0] == "3. Introduction"
 }

@@ -1,9 +1,9 @@
 import runninghead { Options }
-import ./helpers { cited, invoices, prose, removed, stripped_with }
+import ./helpers { cited, invoices, prose, removed, stripped }
 
 test "a line in both lists is kept always, and the templates that did nothing are listed" {
   options = Options { keep_always: ["Invoice #", "Total*"], keep_once: ["Invoice*", "acme*"] }
-  document = stripped_with(invoices(), options)
+  document = stripped(invoices(), options)
   expect removed(document) == List.filled(5, "Acme Corporation|Page 1 of 1")
   expect cited(document) == "? ? ? ? ?"
   expect document.unmatched_templates == ["Total*", "acme*"]
@@ -11,18 +11,18 @@ test "a line in both lists is kept always, and the templates that did nothing ar
 
 test "a template that matches only outside the zones is listed, and so is an empty one" {
   template: Text = each(prose(3), "")
-  document = stripped_with(invoices() + ["|*"], Options { keep_always: [template] })
+  document = stripped(invoices() + ["|**"], Options { keep_always: [template] })
   expect document.text.lines().has(template)
   expect document.unmatched_templates == [template]
 }
 
 test "a template that matches an edge line isn't listed, even if the line would stay anyway" {
   options = Options { keep_always: [prose(0)], keep_once: [prose(-5)] }
-  expect stripped_with(invoices(), options).unmatched_templates.is_empty()
+  expect stripped(invoices(), options).unmatched_templates.is_empty()
 }
 
 test "templates are listed as they were written, as often as they were given" {
   options = Options { keep_once: ["a", `\#`], keep_always: [" z   # ", "a", "a"] }
-  document = stripped_with(invoices()[..each(0, 5)], options)
+  document = stripped(invoices()[..each(0, 5)], options)
   expect document.unmatched_templates == [" z   # ", "a", "a", "a", `\#`]
 }
