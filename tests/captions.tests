@@ -1,6 +1,6 @@
 // A caption's number is a whole word, such as S.1 or 3(a). It tells captions apart, and is no
 // label.
-import ./helpers { cited, is_untouched, removed, stripped }
+import ./helpers { cited, is_untouched, removed, stripped, without_prose }
 
 test "captions stay, and the footers give the labels" {
   captions = each(
@@ -26,7 +26,7 @@ test "a caption is still removed if it repeats, or holds the page number" {
   form = each("Table S.1|**|#", "Table 3   #|**", "Chapter 3 - #|**")
   sketches = List.filled_by(5, at => form.replace("#", "{at + 41}"))
   document = stripped(sketches)
-  expect removed(document) == sketches.map(sketch => sketch.replace("|**", ""))
+  expect removed(document) == without_prose(sketches)
   expect cited(document) == "41 42 43 44 45"
 }
 

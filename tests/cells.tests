@@ -1,7 +1,7 @@
 // A table's cell that seems to count up with the pages is outweighed by the real page number.
 import random
 import runninghead { Options }
-import ./helpers { cited, removed, stripped }
+import ./helpers { cited, removed, stripped, without_prose }
 
 fn report_headers(pages: Size) -> List<Text> {
   List.filled_by(pages, at => "Annual Report   {at + 40}")
@@ -22,7 +22,7 @@ test "a table's cells stay, and the headers give the labels" {
 test "a letter in a report loses its own numbers, and is cited by the report's" {
   sketches = with_cells(report_headers(9), "_ _ _ 1 2 3 _ _ _")
   document = stripped(sketches)
-  expect removed(document) == sketches.map(sketch => sketch.replace("|**", ""))
+  expect removed(document) == without_prose(sketches)
   expect cited(document) == "40 41 42 43 44 45 46 47 48"
 }
 

@@ -1,5 +1,5 @@
 // A heading or a caption, such as "Question 1", is neither lost nor cited as a page.
-import ./helpers { cited, is_untouched, removed, stripped }
+import ./helpers { cited, is_untouched, removed, stripped, without_prose }
 
 test "an exam paper keeps its questions" {
   document = stripped(List.filled_by(6, at => "Question {at + 1}|*|{at + 2}"))
@@ -121,13 +121,12 @@ test "a caption stays if a number in its title advances, or is the page's by cha
 test "a heading that also holds the page number is removed, however often it changes" {
   form = each("Chapter @   #", "Question @ (page # of 90)", "Table 2-@, Tides, Page #")
   (numbers, foot) = (each("1 2 3 4 5 6", "3 3 4 4 5 5"), each("", "|#"))
-  lines = List.filled_by(6, at => {
-    (form + foot).replace("@", numbers.words().list()[at]).replace("#", "{at + 41}")
+  sketches = List.filled_by(6, at => {
+    "{form}|*{foot}".replace("@", numbers.words().list()[at]).replace("#", "{at + 41}")
   })
 
-  document =
-    stripped(lines.map(line => if foot == "" { "{line}|*" } else { line.replace("|", "|*|") }))
-  expect removed(document) == lines
+  document = stripped(sketches)
+  expect removed(document) == without_prose(sketches)
   expect cited(document) == "41 42 43 44 45 46"
 }
 

@@ -42,6 +42,16 @@ pub fn stripped(sketches: [Text], options: Options = Options {}) -> Document {
   runninghead.strip(pages_of(sketches), options)
 }
 
+// Makes a sketch for each word, of a page that has it at its foot. A _ is a page with no footer.
+pub fn footed(feet: Str) -> List<Text> {
+  feet.words().map(foot => if foot == "_" { "*" } else { "*|{foot}" })
+}
+
+// Returns each sketch's other lines, joined by | as `removed` joins them.
+pub fn without_prose(sketches: [Text]) -> List<Text> {
+  sketches.map(sketch => sketch.split('|').filter(part => part is not "*" | "**").join("|"))
+}
+
 pub fn invoices() -> List<Text> {
   List.filled_by(5, at => "Invoice {1001 + at}|Acme Corporation|**|Page 1 of 1")
 }

@@ -1,5 +1,5 @@
 import runninghead { Document, Options }
-import ./helpers { cited, invoices, pages_of, removed, stripped }
+import ./helpers { cited, invoices, pages_of, removed, stripped, without_prose }
 
 const headings = "Vessel   Tons   Berth"
 
@@ -16,8 +16,6 @@ fn report(marks: Str) -> List<Text> {
     else => "Annual Report|**|{at + 1}"
   })
 }
-
-fn without_prose(sketches: [Text]) -> List<Text> { sketches.map(each => each.replace("|**", "")) }
 
 test "a table's headings stay on its first page alone, and a misread copy only if it matches" {
   (template, marks, gone) = each(

@@ -1,5 +1,5 @@
 import runninghead { Label }
-import ./helpers { is_untouched, removed, stripped }
+import ./helpers { cited, footed, is_untouched, removed, stripped }
 
 fn labels(sketches: [Text]) -> List<Label> {
   stripped(sketches).stretches.map(stretch => stretch.label)
@@ -14,16 +14,16 @@ test "a label is the printed number, and not the page's position" {
 
 test "front matter, the body and an appendix each have their own numbers" {
   numbers = "iii iv v 1 2 3 A-1 A-2 A-3"
-  expect labels(numbers.words().map(number => "*|{number}")) == printed(numbers)
+  expect labels(footed(numbers)) == printed(numbers)
 }
 
 test "the numbers may jump where pages are missing" {
   numbers = "4 5 6 20 21 22"
-  expect labels(numbers.words().map(number => "*|{number}")) == printed(numbers)
+  expect labels(footed(numbers)) == printed(numbers)
 }
 
 test "numbers that don't advance with the pages are body text" {
-  sketches = each("12 7 40 3", "10 20 30 40", "9 8 7 6").words().map(number => "*|{number}")
+  sketches = footed(each("12 7 40 3", "10 20 30 40", "9 8 7 6"))
   expect is_untouched(stripped(sketches))
   expect labels(sketches).all(label => label is :unknown)
 }
@@ -52,41 +52,43 @@ test "a label survives scanning errors" {
     == printed("16 17 18")
 }
 
-// Takes each page's number, with _ for none, and returns the labels as they're shown.
-fn shown(numbers: Str) -> Text {
-  sketches = numbers.words().map(number => if number == "_" { "*" } else { "*|{number}" })
-  labels(sketches).map(label => "{label}").join(" ")
-}
-
 test "a gap in the numbers is filled if both sides agree" {
-  expect shown("7 8 _ _ 11") == "7 8 [9] [10] 11"
-  expect shown("07 08 _ 10") == "07 08 [09] 10"
+  expect cited(stripped(footed("7 8 _ _ 11"))) == "7 8 [9] [10] 11"
+  expect cited(stripped(footed("07 08 _ 10"))) == "07 08 [09] 10"
 }
 
-test "an inserted plate gets no number" { expect shown("7 8 9 _ 10 11 12") == "7 8 9 ? 10 11 12" }
+test "an inserted plate gets no number" {
+  expect cited(stripped(footed("7 8 9 _ 10 11 12"))) == "7 8 9 ? 10 11 12"
+}
 
 test "the first pages of a sequence are counted back" {
-  expect shown("_ _ _ iii iv v _ _ 2 3 4") == "? [i] [ii] iii iv v ? [1] 2 3 4"
+  expect cited(stripped(footed("_ _ _ iii iv v _ _ 2 3 4"))) == "? [i] [ii] iii iv v ? [1] 2 3 4"
 }
 
-test "the covers of an excerpt get no numbers" { expect shown("_ 41 42 43 _") == "? 41 42 43 ?" }
+test "the covers of an excerpt get no numbers" {
+  expect cited(stripped(footed("_ 41 42 43 _"))) == "? 41 42 43 ?"
+}
 
 test "a part of a number is never a label" {
-  expect shown(each("3-1 4-1 5-1", "12.50 13.50 14.50", "1,001 1,002 1,003")) == "? ? ?"
+  expect cited(stripped(footed(each("3-1 4-1 5-1", "12.50 13.50 14.50", "1,001 1,002 1,003"))))
+    == "? ? ?"
 }
 
-test "a part of a number doesn't vouch for a label" { expect shown("3 4.5 5") == "? ? ?" }
+test "a part of a number doesn't vouch for a label" {
+  expect cited(stripped(footed("3 4.5 5"))) == "? ? ?"
+}
 
 test "a section's letter is neither dropped nor taken for a digit" {
-  expect shown("A1 A2 _ A4") == "A1 A2 [A3] A4"
-  expect shown("S1 S2 S3") == "S1 S2 S3" and shown("B1 B2 B3") == "B1 B2 B3"
-  expect shown("49 50 S1 52") == "49 50 [51] 52"
+  expect cited(stripped(footed("A1 A2 _ A4"))) == "A1 A2 [A3] A4"
+  expect cited(stripped(footed("S1 S2 S3"))) == "S1 S2 S3"
+  expect cited(stripped(footed("B1 B2 B3"))) == "B1 B2 B3"
+  expect cited(stripped(footed("49 50 S1 52"))) == "49 50 [51] 52"
 }
 
 test "pages aren't counted back over one that shows another number" {
-  expect shown("1 2 _ 3 4 5") == "? ? ? 3 4 5"
-  expect shown("1 _ 2 3 4") == "? ? 2 3 4"
-  expect shown(each("i ii 3 4 5", "40 41 3 4 5")) == "? ? 3 4 5"
+  expect cited(stripped(footed("1 2 _ 3 4 5"))) == "? ? ? 3 4 5"
+  expect cited(stripped(footed("1 _ 2 3 4"))) == "? ? 2 3 4"
+  expect cited(stripped(footed(each("i ii 3 4 5", "40 41 3 4 5")))) == "? ? 3 4 5"
   expect labels(["*", "Ports 2|*", "*", "Ports 3|*", "Ports 4|*", "Ports 5|*"])[..3]
     .all(label => label is :unknown)
 }
@@ -98,16 +100,16 @@ test "a year or a chapter's number doesn't stop the count" {
 }
 
 test "a gap isn't filled if a plate and a missing page have shifted its numbers" {
-  expect shown("7 8 9 _ 10 12 13 14") == "7 8 9 ? ? 12 13 14"
+  expect cited(stripped(footed("7 8 9 _ 10 12 13 14"))) == "7 8 9 ? ? 12 13 14"
   headers: List<Text> = ["Ports 7", "Ports 8", "Cargo 10", "A plate", "Ports 11"]
   expect labels(headers.map(header => "{header}|*"))[2..4].all(label => label is :unknown)
 }
 
 test "a misread section is mended, and not dropped" {
-  expect shown("1O-2 10-3 l0-4") == "10-2 10-3 10-4"
-  expect shown("1O-2 1O-3 1O-4") == "10-2 10-3 10-4"
-  expect shown("1OO-2 lO0-3 100-4") == "100-2 100-3 100-4"
-  expect shown("I-2 I-3 I-4") == "I-2 I-3 I-4"
+  expect cited(stripped(footed("1O-2 10-3 l0-4"))) == "10-2 10-3 10-4"
+  expect cited(stripped(footed("1O-2 1O-3 1O-4"))) == "10-2 10-3 10-4"
+  expect cited(stripped(footed("1OO-2 lO0-3 100-4"))) == "100-2 100-3 100-4"
+  expect cited(stripped(footed("I-2 I-3 I-4"))) == "I-2 I-3 I-4"
 }
 
 // In the form, # is the page's number and @ is the next page's.
@@ -127,12 +129,12 @@ test "another number that advances isn't taken for the page's own" {
 test "a label doesn't lose its section" {
   numbers =
     each("VIII-1 VIII-2 VIII-3", "A.1 A.2 A.3", "3\u{2011}1 3\u{2011}2 3\u{2011}3", "e1 e2 e3")
-  expect shown(numbers) == numbers
+  expect cited(stripped(footed(numbers))) == numbers
 }
 
 test "a supplement's letter isn't read as a digit" {
   numbers = each("s1 s2 s3", "I1 I2 I3", "S8 S9 S10 S11")
-  expect shown(numbers) == numbers
+  expect cited(stripped(footed(numbers))) == numbers
 }
 
 test "a page whose only header says 2 isn't counted back to 1" {

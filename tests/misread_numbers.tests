@@ -1,6 +1,6 @@
 // A page number whose digits were scanned as letters is removed, and mended in the label.
 import runninghead { Options }
-import ./helpers { cited, pages_of, prose, removed, stripped }
+import ./helpers { cited, footed, pages_of, prose, removed, stripped }
 
 test "a number with no digit left is known by the pages around it" {
   form = each("Page #", "#")
@@ -11,14 +11,14 @@ test "a number with no digit left is known by the pages around it" {
 }
 
 test "lookalikes that spell another number stay" {
-  document = stripped("7 8 9 ll 11 12 13".words().map(foot => "*|{foot}"))
+  document = stripped(footed("7 8 9 ll 11 12 13"))
   expect removed(document) == ["7", "8", "9", "", "11", "12", "13"]
   expect cited(document) == "7 8 9 [10] 11 12 13"
 }
 
 test "a section with no digit left is mended, on one page or on several" {
   numbers = each("1-1 1-2 1-3 l-4 1-5 1-6 1-7", "1-1 1-2 1-3 l-4 l-5 l-6 1-7")
-  document = stripped(numbers.words().map(foot => "*|{foot}"))
+  document = stripped(footed(numbers))
   expect removed(document).join(" ") == numbers
   expect cited(document) == "1-1 1-2 1-3 1-4 1-5 1-6 1-7"
 }
@@ -144,22 +144,22 @@ test "a speck that looks like a 1 doesn't stand in for a page's own number" {
 
 test "Roman numbers and sections that advance as they stand aren't mended" {
   numbers = each("i ii iii iv 5 6 7", "I II III 4 5 6", "I-1 I-2 I-3 1-1 1-2 1-3")
-  expect cited(stripped(numbers.words().map(foot => "*|{foot}"))) == numbers
+  expect cited(stripped(footed(numbers))) == numbers
 }
 
 test "a small i is page 1 only if page 2 comes next" {
   (feet, labels) = each(("i 2 3 4", "1 2 3 4"), ("i 1 2 3 5 6 7", "? 1 2 3 5 6 7"))
-  expect cited(stripped(feet.words().map(foot => "*|{foot}"))) == labels
+  expect cited(stripped(footed(feet))) == labels
 }
 
 test "an S is mended at either end of a sequence, and inferred within it" {
   (feet, labels) = each(("49 50 S1", "49 50 51"), ("49 50 S1 52", "49 50 [51] 52"))
-  expect cited(stripped(feet.words().map(foot => "*|{foot}"))) == labels
+  expect cited(stripped(footed(feet))) == labels
 }
 
 test "a section isn't taken for the page number, if the rest is misread" {
   feet = each("l-l 2-l 3-l", "2-l 3-l 4-l", "2.I 3.I 4.I", "2-l2 3-l2 4-l2")
-  expect cited(stripped(feet.words().map(foot => "*|{foot}"))) == "? ? ?"
+  expect cited(stripped(footed(feet))) == "? ? ?"
   expect cited(stripped(["2-Oil|*", "3-Oil|*", "4-Oil|*"])) == "2 3 4"
 }
 

@@ -1,6 +1,6 @@
 // A serial stamp is removed, and is the label only of a page whose own number can't be read.
 import runninghead { Options }
-import ./helpers { cited, removed, stripped }
+import ./helpers { cited, removed, stripped, without_prose }
 
 fn stamp_on(page: Size) -> Text { "ACME000{507 + page}" }
 
@@ -8,16 +8,11 @@ fn stamped(sketches: [Text]) -> List<Text> {
   List.filled_by(sketches.size, at => "{sketches[at]}|{stamp_on(at)}")
 }
 
-// Returns each sketch's lines but for its prose, joined by |.
-fn margins(sketches: [Text]) -> List<Text> {
-  sketches.map(sketch => sketch.split('|').filter(line => line != "**").join("|"))
-}
-
 test "a short chapter is cited by its headers" {
   titles = "Ports Ports Ports Ports Tides Tides Cargo Cargo Cargo Cargo".words().list()
   sketches = stamped(List.filled_by(10, at => "{titles[at]}   {at + 40}|**"))
   document = stripped(sketches)
-  expect removed(document) == margins(sketches)
+  expect removed(document) == without_prose(sketches)
   expect cited(document) == "40 41 42 43 44 45 46 47 48 49"
 }
 
@@ -26,7 +21,7 @@ test "a page with no header is cited by a number just inside its stamp, or else 
   sketches =
     stamped(List.filled_by(10, at => if at == 4 { opening } else { "Ports   {at + 40}|**" }))
   document = stripped(sketches)
-  expect removed(document) == margins(sketches)
+  expect removed(document) == without_prose(sketches)
   expect cited(document) == "40 41 42 43 {label} 45 46 47 48 49"
 }
 
@@ -47,7 +42,7 @@ test "a page's own number is read wherever the stamp stands, even on the same li
   })
 
   document = stripped(sketches)
-  expect removed(document) == margins(sketches)
+  expect removed(document) == without_prose(sketches)
   expect cited(document) == "40 41 42 43 44 45 46 47 48"
 }
 
@@ -58,7 +53,7 @@ test "a few stamped pages lose their stamps, though those give no label" {
   })
 
   document = stripped(sketches)
-  expect removed(document) == margins(sketches)
+  expect removed(document) == without_prose(sketches)
   expect cited(document) == "40 41 42 43 44 45 46 47 48 49 50 51"
 }
 
@@ -77,7 +72,7 @@ test "a misread number is mended, though its stamp stands elsewhere on the other
   })
 
   document = stripped(sketches)
-  expect removed(document) == margins(sketches)
+  expect removed(document) == without_prose(sketches)
   expect cited(document) == "7 8 9 10 11 12 13 14 15 16"
 }
 
@@ -93,7 +88,7 @@ test "a number that a stamp pushes out of the zone isn't read" {
   expect cited(document) == "000507 000508 000509 000510 000511"
 
   deeper = stripped(sketches, Options { bottom_lines: 4 })
-  expect removed(deeper) == margins(sketches)
+  expect removed(deeper) == without_prose(sketches)
   expect cited(deeper) == "40 41 42 43 44"
 }
 

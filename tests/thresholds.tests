@@ -1,10 +1,6 @@
 // Tries each side of the limits and preferences in NOTES.md, which no claim covers.
 import runninghead { Options }
-import ./helpers { is_untouched, pages_of, removed, stripped }
-
-fn labels(sketches: [Text], options: Options = Options {}) -> Text {
-  runninghead.strip(pages_of(sketches), options).stretches.map(each => "{each.label}").join(" ")
-}
+import ./helpers { cited, footed, is_untouched, removed, stripped }
 
 // Puts a line at the top of each page that's marked with an x.
 fn with_line(line: Str, marks: Str) -> List<Text> {
@@ -48,7 +44,7 @@ test "the label is the number that holds over more pages" {
   sketches: List<Text> = [
     "Sheet 1|*|Ports 7", "Sheet 2|*|Ports 8", "Sheet 3|*|Ports 9", "*|Ports 10",
   ]
-  expect labels(sketches) == "7 8 9 10"
+  expect cited(stripped(sketches)) == "7 8 9 10"
 }
 
 test "a section has up to three capitals, and up to sixteen characters" {
@@ -59,21 +55,21 @@ test "a section has up to three capitals, and up to sixteen characters" {
     ("1000.200.300.400-", "? ? ?"),
   )
 
-  expect labels([1, 2, 3].map(number => "*|{section}{number}")) == expected
+  expect cited(stripped([1, 2, 3].map(number => "*|{section}{number}"))) == expected
 }
 
 test "a label is inferred from as far as nearby_pages reaches, and no farther" {
-  sketches: List<Text> = ["*|7", "*|8", "*", "*", "*", "*|12", "*|13"]
-  expect labels(sketches, Options { nearby_pages: 2, min_pages: 2 }) == "7 8 ? [10] ? 12 13"
+  document = stripped(footed("7 8 _ _ _ 12 13"), Options { nearby_pages: 2, min_pages: 2 })
+  expect cited(document) == "7 8 ? [10] ? 12 13"
 }
 
 test "a page that was scanned twice isn't taken for the one that it displaced" {
   twice = each(9, 11)
-  expect labels([7, 8, 9, twice, 11, 12].map(number => "*|{number}")) == "7 8 9 ? 11 12"
+  expect cited(stripped(footed("7 8 9 {twice} 11 12"))) == "7 8 9 ? 11 12"
 }
 
 test "left and right headers are counted apart" {
   sketches: List<Text> = ["2 Ports|*", "Tides 3|*", "4 Ports|*", "Tides 5|*"]
   expect is_untouched(stripped(sketches))
-  expect labels(sketches, Options { min_pages: 2 }) == "2 3 4 5"
+  expect cited(stripped(sketches, Options { min_pages: 2 })) == "2 3 4 5"
 }
