@@ -2,8 +2,7 @@
 import random
 import runninghead
 import ./helpers { prose }
-
-type Layout = number_at_foot | mirrored | two_line_header
+import ./typesetting { Layout, margins, scanned }
 
 data Book {
   layout: Layout,
@@ -18,27 +17,12 @@ type ExtraPages = Int where 0 <= it <= 8
 
 const titles: List<Text> = ["Tides and Currents", "Handling the Cargo", "Pilots at Work"]
 
-// Swaps one lower-case letter of the title for another, on about one page in three.
-fn scanned(title: Str, edit rng: random.Rng) -> Text {
-  at = rng.below(title.size)
-  if rng.below(3) > 0 or title[at] is not 'a'..='z' { return title }
-  "{title[..at]}e{title[at + 1..]}"
-}
-
-fn margins(
-  layout: Layout,
-  title: Str,
-  number: Int,
-  opens_chapter: Bool,
-) -> (List<Text>, List<Text>) {
-  match layout {
-    :number_at_foot if opens_chapter => ([], ["- {number} -"])
-    :number_at_foot => ([title], ["- {number} -"])
-    :mirrored if opens_chapter and number % 2 == 1 => ([], ["{number}"])
-    :mirrored if number % 2 == 0 => (["{number}    The Port in 2026"], [])
-    :mirrored => (["{title}    {number}"], [])
-    :two_line_header => (["The Port in 2026", title], ["Confidential", "Page {number}"])
-  }
+// Whether a chapter's first page goes without its header.
+table drops_header(layout: Layout, is_left: Bool) -> Bool {
+  :number_at_foot  | _     => true
+  :mirrored        | false => true
+  :mirrored        | true  => false
+  :two_line_header | _     => false
 }
 
 // Returns the pages, and the body of each.
@@ -49,8 +33,10 @@ fn typeset(book: Book) -> (List<List<Text>>, List<List<Text>>) {
   for chapter, extra in chapters + book.chapters {
     for within in 0..4 + extra {
       number = Int(book.first_number) + 1 + pages.size
-      title = scanned(titles[chapter % titles.size], edit rng)
-      (head, foot) = margins(book.layout, title, number, within == 0)
+      title = scanned(titles[chapter % titles.size], [:changed], edit rng)
+      is_left = number % 2 == 0
+      is_bare = within == 0 and drops_header(book.layout, is_left)
+      (head, foot) = margins(book.layout, title, "{number}", is_left, is_bare)
       body = List.filled_by(8, row => prose(pages.size * 8 + row))
       above = if head.is_empty() { head } else { head + gap }
       below = if foot.is_empty() { foot } else { gap + foot }

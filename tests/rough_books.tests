@@ -3,8 +3,7 @@
 import random
 import runninghead { Document, Edge, Label }
 import ./helpers { prose, roman }
-
-type Layout = number_at_foot | mirrored | two_line_header
+import ./typesetting { Layout, Slip, margins, scanned }
 
 // With a preface, the first chapter has Roman numbers. By chapter, pages are numbered like 3-12.
 type Numbering = plain | with_preface | by_chapter
@@ -53,39 +52,6 @@ fn title_of(chapter: Int) -> Text {
   "{subjects[chapter % subjects.size]} {places[chapter % places.size]}"
 }
 
-// On about one page in three, a letter is changed, lost or gained, or a word is split.
-fn scanned(title: Str, edit rng: random.Rng) -> Text {
-  at = rng.below(title.size)
-  if rng.below(3) > 0 or title[at] is not 'a'..='z' { return title }
-  letter = title[at..at + 1]
-  errors: List<Text> = [
-    "e",
-    "",
-    "{letter}r",
-    "{letter} ",
-    letter.replace("o", "0").replace("l", "1"),
-  ]
-  "{title[..at]}{errors[rng.below(errors.size)]}{title[at + 1..]}"
-}
-
-fn margins(
-  layout: Layout,
-  title: Str,
-  number: Str,
-  is_left: Bool,
-  opens_chapter: Bool,
-) -> (List<Text>, List<Text>) {
-  match layout {
-    :number_at_foot if opens_chapter => ([], ["- {number} -"])
-    :number_at_foot => ([title], ["- {number} -"])
-    :mirrored if opens_chapter => ([], [number])
-    :mirrored if is_left => (["{number}    The Port in 2026"], [])
-    :mirrored => (["{title}    {number}"], [])
-    :two_line_header if opens_chapter => ([], ["Confidential", "Page {number}"])
-    :two_line_header => (["The Port in 2026", title], ["Confidential", "Page {number}"])
-  }
-}
-
 fn as_scanned(label: Str, mishap: Mishap?, chapter: Int) -> Text {
   match mishap {
     some(:smudged) if label.size == 2 and label[0] == '1' => "l{label[1..]}"
@@ -132,7 +98,7 @@ fn typeset(book: Book) -> List<Sheet> {
       opens_chapter = within == 0
       (head, foot) = margins(
         book.layout,
-        scanned(title, edit rng),
+        scanned(title, Slip.all, edit rng),
         as_scanned(label, mishap, at),
         number % 2 == 0,
         opens_chapter,
