@@ -33,8 +33,8 @@ pub fn read_edges(pages: [List<Text>], options: Options) -> (Survey, Stamps?) {
   if mends.is_empty() { return (survey, stamps) }
   survey.correct(pages, lettered, mends)
 
-  // 5. Stamps are left out afresh, since the unstamped survey needs the mended lines too, and a
-  // mended number can show that there's more to a line than its stamp.
+  // 5. Stamps are left out afresh, since page numbers are sought in the unstamped survey, and it
+  // has to have the mended lines too.
   mended_stamps = stamp.find(pages, survey)
   (survey, mended_stamps)
 }

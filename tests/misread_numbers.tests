@@ -157,6 +157,10 @@ test "an S is mended at either end of a sequence, and inferred within it" {
   expect cited(stripped(footed(feet))) == labels
 }
 
+test "a supplement's letter is known before its misread numbers are mended" {
+  expect cited(stripped(footed("S6 S7 SB S9 S10"))) == "S6 S7 S8 S9 S10"
+}
+
 test "a section isn't taken for the page number, if the rest is misread" {
   feet = each("l-l 2-l 3-l", "2-l 3-l 4-l", "2.I 3.I 4.I", "2-l2 3-l2 4-l2")
   expect cited(stripped(footed(feet))) == "? ? ?"
