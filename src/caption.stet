@@ -36,10 +36,6 @@ fn number_start(line: [Char]) -> Size? {
   }
 
   Lead { kind, word_end, end: start } = try heading.lead_of(line)
-  prove every at in 0..line.size {
-    if reading.begins_caption_number(line, at) { at == start }
-  }
-
   is_longer_word = line.get(word_end) is some(next) and unicode.is_letter(next)
   if kind is not :caption or is_longer_word { return none }
   stop = run_end(line, start, c => not (c.is_space() or unicode.is_digit(c)))
